@@ -1,0 +1,16 @@
+# Notes
+
+## Open questions about the spec
+- **What does a trace hold?** The spec gives no format. Here it's text that records allocations, roots, pointer writes and the points where the program could collect. Deaths are worked out from those.
+- **What if a trace uses an object that nothing held or pointed to?** The program must have kept it somewhere that wasn't recorded, so it counts as live until that use, and the trace isn't refused.
+- **What does a trigger rule do if the heap would overflow before it fires?** It's forced to collect at the last point before that. So rules and the best schedule use the same points, and differ only in cost.
+- **When is a location "worth" an explicit collection?** When collecting on every visit to it, on top of a trigger rule, makes the whole run cheaper than that rule alone.
+
+## Rules that must always hold
+1. The best schedule never overflows the heap.
+2. No schedule that fits, using the same points, costs less than the best one.
+3. Replaying the best schedule gives exactly the printed total.
+4. I'm told that nothing fits only when nothing does, and the stretch that's named is the first that can't.
+5. The live bytes at a point are those of the objects that my program could still reach there.
+6. An explicit collection at a location that's recommended saves exactly what I was told.
+7. A million points take seconds at most, whatever the heap size or the number of locations.

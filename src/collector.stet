@@ -1,0 +1,94 @@
+// The simulated collector: what it means for a schedule to fit, and what one costs.
+//
+// A schedule lists the points at which to collect, in rising order. A collection frees all that's
+// dead, and leaves no fragments.
+import ./profile { ByteCount, Profile }
+
+// Prices and costs are in millionths of the user's unit, so that totals are exact.
+pub type Price = Int where it >= 0
+pub type Cost = i128
+
+pub data Collector { heap: ByteCount, byte_price: Price, fixed_price: Price = 0 }
+
+// Reaching position `at` takes `needed` bytes, with the last collection (or the start) at `last`.
+pub data Overflow { last: Int, at: Int, needed: Int }
+
+// Whether the schedule rises, and has only points before position `end`.
+pub spec fn is_schedule(schedule: [Int], end: Int) -> Bool {
+  (every point in schedule { 0 < point < end }) and every late in 0..schedule.size {
+    every early in 0..late { schedule[early] < schedule[late] }
+  }
+}
+
+// The position of the last collection, once `count` of them have been made.
+pub spec fn last_after(schedule: [Int], count: Int) -> Int {
+  if 0 < count <= schedule.size { schedule[count - 1] } else { 0 }
+}
+
+// Whether the run gets from a collection at `last` to position `at` without another.
+pub spec fn Collector.reaches(self, run: Profile, last: Int, at: Int) -> Bool {
+  0 <= last < at < run.totals.size and run.totals[at].allocated - run.totals[last].dead <= @heap
+}
+
+// Whether the schedule gets the run to position `end` without overflowing.
+pub spec fn Collector.fits(self, run: Profile, schedule: [Int], end: Int) -> Bool {
+  (every i in 0..schedule.size { @reaches(run, last_after(schedule, i), schedule[i]) })
+    and @reaches(run, last_after(schedule, schedule.size), end)
+}
+
+pub spec fn Collector.stated_cost(self, run: Profile, point: Int) -> Int {
+  totals = run.totals.get(point) else return 0
+  @fixed_price + @byte_price * (totals.allocated - totals.dead)
+}
+
+pub spec fn Collector.stated_total(self, run: Profile, schedule: [Int]) -> Int {
+  schedule.sum(point => @stated_cost(run, point))
+}
+
+pub fn Collector.cost_at(self, run: Profile, point: Int) -> Cost {
+  require 0 <= point < run.totals.size
+  claim result == @stated_cost(run, point)
+  claim result >= 0
+
+  i128(@byte_price) * run.live(point) + @fixed_price
+}
+
+// Whether a Cost can hold the total for collecting at every position, and so for any schedule.
+// Callers ask this once, and the sums of costs elsewhere rely on it.
+pub fn Collector.can_total(self, run: Profile) -> Bool {
+  var total: Cost = 0
+  for at in 0..=run.end() {
+    total = total.checked_add(@cost_at(run, at)) else return false
+  }
+
+  true
+}
+
+// Steps through the run with a counter of the bytes in the heap, and returns the schedule's cost.
+// Fails at the first position that the heap is too small to reach.
+pub fn Collector.replay(self, run: Profile, schedule: [Int]) -> Cost fails Overflow {
+  proved require is_schedule(schedule, run.end())
+  claim succeeds == @fits(run, schedule, run.end())
+  claim if succeeds { result == @stated_total(run, schedule) }
+
+  var total: Cost = 0
+  var used = 0, done = 0, last = 0
+  for at in 1..run.totals.size {
+    invariant 0 <= done <= schedule.size and last == last_after(schedule, done) and 0 <= last < at
+    invariant done == schedule.size or schedule[done] >= at
+    invariant used == run.totals[at - 1].allocated - run.totals[last].dead and used <= @heap
+    invariant every i in 0..done { @reaches(run, last_after(schedule, i), schedule[i]) }
+    invariant total == @stated_total(run, schedule[..done])
+
+    used += run.totals[at].allocated - run.totals[at - 1].allocated
+    if used > @heap { fail Overflow { last, at, needed: used } }
+    if done < schedule.size and schedule[done] == at {
+      used = run.live(at)
+      total += @cost_at(run, at)
+      last = at
+      done += 1
+    }
+  }
+
+  total
+}

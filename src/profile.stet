@@ -1,0 +1,69 @@
+// How much a run had allocated, and how much of that had died, at each point where it could
+// collect.
+//
+// The points are numbered from 1. Position 0 is the start of the run and the last position is its
+// end, and nothing can be collected at either. Stretch n runs from position n to the next.
+
+pub type ByteCount = Int where it >= 0
+
+// Both totals count from the start of the run.
+pub data Totals { allocated: ByteCount, dead: ByteCount } where dead <= allocated
+
+pub type Profile { pub readonly totals: List<Totals> }
+  claim @totals.size >= 2
+  claim @totals[0].allocated == 0
+  // Nothing is unallocated, and nothing comes back to life.
+  claim every late in 0..@totals.size {
+    every early in 0..late {
+      @totals[early].allocated <= @totals[late].allocated
+        and @totals[early].dead <= @totals[late].dead
+    }
+  }
+
+// What happened between one position and the next.
+pub data Stretch { allocated: ByteCount = 0, died: ByteCount = 0 }
+
+// The bytes allocated have to add up to an Int, and can't die before they're allocated.
+pub fn Profile.new(stretches: [Stretch]) -> Profile {
+  require stretches.size >= 1
+
+  var totals: List<Totals> = [Totals { allocated: 0, dead: 0 }]
+  totals.reserve(stretches.size)
+  for at, stretch in stretches {
+    invariant totals.size == at + 1 and totals[0].allocated == 0
+    invariant every late in 0..totals.size {
+      every early in 0..late {
+        totals[early].allocated <= totals[late].allocated
+          and totals[early].dead <= totals[late].dead
+      }
+    }
+
+    totals.push(Totals {
+      allocated: totals[at].allocated + stretch.allocated,
+      dead: totals[at].dead + stretch.died,
+    })
+  }
+
+  Profile { totals }
+}
+
+// The position of the end of the run.
+pub fn Profile.end(self) -> Int { @totals.size - 1 }
+
+pub fn Profile.point_count(self) -> Int { @totals.size - 2 }
+
+pub fn Profile.live(self, at: Int) -> ByteCount {
+  require 0 <= at < @totals.size
+
+  @totals[at].allocated - @totals[at].dead
+}
+
+// The bytes in the heap on reaching `at`, if the last collection (or the start) was at `last`.
+pub fn Profile.occupied(self, last: Int, at: Int) -> Int {
+  require 0 <= last <= at < @totals.size
+
+  // They're what survived that collection, and all that has been allocated since.
+  claim result == @live(last) + (@totals[at].allocated - @totals[last].allocated)
+
+  @totals[at].allocated - @totals[last].dead
+}

@@ -5,3 +5,21 @@ import ./profile { Profile, Stretch }
 pub fn run_of(stretches: [(Int, Int)]) -> Profile {
   Profile(stretches.map(((allocated, died)) => Stretch { allocated, died }))
 }
+
+pub type Small = Int where 0 <= it <= 9
+pub type SmallHeap = Int where 0 <= it <= 40
+
+pub data Step { allocated: Small, dying: Small }
+
+// A run with a point after each step. A step's deaths are limited to what's live.
+pub fn run_of_steps(steps: [Step], last_allocated: Small) -> Profile {
+  var stretches = List<(Int, Int)>(), live = 0
+  for step in steps {
+    died = min(2 * step.dying, live + step.allocated)
+    live += step.allocated - died
+    stretches.push((step.allocated, died))
+  }
+
+  stretches.push((last_allocated, 0))
+  run_of(stretches)
+}

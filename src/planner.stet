@@ -1,0 +1,153 @@
+// Finds the cheapest schedule by dynamic programming, in time that's linear in the points.
+//
+// The cheapest way to collect at a point is that collection's cost, plus the cheapest way to
+// collect at any earlier position from which the point can be reached. Dead bytes only grow, so
+// those positions are a window that slides forward, and a monotonic queue keeps its minimum.
+import ./collector { Collector, Cost, Overflow, is_schedule, last_after }
+import ./profile { Profile }
+
+part proofs/planner
+
+pub data Plan { schedule: List<Int>, total: Cost }
+
+// The best way to get to a position and collect there. `previous` is the collection before.
+data Route { cost: Cost, collections: Int, previous: Int }
+
+// Of the schedules that cost the least, returns one with the fewest collections. If none fits,
+// fails with the first stretch that overflows even straight after a collection.
+pub fn cheapest(collector: Collector, run: Profile) -> Plan fails Overflow {
+  claim if succeeds {
+    is_schedule(result.schedule, run.end())
+      and collector.fits(run, result.schedule, run.end())
+      and result.total == collector.stated_total(run, result.schedule)
+  }
+
+  claim every other: List<Int> {
+    if collector.fits(run, other, run.end()) {
+      succeeds and result.total <= collector.stated_total(run, other)
+    }
+  }
+
+  claim if fails Overflow { last, at, needed } {
+    0 <= last < run.end()
+      and at == last + 1
+      and needed == run.occupied(last, at)
+      and needed > collector.heap
+      and every earlier in 0..last { run.occupied(earlier, earlier + 1) <= collector.heap }
+  }
+
+  for last in 0..run.end() {
+    invariant every earlier in 0..last { collector.reaches(run, earlier, earlier + 1) }
+
+    needed = run.occupied(last, last + 1)
+    if needed > collector.heap {
+      prove every other: List<Int> { not collector.fits(run, other, run.end()) } by {
+        crosses_each_stretch(collector, run, other, run.end(), last)
+      }
+
+      fail Overflow { last, at: last + 1, needed }
+    }
+  }
+
+  routes = best_routes(collector, run)
+  total = routes[routes[run.end()].previous].cost
+  prove every other: List<Int> {
+    if collector.fits(run, other, run.end()) { total <= collector.stated_total(run, other) }
+  } by {
+    none_is_cheaper(collector, run, routes, other, run.end())
+  }
+
+  proof path_fits(collector, run, routes, run.end())
+  Plan { schedule: follow_back(routes), total }
+}
+
+// Returns the size of the smallest heap in which some schedule fits.
+pub fn smallest_heap(run: Profile) -> Int {
+  claim every last in 0..run.end() { run.occupied(last, last + 1) <= result }
+  claim any last in 0..run.end() { run.occupied(last, last + 1) == result }
+
+  var tightest = 0
+  for last in 1..run.end() {
+    invariant 0 <= tightest < last
+    invariant every earlier in 0..last {
+      run.occupied(earlier, earlier + 1) <= run.occupied(tightest, tightest + 1)
+    }
+
+    if run.occupied(last, last + 1) > run.occupied(tightest, tightest + 1) { tightest = last }
+  }
+
+  run.occupied(tightest, tightest + 1)
+}
+
+// Returns a route for each position. The last one is charged for a collection at the end of the
+// run, which never happens, so only its `previous` is of use.
+fn best_routes(collector: Collector, run: Profile) -> List<Route> {
+  proved require every last in 0..run.end() { collector.reaches(run, last, last + 1) }
+  claim result.size == run.totals.size and are_best(collector, run, result)
+
+  var routes: List<Route> = [Route { cost: 0, collections: 0, previous: 0 }]
+  routes.reserve(run.end())
+
+  // From `head` on, each entry is the best position of all those after the entry before it.
+  var queue: List<Int> = [0]
+  var head = 0
+  for at in 1..run.totals.size {
+    invariant routes.size == at and are_best(collector, run, routes)
+    invariant 0 <= head < queue.size and queue[queue.size - 1] == at - 1
+    invariant every entry in queue { 0 <= entry < at }
+    invariant holds_minimums(routes, queue, head)
+    invariant head == 0 or not collector.reaches(run, queue[head - 1], at)
+
+    while run.occupied(queue[head], at) > collector.heap {
+      invariant 0 <= head < queue.size and holds_minimums(routes, queue, head)
+      invariant head == 0 or not collector.reaches(run, queue[head - 1], at)
+
+      head += 1
+    }
+
+    previous = queue[head]
+    route = Route {
+      cost: routes[previous].cost + collector.cost_at(run, at),
+      collections: routes[previous].collections + 1,
+      previous,
+    }
+
+    while queue.size > head and not routes[queue[queue.size - 1]].beats(route) {
+      invariant head <= queue.size and holds_minimums(routes, queue, head)
+      invariant every entry in queue { 0 <= entry < at }
+      invariant head == 0 or not collector.reaches(run, queue[head - 1], at)
+      invariant every later in covered_from(queue, queue.size)..at {
+        route.cost <= routes[later].cost
+      }
+
+      _ = queue.pop()
+    }
+
+    routes.push(route)
+    queue.push(at)
+  }
+
+  routes
+}
+
+fn Route.beats(self, other: Route) -> Bool {
+  @cost < other.cost or (@cost == other.cost and @collections < other.collections)
+}
+
+fn follow_back(routes: [Route]) -> List<Int> {
+  require routes.size >= 2
+  proved require every at in 1..routes.size { 0 <= routes[at].previous < at }
+  claim result == path_to(routes, routes.size - 1)
+
+  var schedule = List<Int>(), at = routes.size - 1
+  while routes[at].previous > 0 {
+    invariant 0 < at < routes.size
+    invariant path_to(routes, at) + schedule.reversed() == path_to(routes, routes.size - 1)
+
+    at = routes[at].previous
+    schedule.push(at)
+  }
+
+  schedule.reverse()
+  schedule
+}

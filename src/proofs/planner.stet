@@ -1,0 +1,112 @@
+// Why the planner's schedule fits, and why none is cheaper.
+part of planner
+
+// The recurrence: each route extends the cheapest of those that reach its position.
+spec fn are_best(collector: Collector, run: Profile, routes: [Route]) -> Bool {
+  routes.size > 0
+    and routes[0].cost == 0
+    and (every at in 1..routes.size {
+      collector.reaches(run, routes[at].previous, at)
+        and routes[at].cost == routes[routes[at].previous].cost + collector.stated_cost(run, at)
+    })
+    and every at in 1..routes.size {
+      every last in 0..at {
+        if collector.reaches(run, last, at) {
+          routes[at].cost <= routes[last].cost + collector.stated_cost(run, at)
+        }
+      }
+    }
+}
+
+// The first position after the queue's entry before `slot`.
+spec fn covered_from(queue: [Int], slot: Int) -> Int {
+  if 0 < slot <= queue.size { max(queue[slot - 1] + 1, 0) } else { 0 }
+}
+
+spec fn holds_minimums(routes: [Route], queue: [Int], head: Int) -> Bool {
+  every slot in max(head, 0)..queue.size {
+    0 <= queue[slot] < routes.size
+      and (every before in 0..slot { queue[before] < queue[slot] })
+      and every later in covered_from(queue, slot)..routes.size {
+        routes[queue[slot]].cost <= routes[later].cost
+      }
+  }
+}
+
+// The collections that come before position `at` on its route.
+spec fn path_to(routes: [Route], at: Int) -> [Int] {
+  decreases at
+
+  if not (0 < at < routes.size and 0 < routes[at].previous < at) { return [] }
+  path_to(routes, routes[at].previous) + [routes[at].previous]
+}
+
+proof fn fits_one_more(collector: Collector, run: Profile, schedule: [Int], point: Int, end: Int) {
+  claim collector.fits(run, schedule + [point], end)
+    == (collector.fits(run, schedule, point) and collector.reaches(run, point, end))
+
+  longer = schedule + [point]
+  prove every i in 0..=schedule.size { last_after(longer, i) == last_after(schedule, i) }
+  prove every i in 0..schedule.size { longer[i] == schedule[i] }
+  prove longer[schedule.size] == point
+}
+
+proof fn path_fits(collector: Collector, run: Profile, routes: [Route], at: Int) {
+  require are_best(collector, run, routes), 0 < at < routes.size
+  claim is_schedule(path_to(routes, at), at)
+  claim collector.fits(run, path_to(routes, at), at)
+  claim collector.stated_total(run, path_to(routes, at)) + collector.stated_cost(run, at)
+    == routes[at].cost
+  decreases at
+
+  previous = routes[at].previous
+  if previous > 0 {
+    path_fits(collector, run, routes, previous)
+    fits_one_more(collector, run, path_to(routes, previous), previous, at)
+  }
+}
+
+proof fn none_is_cheaper(
+  collector: Collector,
+  run: Profile,
+  routes: [Route],
+  other: [Int],
+  at: Int,
+) {
+  require are_best(collector, run, routes), routes.size == run.totals.size
+  claim if collector.fits(run, other, at) {
+    routes[at].cost <= collector.stated_total(run, other) + collector.stated_cost(run, at)
+  }
+
+  decreases other.size
+
+  if other.last() is some(point) {
+    before = other[..other.size - 1]
+    prove other == before + [point]
+    fits_one_more(collector, run, before, point, at)
+    none_is_cheaper(collector, run, routes, before, point)
+  }
+}
+
+// A schedule that fits gets across each stretch with at least the bytes that were live at its
+// start.
+proof fn crosses_each_stretch(
+  collector: Collector,
+  run: Profile,
+  other: [Int],
+  end: Int,
+  stretch: Int,
+) {
+  claim if collector.fits(run, other, end) and 0 <= stretch < end {
+    collector.reaches(run, stretch, stretch + 1)
+  }
+
+  decreases other.size
+
+  if other.last() is some(point) {
+    before = other[..other.size - 1]
+    prove other == before + [point]
+    fits_one_more(collector, run, before, point, end)
+    crosses_each_stretch(collector, run, before, point, stretch)
+  }
+}

@@ -1,0 +1,140 @@
+import random
+
+// Each none is a point.
+fn live_at_points(events: [Event?]) -> List<Int> {
+  var tracker = Tracker()
+  for each_event in events {
+    if each_event is some(event) { tracker.apply(event) } else { tracker.pass_point() }
+  }
+
+  run = tracker.finish()
+  List.filled_by(run.point_count(), index => Int(run.live(index + 1)))
+}
+
+test "an object lives until its last hold is dropped" {
+  expect live_at_points([none, :alloc(1, 8), :hold(1), :drop(1), none, :drop(1), none]) == [0, 8, 0]
+}
+
+test "a structure dies with its root, even if it's a cycle" {
+  expect live_at_points([
+    :alloc(1, 10),
+    :alloc(2, 5),
+    :link(1, 0, 2),
+    :link(2, 0, 1),
+    :drop(2),
+    none,
+    :drop(1),
+    none,
+  ]) == [15, 0]
+}
+
+test "overwriting or clearing a pointer lets its target die" {
+  expect live_at_points([
+    :alloc(1, 1),
+    :alloc(2, 20),
+    :link(1, 0, 2),
+    :drop(2),
+    none,
+    :alloc(3, 300),
+    :link(1, 0, 3),
+    :drop(3),
+    none,
+    :link(1, 0, none),
+    none,
+  ]) == [21, 301, 1]
+}
+
+test "an object that's used after its last drop was live all along" {
+  expect live_at_points([:alloc(1, 8), :drop(1), none, :hold(1), :drop(1), none]) == [8, 0]
+}
+
+test "an id that's used again names a new object" {
+  expect live_at_points([:alloc(1, 8), :drop(1), none, :alloc(1, 3), none]) == [0, 3]
+}
+
+test "events that make no sense are refused" {
+  expect live_at_points([:hold(1)]) fails :unknown(1)
+  expect live_at_points([:alloc(1, 8), :link(1, 0, 2)]) fails :unknown(2)
+  expect live_at_points([:alloc(1, 8), :drop(1), :drop(1)]) fails :not_held(1)
+  expect live_at_points([:alloc(1, 8), :alloc(1, 8)]) fails :still_held(1)
+  expect live_at_points([:alloc(1, Int.max_value()), :alloc(2, 1)]) fails :too_many_bytes
+}
+
+// The plain version marks the whole heap at every point. It takes ids that count up from 0.
+data PlainObject { bytes: Int, holds: Int = 1, fields: Map<u64, Id?> = Map() }
+
+fn uses_object(event: Event?, id: Id) -> Bool {
+  match event {
+    some(:hold(used)) | some(:drop(used)) => used == id
+    some(:link(source, _, target)) => source == id or target == id
+    else => false
+  }
+}
+
+fn marked_bytes(heap: [PlainObject], future: [Event?]) -> Int {
+  var pending = List<Int>(), marked = Set<Int>(), bytes = 0
+  for id, object in heap {
+    if object.holds > 0 or future.any(event => uses_object(event, u64(id))) { pending.push(id) }
+  }
+
+  while pending.pop() is some(id) {
+    if not marked.add(id) { continue }
+    bytes += heap[id].bytes
+    for _, field in heap[id].fields {
+      if field is some(target) { pending.push(Int(target)) }
+    }
+  }
+
+  bytes
+}
+
+fn plain_live_at_points(events: [Event?]) -> List<Int> {
+  var heap = List<PlainObject>(), live = List<Int>()
+  for at, event in events {
+    match event {
+      some(:alloc(_, bytes)) => heap.push(PlainObject { bytes })
+      some(:hold(id)) => heap[Int(id)].holds += 1
+      some(:drop(id)) => heap[Int(id)].holds -= 1
+      some(:link(source, field, target)) => heap[Int(source)].fields[field] = target
+      none => live.push(marked_bytes(heap, events[at..]))
+    }
+  }
+
+  live
+}
+
+fn random_events(seed: u64) -> List<Event?> {
+  var rng = random.new(seed)
+  var events: List<Event?> = [:alloc(0, 1)]
+  var holds: List<Int> = [1]
+  for _ in 0..150 {
+    // Recent objects are chosen, so that older ones are left to live or die by their pointers.
+    id = holds.size - 1 - rng.below(min(holds.size, 4))
+    other = holds.size - 1 - rng.below(min(holds.size, 6))
+    field = u64(rng.below(2))
+    match rng.below(16) {
+      0 | 1 => {
+        events.push(:alloc(u64(holds.size), rng.below(1000)))
+        holds.push(1)
+      }
+      2 => {
+        events.push(:hold(u64(id)))
+        holds[id] += 1
+      }
+      3..=5 => events.push(:link(u64(id), field, u64(other)))
+      6 => events.push(:link(u64(id), field, none))
+      7..=14 if holds[id] > 0 => {
+        events.push(:drop(u64(id)))
+        holds[id] -= 1
+      }
+      else => events.push(none)
+    }
+  }
+
+  events
+}
+
+test "it agrees with marking the heap at every point" (seed: u64) {
+  events = random_events(seed)
+  expect live_at_points(events) == plain_live_at_points(events)
+}

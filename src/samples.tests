@@ -1,5 +1,6 @@
 // Small runs for the tests of several modules.
 import ./profile { Profile, Stretch }
+import ./traces { Parser, Trace }
 
 // Takes the bytes that are allocated, and those that die, in each stretch.
 pub fn run_of(stretches: [(Int, Int)]) -> Profile {
@@ -22,4 +23,10 @@ pub fn run_of_steps(steps: [Step], last_allocated: Small) -> Profile {
 
   stretches.push((last_allocated, 0))
   run_of(stretches)
+}
+
+pub fn trace_of(text: [u8]) -> Trace {
+  var parser = Parser()
+  for line in text.split('\n') { parser.add_line(line) }
+  parser.finish()
 }

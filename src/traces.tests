@@ -1,0 +1,53 @@
+import ./samples { run_of, trace_of }
+
+const every_kind = """
+  # A comment, and then a blank line.
+
+  alloc 0x10 100
+  alloc 7 0x20
+    link\t16  0 7
+  drop 7
+  point main.c:1 in main
+  hold 16
+  link 16 0 -
+  point list.c:9
+  drop 16
+  point main.c:1 in main
+  """
+
+test "it reads each kind of line" {
+  parsed = trace_of(every_kind)
+  expect parsed.run == run_of([(132, 0), (0, 32), (0, 0), (0, 0)])
+  expect parsed.locations == ["main.c:1 in main", "list.c:9"]
+  expect parsed.points.map(point => (point.line, point.location)) == [(7, 0), (10, 1), (12, 0)]
+}
+
+test "an empty trace is a run with no points" { expect trace_of("").run == run_of([(0, 0)]) }
+
+fn problem_in(text: [u8]) -> Text {
+  _ = trace_of(text) catch bad { return "{bad.line}: {bad.problem}" }
+  "accepted"
+}
+
+test "a bad line is refused, with its number" {
+  expect problem_in("\nfree 1") == "2: expected alloc, hold, drop, link or point"
+  expect problem_in(
+    each("alloc", "alloc 1", "alloc 1 -5", "alloc a 5", "alloc 0x 5", "alloc 1 5 6")
+  ) == "1: expected alloc ID BYTES"
+  expect problem_in("alloc 1 9223372036854775808") == "1: expected alloc ID BYTES"
+  expect problem_in("link 1 0") == "1: expected link ID FIELD TARGET"
+  expect problem_in("point ") == "1: expected point LOCATION"
+  expect problem_in(concat(["point ", [0xff]])) == "1: the location isn't UTF-8"
+  expect problem_in("drop 0xff") == "1: object 255 (0xff) was never allocated"
+  expect problem_in("alloc 1 1\ndrop 1\ndrop 1") == "3: object 1 has no hold left to drop"
+  expect problem_in("alloc 1 9223372036854775807\nalloc 2 1")
+    == "2: the trace allocates 2^63 bytes or more"
+  expect problem_in("alloc 0xffffffffffffffff 0") == "accepted"
+}
+
+test "a damaged trace is read or refused, and never panics" (position: u16, new_byte: u8?) {
+  var text = copy every_kind.bytes
+  index = Int(position) % text.size
+  if new_byte is some(byte) { text[index] = byte } else { text.truncate(index) }
+  _ = problem_in(text)
+}

@@ -1,4 +1,5 @@
 // Reads a trace, a line at a time. README.md describes the format.
+import printf
 import ./lifetimes { Event, Misuse, Tracker }
 import ./profile { ByteCount, Profile }
 
@@ -42,7 +43,8 @@ pub fn Parser.add_line(edit self, line: [u8]) fails BadLine {
 
 pub fn Parser.finish(take self) -> Trace {
   Parser { tracker, locations, points, .. } = take self
-  Trace { run: tracker.finish(), locations: locations.into_list(), points }
+  printable = locations.map(name => printf.replace_control_chars(name))
+  Trace { run: tracker.finish(), locations: printable, points }
 }
 
 fn Parser.add_point(edit self, name: [u8]) fails BadLine {

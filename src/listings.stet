@@ -1,4 +1,7 @@
 // The tab-separated listings, which have a line for each point.
+import ./amounts { cost_text }
+import ./collector { Collector }
+import ./planner { Plan }
 import ./traces { Trace }
 
 pub fn write_live<E>(recorded: Trace, add: fn([u8]) fails E) fails E {
@@ -9,4 +12,17 @@ pub fn write_live<E>(recorded: Trace, add: fn([u8]) fails E) fails E {
     live = recorded.run.live(point)
     add("{point}\t{line}\t{allocated}\t{live}\t{recorded.location_of(point)}\n")
   }
+}
+
+pub fn write_schedule<E>(recorded: Trace, collector: Collector, plan: Plan, add: fn([u8]) fails E)
+    fails E {
+  add("# point\tline\tlive\tcost\tlocation\n")
+  for point in plan.schedule {
+    line = recorded.point(point).line
+    live = recorded.run.live(point)
+    cost = cost_text(collector.cost_at(recorded.run, point))
+    add("{point}\t{line}\t{live}\t{cost}\t{recorded.location_of(point)}\n")
+  }
+
+  add("# total {cost_text(plan.total)} for {plan.schedule.size.with_noun("collection")}\n")
 }

@@ -2,22 +2,38 @@
 import cli
 import io
 import system
+import ./amounts { TypedPrice, TypedSize }
+import ./collector { Collector }
 import ./listings
+import ./planner { Plan }
+import ./reports
 import ./traces { BadLine, Trace }
 
 // Finds the best moments to collect garbage in a recorded run. A file may be - for standard input.
 type Command =
-  | live(trace: cli.FileOrDash)  // list the live bytes at each point
+  | schedule(trace: cli.FileOrDash, CollectorOptions)  // list the cheapest schedule
+  | live(trace: cli.FileOrDash)                        // list the live bytes at each point
+
+data CollectorOptions {
+  heap: TypedSize,             // the heap's size, such as 64M
+  byte_cost: TypedPrice = 1,   // the cost of each byte that survives a collection
+  fixed_cost: TypedPrice = 0,  // the cost of each collection, on top of that
+}
 
 Command is cli.Cli
 
+CollectorOptions is cli.Cli {
+  heap as "--heap SIZE", byte_cost as "--byte-cost COST", fixed_cost as "--fixed-cost COST"
+}
+
 // Each holds the message for the user.
-type Failure = bad_input(Text) | lost_output(Text)
+type Failure = overflow(Text) | bad_input(Text) | lost_output(Text)
 
 fn main() -> u8 {
   command = cli.read<Command>("moments") catch e { return cli.report(e) }
   run(command) catch failure {
     return match failure {
+      :overflow(message) => report_error(1, message)
       :bad_input(message) => report_error(2, message)
       :lost_output(message) => report_error(3, message)
     }
@@ -28,10 +44,36 @@ fn main() -> u8 {
 
 fn run(command: Command) fails Failure {
   match command {
+    :schedule(file, options) => {
+      recorded = read_trace(file)
+      collector = collector_for(recorded, options)
+      plan = best_plan(recorded, collector)
+      print(add => listings.write_schedule(recorded, collector, plan, add))
+    }
     :live(file) => {
       recorded = read_trace(file)
       print(add => listings.write_live(recorded, add))
     }
+  }
+}
+
+fn collector_for(recorded: Trace, options: CollectorOptions) -> Collector fails Failure {
+  collector = Collector {
+    heap: options.heap.bytes,
+    byte_price: options.byte_cost.units,
+    fixed_price: options.fixed_cost.units,
+  }
+
+  if not collector.can_total(recorded.run) {
+    fail :bad_input("the costs are too large to add up exactly, so give them in a larger unit")
+  }
+
+  collector
+}
+
+fn best_plan(recorded: Trace, collector: Collector) -> Plan fails Failure {
+  planner.cheapest(collector, recorded.run) catch stretch {
+    fail :overflow(reports.nothing_fits(recorded, collector, stretch))
   }
 }
 

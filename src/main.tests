@@ -57,3 +57,54 @@ test "a reader that goes away ends the tool with 141" with scenarios {
     expect process.wait_for_exit(1m) == 141
   })
 }
+
+const schedule_heading = "# point\tline\tlive\tcost\tlocation\n"
+
+test "schedule lists the cheapest collections, and their exact total" with scenarios {
+  with_tool(() => {
+    expect run_command("schedule in --heap 100 --byte-cost 0.25 --fixed-cost 3") == CommandResult {
+      stdout: "{schedule_heading}2\t8\t5\t4.25\tdone\n# total 4.25 for 1 collection\n",
+    }
+
+    expect run_command("schedule in --heap 1K")
+      == CommandResult { stdout: "{schedule_heading}# total 0 for 0 collections\n" }
+  })
+}
+
+test "if no schedule fits, it names the first stretch that can't" with scenarios {
+  with_tool(() => {
+    (heap, needed, stretch) = each(
+      (49, 50, "the start to point 1 (parse, trace line 5)"),
+      (54, 55, "point 1 (parse, trace line 5) to point 2 (done, trace line 8)"),
+      (64, 65, "point 3 (emit, trace line 10) to the end"),
+    )
+    expect run_command("schedule in --heap {heap}") == refusal(
+      1,
+      "no schedule fits: the stretch from {stretch} needs {needed} bytes, "
+        + "and the heap has {heap}. The whole run needs --heap 65",
+    )
+    expect run_command("schedule in --heap 65").exit_code == 0
+  })
+}
+
+test "a bad size or cost is refused" with scenarios {
+  with_tool(() => {
+    options = each(
+      "",
+      "--heap big",
+      "--heap=-1",
+      "--heap 1K --byte-cost=-1",
+      "--heap 1K --fixed-cost 0.0000001",
+    )
+    answer = run_command("schedule in {options}")
+    expect answer.exit_code == 2 and answer.stdout == ""
+  })
+}
+
+test "costs too large to add up are refused" with scenarios {
+  with_tool(() => {
+    input = "alloc 1 9000000000000000000\npoint a\npoint a\npoint a"
+    expect run_command("schedule - --heap 1K --byte-cost 9000000000000", input: input)
+      == refusal(2, "the costs are too large to add up exactly, so give them in a larger unit")
+  })
+}

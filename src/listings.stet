@@ -2,6 +2,7 @@
 import ./amounts { cost_text }
 import ./collector { Collector }
 import ./planner { Plan }
+import ./reports
 import ./traces { Trace }
 
 pub fn write_live<E>(recorded: Trace, add: fn([u8]) fails E) fails E {
@@ -24,5 +25,5 @@ pub fn write_schedule<E>(recorded: Trace, collector: Collector, plan: Plan, add:
     add("{point}\t{line}\t{live}\t{cost}\t{recorded.location_of(point)}\n")
   }
 
-  add("# total {cost_text(plan.total)} for {plan.schedule.size.with_noun("collection")}\n")
+  add("# {reports.total_text(plan.total, plan.schedule.size)}\n")
 }

@@ -7,12 +7,15 @@ import ./collector { Collector }
 import ./listings
 import ./planner { Plan }
 import ./reports
+import ./schedules
 import ./traces { BadLine, Trace }
 
 // Finds the best moments to collect garbage in a recorded run. A file may be - for standard input.
 type Command =
   | schedule(trace: cli.FileOrDash, CollectorOptions)  // list the cheapest schedule
-  | live(trace: cli.FileOrDash)                        // list the live bytes at each point
+  // check that a schedule fits, and add up its cost
+  | replay(trace: cli.FileOrDash, schedule: cli.FileOrDash, CollectorOptions)
+  | live(trace: cli.FileOrDash)  // list the live bytes at each point
 
 data CollectorOptions {
   heap: TypedSize,             // the heap's size, such as 64M
@@ -50,11 +53,29 @@ fn run(command: Command) fails Failure {
       plan = best_plan(recorded, collector)
       print(add => listings.write_schedule(recorded, collector, plan, add))
     }
+    :replay(file, schedule_file, options) => replay(file, schedule_file, options)
     :live(file) => {
       recorded = read_trace(file)
       print(add => listings.write_live(recorded, add))
     }
   }
+}
+
+fn replay(file: cli.FileOrDash, schedule_file: cli.FileOrDash, options: CollectorOptions)
+    fails Failure {
+  if file.file() is none and schedule_file.file() is none {
+    fail :bad_input("the trace and the schedule can't both be standard input")
+  }
+
+  recorded = read_trace(file)
+  collector = collector_for(recorded, options)
+  var parser = schedules.Parser(recorded.run.end())
+  read_lines(schedule_file, line => parser.add_line(line))
+  total = collector.replay(recorded.run, parser.schedule) catch overflow {
+    fail :overflow(reports.overflowed(recorded, collector, overflow))
+  }
+
+  print(add => add("{reports.total_text(total, parser.schedule.size)}\n"))
 }
 
 fn collector_for(recorded: Trace, options: CollectorOptions) -> Collector fails Failure {

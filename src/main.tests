@@ -108,3 +108,39 @@ test "costs too large to add up are refused" with scenarios {
       == refusal(2, "the costs are too large to add up exactly, so give them in a larger unit")
   })
 }
+
+test "replaying the printed schedule gives the printed total" (extra: u8, price: TypedPrice)
+    with scenarios {
+  with_tool(() => {
+    options = "--heap {65 + Int(extra)} --byte-cost {price} --fixed-cost 0.5"
+    listing = run_command("schedule in {options}").stdout
+    replayed = run_command("replay in - {options}", input: listing)
+    expect replayed.exit_code == 0 and listing.ends_with("\n# {replayed.stdout}")
+  })
+}
+
+test "replay prices any schedule, or says where it overflows" with scenarios {
+  with_tool(() => {
+    expect run_command("replay in - --heap 100", input: "1\n\n 3 late\n")
+      == CommandResult { stdout: "total 95 for 2 collections\n" }
+    expect run_command("replay in - --heap 100", input: "1") == refusal(
+      1,
+      "the schedule overflows: the stretch from point 1 (parse, trace line 5) to the end "
+        + "needs 115 bytes, and the heap has 100",
+    )
+  })
+}
+
+test "a schedule that makes no sense is refused" with scenarios {
+  with_tool(() => {
+    (input, message) = each(
+      ("x", "-:1: expected a point's number"),
+      ("0", "-:1: the trace has no point 0"),
+      ("4", "-:1: the trace has no point 4"),
+      ("2\n2", "-:2: point 2 isn't after point 2"),
+    )
+    expect run_command("replay in - --heap 100", input: input) == refusal(2, message)
+    expect run_command("replay - - --heap 100")
+      == refusal(2, "the trace and the schedule can't both be standard input")
+  })
+}

@@ -1,7 +1,16 @@
 // What's printed for people to read.
-import ./collector { Collector, Overflow }
+import ./amounts { cost_text }
+import ./collector { Collector, Cost, Overflow }
 import ./planner
 import ./traces { Trace }
+
+pub fn total_text(total: Cost, collections: Int) -> Text {
+  "total {cost_text(total)} for {collections.with_noun("collection")}"
+}
+
+pub fn overflowed(recorded: Trace, collector: Collector, overflow: Overflow) -> Text {
+  "the schedule overflows: {overflow_text(recorded, collector, overflow)}"
+}
 
 pub fn nothing_fits(recorded: Trace, collector: Collector, stretch: Overflow) -> Text {
   "no schedule fits: {overflow_text(recorded, collector, stretch)}. "

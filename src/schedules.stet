@@ -1,0 +1,28 @@
+// Reads a schedule, a line at a time. Only a line's first word counts, so the `schedule` command's
+// listing can be read, and so can a plain list of numbers.
+import ./collector { is_schedule }
+import ./traces { BadLine }
+
+pub type Parser { pub readonly end: Int, pub readonly schedule: List<Int> = [], line: Int = 0 }
+  claim is_schedule(@schedule, @end)
+
+// `end` is the position of the end of the run.
+pub fn Parser.new(end: Int) -> Parser { Parser { end } }
+
+pub fn Parser.add_line(edit self, line: [u8]) fails BadLine {
+  claim @end == old @end
+
+  @line += 1
+  word = line.words().first() else return
+  if word.starts_with("#") { return }
+
+  point = word.parse_digits(10) else fail @bad_line("expected a point's number")
+  if not 0 < point < @end { fail @bad_line("the trace has no point {point}") }
+  if @schedule.last() is some(last) and point <= last {
+    fail @bad_line("point {point} isn't after point {last}")
+  }
+
+  @schedule.push(point)
+}
+
+fn Parser.bad_line(self, problem: Str) -> BadLine { BadLine { line: @line, problem } }

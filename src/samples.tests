@@ -1,4 +1,5 @@
-// Small runs for the tests of several modules.
+// Runs for the tests of several modules.
+import random
 import ./profile { Profile, Stretch }
 import ./traces { Parser, Trace }
 
@@ -29,4 +30,23 @@ pub fn trace_of(text: [u8]) -> Trace {
   var parser = Parser()
   for line in text.split('\n') { parser.add_line(line) }
   parser.finish()
+}
+
+// A longer run, in which most of what's live dies now and then.
+pub fn random_run(seed: u64, point_count: Int) -> Profile {
+  var rng = random.new(seed), stretches = List<(Int, Int)>(), live = 0
+  for _ in 0..=point_count {
+    allocated = rng.below(10)
+    live += allocated
+    died = if rng.below(6) == 0 {
+      live - rng.below(live / 4 + 1)
+    } else {
+      rng.below(allocated / 2 + 1)
+    }
+
+    live -= died
+    stretches.push((allocated, died))
+  }
+
+  run_of(stretches)
 }

@@ -1,0 +1,112 @@
+// The ordinary rules for when to collect, and what they do on the simulated collector.
+import ./amounts
+import ./collector { Collector, Cost, last_after }
+import ./profile { Profile }
+
+pub type Positive = Int where it >= 1
+pub type Percent = Int where 1 <= it <= 100
+
+pub type Rule =
+  | full
+  | occupancy(Percent)
+  | growth(percent: Positive)
+  | bytes(Positive)
+  | points(Positive)
+
+// Runtimes with a growth rule have a minimum size, or they'd collect all the time while little is
+// live. Here that's the heap divided by this.
+const growth_floor_divisor = 16
+
+// Whether the rule asks for a collection at `at`, if the last one was at `last`. The advice module
+// relies on two things: nothing before `last` matters, and a rule that fires keeps firing.
+fn Rule.fires(self, heap: Int, run: Profile, last: Int, at: Int) -> Bool {
+  occupied = run.occupied(last, at)
+  allocated = occupied - run.live(last)
+  match self {
+    :full => false
+    :occupancy(percent) => i128(occupied) * 100 >= i128(heap) * percent
+    :growth(percent) => allocated > 0
+      and occupied >= heap / growth_floor_divisor
+      and i128(allocated) * 100 >= i128(run.live(last)) * percent
+    :bytes(bytes) => allocated >= bytes
+    :points(points) => at - last >= points
+  }
+}
+
+// Whatever the rule, a collection is forced if the next position couldn't be reached without one.
+pub fn Rule.collects(self, heap: Int, run: Profile, last: Int, at: Int) -> Bool {
+  run.occupied(last, at + 1) > heap or @fires(heap, run, last, at)
+}
+
+// `forced` counts the collections that the rule didn't ask for.
+pub data Outcome { schedule: List<Int> = [], forced: Int = 0, total: Cost = 0 }
+
+pub fn Rule.simulate(self, collector: Collector, run: Profile) -> Outcome {
+  // No rule overflows the heap, unless every schedule does.
+  claim if every last in 0..run.end() { collector.reaches(run, last, last + 1) } {
+    collector.fits(run, result.schedule, run.end())
+  }
+
+  claim result.total == collector.stated_total(run, result.schedule)
+
+  spec can_fit = every last in 0..run.end() { collector.reaches(run, last, last + 1) }
+  var schedule = List<Int>(), last = 0, forced = 0
+  var total: Cost = 0
+  for at in 1..run.end() {
+    invariant 0 <= last < at and last == last_after(schedule, schedule.size)
+    invariant if can_fit { collector.fits(run, schedule, at) }
+    invariant total == collector.stated_total(run, schedule)
+
+    if not @collects(collector.heap, run, last, at) { continue }
+    if not @fires(collector.heap, run, last, at) { forced += 1 }
+    total += collector.cost_at(run, at)
+    schedule.push(at)
+    last = at
+  }
+
+  Outcome { schedule, forced, total }
+}
+
+// One rule of each kind. The two periodic ones fire about once for each half a heap allocated.
+pub fn common_rules(heap: Int, run: Profile) -> List<Rule> {
+  bytes = max(heap / 2, 1)
+  periods = max(run.totals[run.end()].allocated.ceil_div(bytes), 1)
+  [:full, :occupancy(75), :growth(100), :bytes(bytes), :points(run.end().ceil_div(periods))]
+}
+
+pub fn Rule.description(self) -> Text {
+  match self {
+    :full => "when the heap is full"
+    :occupancy(percent) => "when it's {percent}% full"
+    :growth(percent) => "when it has grown by {percent}%"
+    :bytes(bytes) => "every {bytes.with_noun("byte")}"
+    :points(points) => "every {points.with_noun("point")}"
+  }
+}
+
+pub Rule is Shown {
+  fn text(self) -> Text {
+    match self {
+      :full => "full"
+      :occupancy(percent) => "occupancy:{percent}"
+      :growth(percent) => "growth:{percent}"
+      :bytes(bytes) => "bytes:{amounts.size_text(bytes)}"
+      :points(points) => "points:{points}"
+    }
+  }
+}
+
+pub Rule is FromText {
+  misfit = "has to be full, occupancy:PERCENT, growth:PERCENT, bytes:SIZE or points:COUNT"
+
+  fn read(text: Str) -> Rule? {
+    match text.cut(':') {
+      ("full", none) => :full
+      ("occupancy", some(percent)) => :occupancy(try Percent.of(try percent.to_int()))
+      ("growth", some(percent)) => :growth(try Positive.of(try percent.to_int()))
+      ("bytes", some(size)) => :bytes(try Positive.of(try amounts.parse_size(size)))
+      ("points", some(count)) => :points(try Positive.of(try count.to_int()))
+      else => none
+    }
+  }
+}

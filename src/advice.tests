@@ -1,0 +1,56 @@
+import random
+import ./planner
+import ./samples { Small, trace_of }
+import ./triggers
+
+test "collecting after a death saves, and collecting before it wastes" {
+  recorded =
+    trace_of("alloc 1 50\npoint before\ndrop 1\npoint after\nalloc 2 40\npoint late\nalloc 3 20")
+  expect savings(recorded, Collector { heap: 100, byte_price: 1 }, :full) == [-50, 40, 0]
+}
+
+// Some locations are visited far more often than others.
+fn random_trace(seed: u64) -> Trace {
+  var rng = random.new(seed), text = "", held = List<Int>()
+  for id in 0..120 {
+    text.add("alloc {id} {rng.below(10)}\n")
+    held.push(id)
+    if rng.below(4) == 0 {
+      for dropped in held.split_off(rng.below(held.size)) { text.add("drop {dropped}\n") }
+    }
+
+    text.add("point place{rng.below(1 + rng.below(12))}\n")
+  }
+
+  trace_of(text)
+}
+
+// Runs the program again with the explicit collection in it.
+fn total_with(recorded: Trace, collector: Collector, rule: Rule, location: Int) -> Cost {
+  var schedule = List<Int>()
+  for point in 1..recorded.run.end() {
+    is_explicit = recorded.point(point).location == location
+    if is_explicit or rule.collects(collector.heap, recorded.run, schedule.last() else 0, point) {
+      schedule.push(point)
+    }
+  }
+
+  collector.replay(recorded.run, schedule)
+}
+
+test "each saving is what running it again gives" (
+  any_rule: Rule,
+  seed: u64,
+  spare: u8,
+  fixed_price: Small,
+) {
+  recorded = random_trace(seed)
+  heap = planner.smallest_heap(recorded.run) + spare
+  collector = Collector { heap, byte_price: 3, fixed_price }
+  for rule in triggers.common_rules(heap, recorded.run) + [any_rule] {
+    alone = rule.simulate(collector, recorded.run).total
+    for location, saving in savings(recorded, collector, rule) {
+      expect saving == alone - total_with(recorded, collector, rule, location)
+    }
+  }
+}

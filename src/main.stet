@@ -9,9 +9,12 @@ import ./planner { Plan }
 import ./reports
 import ./schedules
 import ./traces { BadLine, Trace }
+import ./triggers { Positive, Rule }
 
 // Finds the best moments to collect garbage in a recorded run. A file may be - for standard input.
 type Command =
+  // compare trigger rules with the cheapest schedule, and name locations to collect at
+  | report(trace: cli.FileOrDash, CollectorOptions, ReportOptions)
   | schedule(trace: cli.FileOrDash, CollectorOptions)  // list the cheapest schedule
   // check that a schedule fits, and add up its cost
   | replay(trace: cli.FileOrDash, schedule: cli.FileOrDash, CollectorOptions)
@@ -23,7 +26,15 @@ data CollectorOptions {
   fixed_cost: TypedPrice = 0,  // the cost of each collection, on top of that
 }
 
+data ReportOptions {
+  // full, occupancy:PERCENT, growth:PERCENT, bytes:SIZE or points:COUNT. The advice is for the
+  // first
+  rules: List<Rule>,
+  top: Positive = 5,  // the most locations to list
+}
+
 Command is cli.Cli
+ReportOptions is cli.Cli { rules as "--rule RULE" }
 
 CollectorOptions is cli.Cli {
   heap as "--heap SIZE", byte_cost as "--byte-cost COST", fixed_cost as "--fixed-cost COST"
@@ -47,6 +58,12 @@ fn main() -> u8 {
 
 fn run(command: Command) fails Failure {
   match command {
+    :report(file, options, report) => {
+      recorded = read_trace(file)
+      collector = collector_for(recorded, options)
+      plan = best_plan(recorded, collector)
+      print(add => add(reports.report(recorded, collector, plan, report.rules, report.top)))
+    }
     :schedule(file, options) => {
       recorded = read_trace(file)
       collector = collector_for(recorded, options)

@@ -144,3 +144,57 @@ test "a schedule that makes no sense is refused" with scenarios {
       == refusal(2, "the trace and the schedule can't both be standard input")
   })
 }
+
+test "report compares the rules, and names the location after the death" with scenarios {
+  with_tool(() => {
+    stdout = """
+      Run:   3 points at 3 locations, 115 bytes allocated
+      Heap:  100 bytes (the run needs at least 65)
+      Costs: 1 per surviving byte, 0 per collection
+
+      When to collect            Collections  Forced  Cost  Over best
+      best schedule                        1             5
+      when the heap is full                1       1    45    +800.0%
+      when it's 75% full                   1       0    45    +800.0%
+      when it has grown by 100%            2       1    95  +1,800.0%
+      every 50 bytes                       2       1    95  +1,800.0%
+      every 2 points                       1       0     5         0%
+
+      The best schedule collects at  Visits  Collections
+      done                                1            1
+
+      Worth an explicit collection  Visits  Saves  Cost  Over best
+      done                               1     40     5         0%
+      Each row is for every visit to that one location, on top of collecting when the heap is full.
+
+      """
+    expect run_command("report in --heap 100") == CommandResult { stdout }
+    expect run_command("report in --heap 64") == run_command("schedule in --heap 64")
+  })
+}
+
+test "the advice is for the first rule that's named" with scenarios {
+  with_tool(() => {
+    report = run_command("report in --heap 100 --rule points:2 --rule full").stdout
+    expect not report.contains("75%")
+    expect report.ends_with(
+      "No location is worth an explicit collection, on top of collecting every 2 points.\n"
+    )
+  })
+}
+
+test "the largest saving comes first, and --top says how many are left out" with scenarios {
+  with_tool(() => {
+    input = "alloc 1 40\nalloc 2 10\ndrop 1\npoint good\ndrop 2\npoint better\nalloc 3 40\npoint late\nalloc 4 20"
+    lines = run_command("report - --heap 100 --top 1", input: input).stdout
+      .lines()
+      .map(line => line.words().list().join(" "))
+    expect lines.last_items(3)[..2] == ["better 1 40 0 0%", "and 1 more"]
+  })
+}
+
+test "an empty trace needs no heap and no collection" with scenarios {
+  with_tool(() => {
+    expect run_command("report - --heap 0").stdout.contains("The run fits without any collection.")
+  })
+}

@@ -1,8 +1,134 @@
 // What's printed for people to read.
+import unicode
+import ./advice
 import ./amounts { cost_text }
 import ./collector { Collector, Cost, Overflow }
-import ./planner
+import ./planner { Plan }
+import ./profile { Profile }
 import ./traces { Trace }
+import ./triggers { Rule }
+
+// With no `chosen` rules, it compares the common ones. `top` limits each table of locations.
+pub fn report(recorded: Trace, collector: Collector, plan: Plan, chosen: [Rule], top: Int) -> Text {
+  run = recorded.run
+  rules = if chosen.is_empty() { triggers.common_rules(collector.heap, run) } else { copy chosen }
+  locations = survey(recorded, collector, plan, rules[0])
+  [
+    summary(recorded, collector),
+    comparison(run, collector, plan, rules),
+    where_it_collects(locations, top),
+    recommendations(locations, rules[0], rules[0].simulate(collector, run).total, plan.total, top),
+  ].join("\n")
+}
+
+fn summary(recorded: Trace, collector: Collector) -> Text {
+  run = recorded.run
+  points = run.point_count().with_noun("point")
+  locations = recorded.locations.size.with_noun("location")
+  allocated = run.totals[run.end()].allocated.with_noun("byte")
+  smallest = planner.smallest_heap(run).with_commas()
+  per_byte = cost_text(collector.byte_price)
+  "Run:   {points} at {locations}, {allocated} allocated\n"
+    + "Heap:  {collector.heap.with_noun("byte")} (the run needs at least {smallest})\n"
+    + "Costs: {per_byte} per surviving byte, {cost_text(collector.fixed_price)} per collection\n"
+}
+
+fn comparison(run: Profile, collector: Collector, plan: Plan, rules: [Rule]) -> Text {
+  var rows: List<List<Text>> = [
+    ["When to collect", "Collections", "Forced", "Cost", "Over best"],
+    ["best schedule", plan.schedule.size.with_commas(), "", cost_cell(plan.total)],
+  ]
+  for rule in rules {
+    outcome = rule.simulate(collector, run)
+    rows.push([
+      rule.description(),
+      outcome.schedule.size.with_commas(),
+      outcome.forced.with_commas(),
+      cost_cell(outcome.total),
+      excess_cell(outcome.total, plan.total),
+    ])
+  }
+
+  table_text(rows)
+}
+
+// `collections` counts those of the best schedule.
+data Location { name: Str, saving: Cost, visits: Int = 0, collections: Int = 0 }
+
+fn survey(recorded: Trace, collector: Collector, plan: Plan, rule: Rule) -> List<Location> {
+  var locations = List<Location>()
+  for index, saving in advice.savings(recorded, collector, rule) {
+    locations.push(Location { name: recorded.locations[index], saving })
+  }
+
+  for point in 1..recorded.run.end() { locations[recorded.point(point).location].visits += 1 }
+  for point in plan.schedule { locations[recorded.point(point).location].collections += 1 }
+
+  locations
+}
+
+fn where_it_collects(locations: [Location], top: Int) -> Text {
+  var used = locations.filter(location => location.collections > 0)
+  if used.is_empty() { return "The run fits without any collection.\n" }
+
+  used.sort_by_int(location => -location.collections)
+  var rows: List<List<Text>> = [["The best schedule collects at", "Visits", "Collections"]]
+  for location in used.first_items(top) {
+    rows.push([location.name, location.visits.with_commas(), location.collections.with_commas()])
+  }
+
+  table_text(rows) + left_out(used.size - top)
+}
+
+// `alone` is the rule's cost with no explicit collections.
+fn recommendations(locations: [Location], rule: Rule, alone: Cost, best: Cost, top: Int) -> Text {
+  baseline = "on top of collecting {rule.description()}"
+  var useful = locations.filter(location => location.saving > 0)
+  if useful.is_empty() {
+    return "No location is worth an explicit collection, {baseline}.\n"
+  }
+
+  useful.sort_with((first, second) => first.saving > second.saving)
+  var rows: List<List<Text>> = [
+    ["Worth an explicit collection", "Visits", "Saves", "Cost", "Over best"],
+  ]
+  for location in useful.first_items(top) {
+    rows.push([
+      location.name,
+      location.visits.with_commas(),
+      cost_cell(location.saving),
+      cost_cell(alone - location.saving),
+      excess_cell(alone - location.saving, best),
+    ])
+  }
+
+  table_text(rows)
+    + left_out(useful.size - top)
+    + "Each row is for every visit to that one location, {baseline}.\n"
+}
+
+fn table_text(rows: [List<Text>]) -> Text {
+  unicode.format_table(rows, [:left, :right, :right, :right, :right])
+}
+
+fn left_out(count: Int) -> Text {
+  if count > 0 { "and {count.with_commas()} more\n" } else { "" }
+}
+
+fn cost_cell(cost: Cost) -> Text { cost_text(cost).with_commas() }
+
+// There's no percentage to give if the best schedule is free.
+fn excess_cell(cost: Cost, best: Cost) -> Text {
+  if cost == best { return "0%" }
+  if best == 0 { return "n/a" }
+  percent = 100.0 * F64(cost - best) / F64(best)
+  if percent < 0.1 { "<0.1%" } else { "+{percent.to_fixed(1).with_commas()}%" }
+}
+
+expect excess_cell(0, 0) == "0%"
+expect excess_cell(5, 0) == "n/a"
+expect excess_cell(10_001, 10_000) == "<0.1%"
+expect excess_cell(100, 3) == "+3,233.3%"
 
 pub fn total_text(total: Cost, collections: Int) -> Text {
   "total {cost_text(total)} for {collections.with_noun("collection")}"

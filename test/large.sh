@@ -1,0 +1,64 @@
+#!/bin/sh
+# Runs each command on a million points. Anything quadratic would run far past the time limit.
+set -eu
+
+moments() { timeout 60 "$PROGRAM" "$@"; }
+
+expect_line() {
+  grep -qE -- "$2" "$1" || { echo "expected '$2' in $1, but got: $(tail -n 30 "$1")"; exit 1; }
+}
+
+# Checks the best schedule's total, and that replaying it gives the same.
+expect_total() {
+  moments schedule "$1" --heap "$2" > best
+  expect_line best "^# total $3\$"
+  moments replay "$1" best --heap "$2" > replayed
+  expect_line replayed "^total $3\$"
+}
+
+# 1,000 bytes stay live while 1,000 lists of 99,900 bytes are built and dropped.
+awk 'BEGIN {
+  print "alloc 0 1000"
+  for (list = 0; list < 1000; list++) {
+    for (node = 0; node < 999; node++) {
+      print "alloc", ++id, 100
+      if (node > 0) { print "link", id, 0, id - 1; print "drop", id - 1 }
+      print "point build.c:" node % 50
+    }
+    print "drop", id
+    print "point done.c:1"
+  }
+}' > lists
+
+# Two lists fit in 256K, so it's best to collect after every second one.
+expect_total lists 256K '499000 for 499 collections'
+expect_total lists 64M '1000 for 1 collection'
+moments report lists --heap 256K > report
+expect_line report '^done.c:1 +1,000 +[0-9,]+ +1,000,000 +\+100.4%$'
+moments live lists > live
+expect_line live '^999999.[0-9]+.99901000.100900.build.c:48$'
+
+# Each of 500,000 locations is visited twice, half a run apart, and every object dies at once.
+awk 'BEGIN {
+  print "alloc 0 1"
+  for (i = 0; i < 1000000; i++) { print "alloc 1 8"; print "drop 1"; print "point f.c:" i % 500000 }
+}' > scattered
+
+expect_total scattered 9 '999999 for 999,999 collections'
+moments report scattered --heap 17 > report
+expect_line report '^when the heap is full +499,999 +499,999 +499,999 +0%$'
+expect_line report '^No location is worth'
+
+# One list of a million objects, which all stay live through its head.
+awk 'BEGIN {
+  print "alloc 0 8"
+  for (i = 1; i <= 1000000; i++) {
+    print "alloc", i, 8; print "link", i - 1, 0, i; print "drop", i; print "point grow.c:1"
+  }
+}' > chain
+
+expect_total chain 8000008 '0 for 0 collections'
+code=0
+moments report chain --heap 4000000 2> refusal || code=$?
+[ "$code" = 1 ]
+expect_line refusal 'from point 499999 .* to point 500000 .* needs --heap 8000008$'

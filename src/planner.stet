@@ -61,6 +61,14 @@ pub fn cheapest(collector: Collector, run: Profile) -> Plan fails Overflow {
   Plan { schedule: follow_back(routes), total }
 }
 
+// The simulated collector, which counts the heap's bytes at every position, never overflows on the
+// best schedule, and charges exactly its total.
+pub proof fn replays_exactly(collector: Collector, run: Profile) {
+  claim if cheapest(collector, run) returns plan {
+    collector.replay(run, plan.schedule) == plan.total
+  }
+}
+
 // Returns the size of the smallest heap in which some schedule fits.
 pub fn smallest_heap(run: Profile) -> Int {
   claim every last in 0..run.end() { run.occupied(last, last + 1) <= result }

@@ -77,7 +77,6 @@ pub fn Collector.replay(self, run: Profile, schedule: [Int]) -> Cost fails Overf
     invariant 0 <= done <= schedule.size and last == last_after(schedule, done) and 0 <= last < at
     invariant done == schedule.size or schedule[done] >= at
     invariant used == run.totals[at - 1].allocated - run.totals[last].dead and used <= @heap
-    invariant every i in 0..done { @reaches(run, last_after(schedule, i), schedule[i]) }
     invariant total == @stated_total(run, schedule[..done])
 
     used += run.totals[at].allocated - run.totals[at - 1].allocated

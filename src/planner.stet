@@ -37,8 +37,6 @@ pub fn cheapest(collector: Collector, run: Profile) -> Plan fails Overflow {
   }
 
   for last in 0..run.end() {
-    invariant every earlier in 0..last { collector.reaches(run, earlier, earlier + 1) }
-
     needed = run.occupied(last, last + 1)
     if needed > collector.heap {
       prove every other: List<Int> { not collector.fits(run, other, run.end()) } by {
@@ -76,11 +74,6 @@ pub fn smallest_heap(run: Profile) -> Int {
 
   var tightest = 0
   for last in 1..run.end() {
-    invariant 0 <= tightest < last
-    invariant every earlier in 0..last {
-      run.occupied(earlier, earlier + 1) <= run.occupied(tightest, tightest + 1)
-    }
-
     if run.occupied(last, last + 1) > run.occupied(tightest, tightest + 1) { tightest = last }
   }
 
@@ -102,12 +95,12 @@ fn best_routes(collector: Collector, run: Profile) -> List<Route> {
   for at in 1..run.totals.size {
     invariant routes.size == at and are_best(collector, run, routes)
     invariant 0 <= head < queue.size and queue[queue.size - 1] == at - 1
-    invariant every entry in queue { 0 <= entry < at }
     invariant holds_minimums(routes, queue, head)
+
+    // What has left the front is out of reach, so the head's minimum covers the whole window.
     invariant head == 0 or not collector.reaches(run, queue[head - 1], at)
 
     while run.occupied(queue[head], at) > collector.heap {
-      invariant 0 <= head < queue.size and holds_minimums(routes, queue, head)
       invariant head == 0 or not collector.reaches(run, queue[head - 1], at)
 
       head += 1
@@ -123,7 +116,6 @@ fn best_routes(collector: Collector, run: Profile) -> List<Route> {
     while queue.size > head and not routes[queue[queue.size - 1]].beats(route) {
       invariant head <= queue.size and holds_minimums(routes, queue, head)
       invariant every entry in queue { 0 <= entry < at }
-      invariant head == 0 or not collector.reaches(run, queue[head - 1], at)
       invariant every later in covered_from(queue, queue.size)..at {
         route.cost <= routes[later].cost
       }

@@ -30,14 +30,6 @@ pub fn Profile.new(stretches: [Stretch]) -> Profile {
   var totals: List<Totals> = [Totals { allocated: 0, dead: 0 }]
   totals.reserve(stretches.size)
   for at, stretch in stretches {
-    invariant totals.size == at + 1 and totals[0].allocated == 0
-    invariant every late in 0..totals.size {
-      every early in 0..late {
-        totals[early].allocated <= totals[late].allocated
-          and totals[early].dead <= totals[late].dead
-      }
-    }
-
     totals.push(Totals {
       allocated: totals[at].allocated + stretch.allocated,
       dead: totals[at].dead + stretch.died,

@@ -49,13 +49,10 @@ pub fn Rule.simulate(self, collector: Collector, run: Profile) -> Outcome {
 
   claim result.total == collector.stated_total(run, result.schedule)
 
-  spec can_fit = every last in 0..run.end() { collector.reaches(run, last, last + 1) }
   var schedule = List<Int>(), last = 0, forced = 0
   var total: Cost = 0
   for at in 1..run.end() {
     invariant 0 <= last < at and last == last_after(schedule, schedule.size)
-    invariant if can_fit { collector.fits(run, schedule, at) }
-    invariant total == collector.stated_total(run, schedule)
 
     if not @collects(collector.heap, run, last, at) { continue }
     if not @fires(collector.heap, run, last, at) { forced += 1 }

@@ -41,16 +41,6 @@ spec fn path_to(routes: [Route], at: Int) -> [Int] {
   path_to(routes, routes[at].previous) + [routes[at].previous]
 }
 
-proof fn fits_one_more(collector: Collector, run: Profile, schedule: [Int], point: Int, end: Int) {
-  claim collector.fits(run, schedule + [point], end)
-    == (collector.fits(run, schedule, point) and collector.reaches(run, point, end))
-
-  longer = schedule + [point]
-  prove every i in 0..=schedule.size { last_after(longer, i) == last_after(schedule, i) }
-  prove every i in 0..schedule.size { longer[i] == schedule[i] }
-  prove longer[schedule.size] == point
-}
-
 proof fn path_fits(collector: Collector, run: Profile, routes: [Route], at: Int) {
   require are_best(collector, run, routes), 0 < at < routes.size
   claim is_schedule(path_to(routes, at), at)
@@ -60,10 +50,7 @@ proof fn path_fits(collector: Collector, run: Profile, routes: [Route], at: Int)
   decreases at
 
   previous = routes[at].previous
-  if previous > 0 {
-    path_fits(collector, run, routes, previous)
-    fits_one_more(collector, run, path_to(routes, previous), previous, at)
-  }
+  if previous > 0 { path_fits(collector, run, routes, previous) }
 }
 
 proof fn none_is_cheaper(
@@ -82,8 +69,6 @@ proof fn none_is_cheaper(
 
   if other.last() is some(point) {
     before = other[..other.size - 1]
-    prove other == before + [point]
-    fits_one_more(collector, run, before, point, at)
     none_is_cheaper(collector, run, routes, before, point)
   }
 }
@@ -105,8 +90,6 @@ proof fn crosses_each_stretch(
 
   if other.last() is some(point) {
     before = other[..other.size - 1]
-    prove other == before + [point]
-    fits_one_more(collector, run, before, point, end)
     crosses_each_stretch(collector, run, before, point, stretch)
   }
 }

@@ -14,3 +14,11 @@
 5. The live bytes at a point are those of the objects that my program could still reach there.
 6. An explicit collection at a location that's recommended saves exactly what I was told.
 7. A million points take seconds at most, whatever the heap size or the number of locations.
+
+## Other rules
+- A heap may be exactly full. Nothing is collected or charged at the end of the run.
+- A trace that allocates 2^63 bytes or more is refused. So are costs at which collecting at every point, and at the start and the end, would total 2^127 millionths or more.
+- The default `bytes` rule fires every half a heap, and the default `points` rule about as often.
+- Locations that tie are listed in the order of their first visit.
+- "Over best" is `n/a` if the best schedule is free and the other isn't.
+- A location's control characters, tabs included, are printed as U+FFFD.

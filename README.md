@@ -41,7 +41,7 @@ Finds the cheapest garbage collection schedule for a recorded run, shows how far
     $ tmp/moments schedule examples/indexer.trace --heap 32K
     moments: no schedule fits: the stretch from point 6 (parse.c:88, trace line 30) to point 7 (parse.c:88, trace line 34) needs 35,500 bytes, and the heap has 32,768. The whole run needs --heap 35800
 
-A file may be `-` for standard input. The exit code is 1 if the heap overflows, and 2 for bad input.
+A file may be `-` for standard input. The exit code is 1 if the heap overflows, 2 for bad input, and 3 if output was lost.
 
 ## Traces
 A trace is text, with one event on each line. Blank lines, and those that start with `#`, are skipped. Numbers are decimal, or hex after `0x`.

@@ -1,5 +1,6 @@
 // Reads a trace, a line at a time. README.md describes the format.
 import printf
+import ./columns { Column }
 import ./lifetimes { Event, Misuse, Tracker }
 import ./profile { ByteCount, Profile }
 
@@ -9,10 +10,14 @@ pub data Point { line: Int, location: Int }
 pub type Trace {
   pub readonly run: Profile,
   pub readonly locations: List<Text>,
-  points: List<Point>,
+  // These two have an entry for each point.
+  pub readonly lines: Column,
+  pub readonly visited: Column,
 }
 
-pub fn Trace.point(self, number: Int) -> Point { @points[number - 1] }
+pub fn Trace.point(self, number: Int) -> Point {
+  Point { line: @lines.at(number - 1), location: @visited.at(number - 1) }
+}
 
 pub fn Trace.location_of(self, number: Int) -> Str { @locations[@point(number).location] }
 
@@ -21,7 +26,8 @@ pub data BadLine { line: Int, problem: Text }
 pub type Parser {
   tracker: Tracker,
   locations: Set<Text> = Set(),
-  points: List<Point> = [],
+  lines: Column = Column(),
+  visited: Column = Column(),
   line: Int = 0,
 }
 
@@ -42,9 +48,9 @@ pub fn Parser.add_line(edit self, line: [u8]) fails BadLine {
 }
 
 pub fn Parser.finish(take self) -> Trace {
-  Parser { tracker, locations, points, .. } = take self
+  Parser { tracker, locations, lines, visited, .. } = take self
   printable = locations.map(name => printf.replace_control_chars(name))
-  Trace { run: tracker.finish(), locations: printable, points }
+  Trace { run: tracker.finish(), locations: printable, lines, visited }
 }
 
 fn Parser.add_point(edit self, name: [u8]) fails BadLine {
@@ -57,7 +63,8 @@ fn Parser.add_point(edit self, name: [u8]) fails BadLine {
     @locations.size - 1
   }
 
-  @points.push(Point { line: @line, location })
+  @lines.extend([@line])
+  @visited.extend([location])
   @tracker.pass_point()
 }
 

@@ -19,7 +19,10 @@ test "it reads each kind of line" {
   parsed = trace_of(every_kind)
   expect parsed.run == run_of([(132, 0), (0, 32), (0, 0), (0, 0)])
   expect parsed.locations == ["main.c:1 in main", "list.c:9"]
-  expect parsed.points.map(point => (point.line, point.location)) == [(7, 0), (10, 1), (12, 0)]
+  expect List
+      .filled_by(parsed.lines.size(), index => parsed.point(index + 1))
+      .map(point => (point.line, point.location))
+    == [(7, 0), (10, 1), (12, 0)]
 }
 
 test "an empty trace is a run with no points" { expect trace_of("").run == run_of([(0, 0)]) }

@@ -12,7 +12,7 @@ import ./triggers { Rule }
 // Returns, for each of the trace's locations, how much less the run costs under `rule` if it also
 // collects on every visit there. That's negative if it costs more.
 pub fn savings(recorded: Trace, collector: Collector, rule: Rule) -> List<Cost> {
-  run = recorded.run
+  run = recorded.run.profile()
   var next = List.filled_by(run.end(), last => next_collection(rule, collector.heap, run, last))
 
   // The cost of collecting at a point, and of all the rule's collections after that.

@@ -27,15 +27,16 @@ fn random_trace(seed: u64) -> Trace {
 
 // Runs the program again with the explicit collection in it.
 fn total_with(recorded: Trace, collector: Collector, rule: Rule, location: Int) -> Cost {
+  run = recorded.run.profile()
   var schedule = List<Int>()
   for point in 1..recorded.run.end() {
     is_explicit = recorded.point(point).location == location
-    if is_explicit or rule.collects(collector.heap, recorded.run, schedule.last() else 0, point) {
+    if is_explicit or rule.collects(collector.heap, run, schedule.last() else 0, point) {
       schedule.push(point)
     }
   }
 
-  collector.replay(recorded.run, schedule)
+  collector.replay(run, schedule)
 }
 
 test "each saving is what running it again gives" (
@@ -45,10 +46,10 @@ test "each saving is what running it again gives" (
   fixed_price: Small,
 ) {
   recorded = random_trace(seed)
-  heap = planner.smallest_heap(recorded.run) + spare
+  heap = planner.smallest_heap(recorded.run.profile()) + spare
   collector = Collector { heap, byte_price: 3, fixed_price }
   for rule in triggers.common_rules(heap, recorded.run) + [any_rule] {
-    alone = rule.simulate(collector, recorded.run).total
+    alone = rule.simulate(collector, recorded.run.profile()).total
     for location, saving in savings(recorded, collector, rule) {
       expect saving == alone - total_with(recorded, collector, rule, location)
     }

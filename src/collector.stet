@@ -50,7 +50,11 @@ pub fn Collector.cost_at(self, run: Profile, point: Int) -> Cost {
   claim result == @stated_cost(run, point)
   claim result >= 0
 
-  i128(@byte_price) * run.live(point) + @fixed_price
+  @cost_of(run.live(point))
+}
+
+pub fn Collector.cost_of(self, survivors: ByteCount) -> Cost {
+  i128(@byte_price) * survivors + @fixed_price
 }
 
 // Whether a Cost can hold the total for collecting at every position, and so for any schedule.

@@ -5,7 +5,9 @@
 // Merlin algorithm (Hertz and others, 2002). Each object is stamped whenever it's used or loses a
 // reference. An object's pointers can't change once it's dead, so it lives until the latest stamp
 // of any object that reaches it when the run is over.
-import ./profile { ByteCount, Profile, Stretch }
+import ./columns { Column }
+import ./profile { ByteCount, Stretch }
+import ./timeline { Death, Timeline }
 
 // The name that a trace gives an object, such as its address.
 pub type Id = u64
@@ -84,7 +86,7 @@ fn Tracker.touch(edit self, id: Id) -> Int fails Misuse {
 }
 
 // Ends the run.
-pub fn Tracker.finish(take self) -> Profile {
+pub fn Tracker.finish(take self) -> Timeline {
   end = @stretches.size
   for edit object in @objects {
     if object.holds > 0 { object.stamp = end }
@@ -95,7 +97,16 @@ pub fn Tracker.finish(take self) -> Profile {
     if object.stamp < end { @stretches[object.stamp].died += object.bytes }
   }
 
-  Profile(@stretches)
+  var allocated = Column(), total = 0
+  allocated.extend([0])
+  var deaths = List<Death>()
+  for index, stretch in @stretches {
+    total += stretch.allocated
+    allocated.extend([total])
+    if stretch.died > 0 { deaths.push(Death { stretch: index, bytes: stretch.died }) }
+  }
+
+  Timeline(allocated, deaths)
 }
 
 // Gives each object the latest stamp of any that reaches it. Going from the latest stamp to the

@@ -8,6 +8,7 @@ import ./listings
 import ./planner { Plan }
 import ./reports
 import ./schedules
+import ./thinning
 import ./traces { BadLine, Trace }
 import ./triggers { Positive, Rule }
 
@@ -88,7 +89,7 @@ fn replay(file: cli.FileOrDash, schedule_file: cli.FileOrDash, options: Collecto
   collector = collector_for(recorded, options)
   var parser = schedules.Parser(recorded.run.end())
   read_lines(schedule_file, line => parser.add_line(line))
-  total = collector.replay(recorded.run, parser.schedule) catch overflow {
+  total = thinning.replay(collector, recorded.run, parser.schedule) catch overflow {
     fail :overflow(reports.overflowed(recorded, collector, overflow))
   }
 
@@ -102,7 +103,7 @@ fn collector_for(recorded: Trace, options: CollectorOptions) -> Collector fails 
     fixed_price: options.fixed_cost.units,
   }
 
-  if not collector.can_total(recorded.run) {
+  if not thinning.can_total(collector, recorded.run) {
     fail :bad_input("the costs are too large to add up exactly, so give them in a larger unit")
   }
 
@@ -110,7 +111,7 @@ fn collector_for(recorded: Trace, options: CollectorOptions) -> Collector fails 
 }
 
 fn best_plan(recorded: Trace, collector: Collector) -> Plan fails Failure {
-  planner.cheapest(collector, recorded.run) catch stretch {
+  thinning.cheapest(collector, recorded.run) catch stretch {
     fail :overflow(reports.nothing_fits(recorded, collector, stretch))
   }
 }

@@ -4,7 +4,8 @@ import ./advice
 import ./amounts { cost_text }
 import ./collector { Collector, Cost, Overflow }
 import ./planner { Plan }
-import ./profile { Profile }
+import ./thinning
+import ./timeline { Timeline }
 import ./traces { Trace }
 import ./triggers { Rule }
 
@@ -17,7 +18,13 @@ pub fn report(recorded: Trace, collector: Collector, plan: Plan, chosen: [Rule],
     summary(recorded, collector),
     comparison(run, collector, plan, rules),
     where_it_collects(locations, top),
-    recommendations(locations, rules[0], rules[0].simulate(collector, run).total, plan.total, top),
+    recommendations(
+      locations,
+      rules[0],
+      rules[0].simulate(collector, run.profile()).total,
+      plan.total,
+      top,
+    ),
   ].join("\n")
 }
 
@@ -25,21 +32,21 @@ fn summary(recorded: Trace, collector: Collector) -> Text {
   run = recorded.run
   points = run.point_count().with_noun("point")
   locations = recorded.locations.size.with_noun("location")
-  allocated = run.totals[run.end()].allocated.with_noun("byte")
-  smallest = planner.smallest_heap(run).with_commas()
+  allocated = run.total_allocated().with_noun("byte")
+  smallest = thinning.smallest_heap(run).with_commas()
   per_byte = cost_text(collector.byte_price)
   "Run:   {points} at {locations}, {allocated} allocated\n"
     + "Heap:  {collector.heap.with_noun("byte")} (the run needs at least {smallest})\n"
     + "Costs: {per_byte} per surviving byte, {cost_text(collector.fixed_price)} per collection\n"
 }
 
-fn comparison(run: Profile, collector: Collector, plan: Plan, rules: [Rule]) -> Text {
+fn comparison(run: Timeline, collector: Collector, plan: Plan, rules: [Rule]) -> Text {
   var rows: List<List<Text>> = [
     ["When to collect", "Collections", "Forced", "Cost", "Over best"],
     ["best schedule", plan.schedule.size.with_commas(), "", cost_cell(plan.total)],
   ]
   for rule in rules {
-    outcome = rule.simulate(collector, run)
+    outcome = rule.simulate(collector, run.profile())
     rows.push([
       rule.description(),
       outcome.schedule.size.with_commas(),
@@ -140,7 +147,7 @@ pub fn overflowed(recorded: Trace, collector: Collector, overflow: Overflow) -> 
 
 pub fn nothing_fits(recorded: Trace, collector: Collector, stretch: Overflow) -> Text {
   "no schedule fits: {overflow_text(recorded, collector, stretch)}. "
-    + "The whole run needs --heap {planner.smallest_heap(recorded.run)}"
+    + "The whole run needs --heap {thinning.smallest_heap(recorded.run)}"
 }
 
 fn overflow_text(recorded: Trace, collector: Collector, overflow: Overflow) -> Text {

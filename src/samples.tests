@@ -32,16 +32,19 @@ pub fn trace_of(text: [u8]) -> Trace {
   parser.finish()
 }
 
-// A longer run, in which most of what's live dies now and then.
+// A longer run, in which most of what's live dies now and then. Some stretches allocate nothing,
+// and in many nothing dies, so that points tie.
 pub fn random_run(seed: u64, point_count: Int) -> Profile {
   var rng = random.new(seed), stretches = List<(Int, Int)>(), live = 0
   for _ in 0..=point_count {
-    allocated = rng.below(10)
+    allocated = if rng.below(4) == 0 { 0 } else { rng.below(10) }
     live += allocated
     died = if rng.below(6) == 0 {
       live - rng.below(live / 4 + 1)
-    } else {
+    } else if rng.below(2) == 0 {
       rng.below(allocated / 2 + 1)
+    } else {
+      0
     }
 
     live -= died

@@ -2,13 +2,14 @@
 import printf
 import ./columns { Column }
 import ./lifetimes { Event, Misuse, Tracker }
-import ./profile { ByteCount, Profile }
+import ./profile { ByteCount }
+import ./timeline { Timeline }
 
 // `location` is an index of the trace's `locations`.
 pub data Point { line: Int, location: Int }
 
 pub type Trace {
-  pub readonly run: Profile,
+  pub readonly run: Timeline,
   pub readonly locations: List<Text>,
   // These two have an entry for each point.
   pub readonly lines: Column,

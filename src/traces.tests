@@ -17,7 +17,7 @@ const every_kind = """
 
 test "it reads each kind of line" {
   parsed = trace_of(every_kind)
-  expect parsed.run == run_of([(132, 0), (0, 32), (0, 0), (0, 0)])
+  expect parsed.run.profile() == run_of([(132, 0), (0, 32), (0, 0), (0, 0)])
   expect parsed.locations == ["main.c:1 in main", "list.c:9"]
   expect List
       .filled_by(parsed.lines.size(), index => parsed.point(index + 1))
@@ -25,7 +25,9 @@ test "it reads each kind of line" {
     == [(7, 0), (10, 1), (12, 0)]
 }
 
-test "an empty trace is a run with no points" { expect trace_of("").run == run_of([(0, 0)]) }
+test "an empty trace is a run with no points" {
+  expect trace_of("").run.profile() == run_of([(0, 0)])
+}
 
 fn problem_in(text: [u8]) -> Text {
   _ = trace_of(text) catch bad { return "{bad.line}: {bad.problem}" }

@@ -2,6 +2,7 @@
 import ./amounts
 import ./collector { Collector, Cost, last_after }
 import ./profile { Profile }
+import ./timeline { Timeline }
 
 pub type Positive = Int where it >= 1
 pub type Percent = Int where 1 <= it <= 100
@@ -65,9 +66,9 @@ pub fn Rule.simulate(self, collector: Collector, run: Profile) -> Outcome {
 }
 
 // One rule of each kind. The two periodic ones fire about once for each half a heap allocated.
-pub fn common_rules(heap: Int, run: Profile) -> List<Rule> {
+pub fn common_rules(heap: Int, run: Timeline) -> List<Rule> {
   bytes = max(heap / 2, 1)
-  periods = max(run.totals[run.end()].allocated.ceil_div(bytes), 1)
+  periods = max(run.total_allocated().ceil_div(bytes), 1)
   [:full, :occupancy(75), :growth(100), :bytes(bytes), :points(run.end().ceil_div(periods))]
 }
 

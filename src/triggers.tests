@@ -25,9 +25,9 @@ test "the growth rule waits for a sixteenth of the heap" {
 }
 
 test "the common rules suit the heap and the run, even an empty one" {
-  expect "{common_rules(2048, run_of(List.filled(100, (128, 0))))}"
+  expect "{common_rules(2048, Timeline.of(run_of(List.filled(100, (128, 0)))))}"
     == "[full, occupancy:75, growth:100, bytes:1K, points:8]"
-  expect common_rules(0, run_of([(0, 0)])).size == 5
+  expect common_rules(0, Timeline.of(run_of([(0, 0)]))).size == 5
 }
 
 test "no rule overflows or beats the best schedule" (

@@ -1,0 +1,33 @@
+// The commands work on a Timeline, and the rules are proved of a Profile. These claims tie the two
+// together: whatever the run, packing it into a timeline and taking the quick way changes no
+// answer.
+import ./collector { Collector, Cost, Overflow, is_schedule }
+import ./planner { Plan }
+import ./profile { Profile }
+import ./thinning
+import ./timeline { Timeline }
+
+pub fn cheapest(collector: Collector, run: Profile) -> Plan fails Overflow {
+  tested claim same as planner.cheapest
+
+  thinning.cheapest(collector, Timeline.of(run))
+}
+
+pub fn replay(collector: Collector, run: Profile, schedule: [Int]) -> Cost fails Overflow {
+  proved require is_schedule(schedule, run.end())
+  tested claim same as Collector.replay
+
+  thinning.replay(collector, Timeline.of(run), schedule)
+}
+
+pub fn smallest_heap(run: Profile) -> Int {
+  tested claim same as planner.smallest_heap
+
+  thinning.smallest_heap(Timeline.of(run))
+}
+
+pub fn can_total(collector: Collector, run: Profile) -> Bool {
+  tested claim same as Collector.can_total
+
+  thinning.can_total(collector, Timeline.of(run))
+}

@@ -1,0 +1,69 @@
+// Plans and prices a long run by looking at only the points that can matter. agreement.stet
+// claims that this changes no answer.
+import ./collector { Collector, Cost, Overflow }
+import ./planner { Plan }
+import ./timeline { Timeline }
+
+pub fn cheapest(collector: Collector, run: Timeline) -> Plan fails Overflow {
+  points = candidates(collector, run)
+  plan = planner.cheapest(collector, run.profile_at(points)) catch thinned {
+    // Nothing dies on the way there, so the stretch that ends there is too much by itself.
+    overflow = overflow_after(collector, run, position_of(points, thinned.last))
+    fail Overflow { ..overflow, last: overflow.at - 1 }
+  }
+
+  Plan { schedule: plan.schedule.map(number => position_of(points, number)), total: plan.total }
+}
+
+// Collecting anywhere in an era frees the same bytes, so it's best done before any more are
+// allocated. Of the points that tie, the planner takes the last, so that's the one to keep.
+fn candidates(collector: Collector, run: Timeline) -> List<Int> {
+  if collector.byte_price == 0 { return run.every_point() }  // All of an era's points tie.
+
+  var points = List<Int>()
+  for era in 1..run.eras.size {
+    var point = run.eras[era].first
+    if point == run.end() { break }
+    allocated = run.allocated.at(point)
+    while point + 1 < run.era_end(era) and run.allocated.at(point + 1) == allocated { point += 1 }
+    points.push(point)
+  }
+
+  points
+}
+
+pub fn replay(collector: Collector, run: Timeline, schedule: [Int]) -> Cost fails Overflow {
+  thinned_run = run.profile_at(schedule)
+  every_point = List.filled_by(thinned_run.point_count(), index => index + 1)
+  collector.replay(thinned_run, every_point) catch thinned {
+    fail overflow_after(collector, run, position_of(schedule, thinned.last))
+  }
+}
+
+// The position in the whole run of one in the run that has only these points.
+fn position_of(points: [Int], thinned: Int) -> Int {
+  if thinned == 0 { 0 } else { points[thinned - 1] }
+}
+
+// Where the heap overflows if there's no collection after the one at `last`.
+fn overflow_after(collector: Collector, run: Timeline, last: Int) -> Overflow {
+  dead = run.dead(last)
+  at = run.first_reaching(last, i128(dead) + collector.heap + 1)
+  Overflow { last, at, needed: run.allocated.at(at) - dead }
+}
+
+// An era's last stretch needs the most.
+pub fn smallest_heap(run: Timeline) -> Int {
+  var most = 0
+  for index, era in run.eras {
+    most = max(most, run.allocated.at(run.era_end(index)) - era.dead)
+  }
+
+  most
+}
+
+// Costs are rarely so large that they have to be added up to tell.
+pub fn can_total(collector: Collector, run: Timeline) -> Bool {
+  collector.cost_of(run.total_allocated()) <= Cost.max_value() / (run.end() + 1)
+    or collector.can_total(run.profile())
+}

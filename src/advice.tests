@@ -3,6 +3,11 @@ import ./planner
 import ./samples { Small, trace_of }
 import ./triggers
 
+fn savings(recorded: Trace, collector: Collector, rule: Rule) -> List<Cost> {
+  alone = rule.simulate(collector, recorded.run).total
+  effects(recorded, collector, rule, alone).map(effect => effect.saving)
+}
+
 test "collecting after a death saves, and collecting before it wastes" {
   recorded =
     trace_of("alloc 1 50\npoint before\ndrop 1\npoint after\nalloc 2 40\npoint late\nalloc 3 20")
@@ -10,16 +15,16 @@ test "collecting after a death saves, and collecting before it wastes" {
 }
 
 // Some locations are visited far more often than others.
-fn random_trace(seed: u64) -> Trace {
+fn random_trace(seed: u64, point_count: Int, most_locations: Int) -> Trace {
   var rng = random.new(seed), text = "", held = List<Int>()
-  for id in 0..120 {
+  for id in 0..point_count {
     text.add("alloc {id} {rng.below(10)}\n")
     held.push(id)
     if rng.below(4) == 0 {
       for dropped in held.split_off(rng.below(held.size)) { text.add("drop {dropped}\n") }
     }
 
-    text.add("point place{rng.below(1 + rng.below(12))}\n")
+    text.add("point place{rng.below(1 + rng.below(most_locations))}\n")
   }
 
   trace_of(text)
@@ -45,13 +50,21 @@ test "each saving is what running it again gives" (
   spare: u8,
   fixed_price: Small,
 ) {
-  recorded = random_trace(seed)
+  // With few locations, the run is surveyed in several parts.
+  (point_count, most_locations) = each((120, 12), (300, 3))
+  recorded = random_trace(seed, point_count, most_locations)
   heap = planner.smallest_heap(recorded.run.profile()) + spare
   collector = Collector { heap, byte_price: 3, fixed_price }
   for rule in triggers.common_rules(heap, recorded.run) + [any_rule] {
-    alone = rule.simulate(collector, recorded.run.profile()).total
+    alone = rule.plain_simulate(collector, recorded.run.profile()).total
     for location, saving in savings(recorded, collector, rule) {
       expect saving == alone - total_with(recorded, collector, rule, location)
     }
   }
+}
+
+test "every visit is counted" {
+  recorded = trace_of("point a\npoint b\npoint a\n".repeat(1000))
+  counted = effects(recorded, Collector { heap: 0, byte_price: 1, fixed_price: 1 }, :full, 0)
+  expect counted == [Effect { visits: 2000, saving: -2000 }, Effect { visits: 1000, saving: -1000 }]
 }

@@ -6,6 +6,7 @@ import ./planner { Plan }
 import ./profile { Profile }
 import ./thinning
 import ./timeline { Timeline }
+import ./triggers { Outcome, Rule }
 
 pub fn cheapest(collector: Collector, run: Profile) -> Plan fails Overflow {
   tested claim same as planner.cheapest
@@ -30,4 +31,10 @@ pub fn can_total(collector: Collector, run: Profile) -> Bool {
   tested claim same as Collector.can_total
 
   thinning.can_total(collector, Timeline.of(run))
+}
+
+pub fn simulate(rule: Rule, collector: Collector, run: Profile) -> Outcome {
+  tested claim same as Rule.plain_simulate
+
+  rule.simulate(collector, Timeline.of(run))
 }

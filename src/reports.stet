@@ -1,30 +1,25 @@
 // What's printed for people to read.
 import unicode
-import ./advice
+import ./advice { Effect }
 import ./amounts { cost_text }
 import ./collector { Collector, Cost, Overflow }
 import ./planner { Plan }
 import ./thinning
-import ./timeline { Timeline }
 import ./traces { Trace }
-import ./triggers { Rule }
+import ./triggers { Outcome, Rule }
 
 // With no `chosen` rules, it compares the common ones. `top` limits each table of locations.
 pub fn report(recorded: Trace, collector: Collector, plan: Plan, chosen: [Rule], top: Int) -> Text {
   run = recorded.run
   rules = if chosen.is_empty() { triggers.common_rules(collector.heap, run) } else { copy chosen }
-  locations = survey(recorded, collector, plan, rules[0])
+  outcomes = rules.map(rule => rule.simulate(collector, run))
+  alone = outcomes[0].total
+  locations = survey(recorded, plan, advice.effects(recorded, collector, rules[0], alone))
   [
     summary(recorded, collector),
-    comparison(run, collector, plan, rules),
+    comparison(plan, rules, outcomes),
     where_it_collects(locations, top),
-    recommendations(
-      locations,
-      rules[0],
-      rules[0].simulate(collector, run.profile()).total,
-      plan.total,
-      top,
-    ),
+    recommendations(locations, rules[0], alone, plan.total, top),
   ].join("\n")
 }
 
@@ -40,15 +35,14 @@ fn summary(recorded: Trace, collector: Collector) -> Text {
     + "Costs: {per_byte} per surviving byte, {cost_text(collector.fixed_price)} per collection\n"
 }
 
-fn comparison(run: Timeline, collector: Collector, plan: Plan, rules: [Rule]) -> Text {
+fn comparison(plan: Plan, rules: [Rule], outcomes: [Outcome]) -> Text {
   var rows: List<List<Text>> = [
     ["When to collect", "Collections", "Forced", "Cost", "Over best"],
     ["best schedule", plan.schedule.size.with_commas(), "", cost_cell(plan.total)],
   ]
-  for rule in rules {
-    outcome = rule.simulate(collector, run.profile())
+  for index, outcome in outcomes {
     rows.push([
-      rule.description(),
+      rules[index].description(),
       outcome.schedule.size.with_commas(),
       outcome.forced.with_commas(),
       cost_cell(outcome.total),
@@ -60,15 +54,18 @@ fn comparison(run: Timeline, collector: Collector, plan: Plan, rules: [Rule]) ->
 }
 
 // `collections` counts those of the best schedule.
-data Location { name: Str, saving: Cost, visits: Int = 0, collections: Int = 0 }
+data Location { name: Str, saving: Cost, visits: Int, collections: Int = 0 }
 
-fn survey(recorded: Trace, collector: Collector, plan: Plan, rule: Rule) -> List<Location> {
+fn survey(recorded: Trace, plan: Plan, effects: [Effect]) -> List<Location> {
   var locations = List<Location>()
-  for index, saving in advice.savings(recorded, collector, rule) {
-    locations.push(Location { name: recorded.locations[index], saving })
+  for index, effect in effects {
+    locations.push(Location {
+      name: recorded.locations[index],
+      saving: effect.saving,
+      visits: effect.visits,
+    })
   }
 
-  for point in 1..recorded.run.end() { locations[recorded.point(point).location].visits += 1 }
   for point in plan.schedule { locations[recorded.point(point).location].collections += 1 }
 
   locations

@@ -18,8 +18,8 @@ pub type Rule =
 // live. Here that's the heap divided by this.
 const growth_floor_divisor = 16
 
-// Whether the rule asks for a collection at `at`, if the last one was at `last`. The advice module
-// relies on two things: nothing before `last` matters, and a rule that fires keeps firing.
+// Whether the rule asks for a collection at `at`, if the last one was at `last`. `simulate` and the
+// advice rely on two things: nothing before `last` matters, and a rule that fires keeps firing.
 fn Rule.fires(self, heap: Int, run: Profile, last: Int, at: Int) -> Bool {
   occupied = run.occupied(last, at)
   allocated = occupied - run.live(last)
@@ -42,7 +42,8 @@ pub fn Rule.collects(self, heap: Int, run: Profile, last: Int, at: Int) -> Bool 
 // `forced` counts the collections that the rule didn't ask for.
 pub data Outcome { schedule: List<Int> = [], forced: Int = 0, total: Cost = 0 }
 
-pub fn Rule.simulate(self, collector: Collector, run: Profile) -> Outcome {
+// Asks the rule at every point. `simulate` does the same more quickly.
+pub fn Rule.plain_simulate(self, collector: Collector, run: Profile) -> Outcome {
   // No rule overflows the heap, unless every schedule does.
   claim if every last in 0..run.end() { collector.reaches(run, last, last + 1) } {
     collector.fits(run, result.schedule, run.end())
@@ -63,6 +64,69 @@ pub fn Rule.simulate(self, collector: Collector, run: Profile) -> Outcome {
   }
 
   Outcome { schedule, forced, total }
+}
+
+// Goes straight from each collection to the next.
+pub fn Rule.simulate(self, collector: Collector, run: Timeline) -> Outcome {
+  var outcome = Outcome {}, next = @next_collection(collector.heap, run, 0)
+  while next.at < run.end() {
+    outcome.schedule.push(next.at)
+    outcome.forced += Int(next.is_forced)
+    outcome.total += collector.cost_of(run.live(next.at))
+    next = @next_collection(collector.heap, run, next.at)
+  }
+
+  outcome
+}
+
+pub data Collection { at: Int, is_forced: Bool }
+
+// Returns the collection after the one at `last`. If there's none, it's at the end of the run.
+pub fn Rule.next_collection(self, heap: Int, run: Timeline, last: Int) -> Collection {
+  dead = run.dead(last)
+  asked = if @threshold(heap, run.allocated.at(last), dead) is some(total) {
+    run.first_reaching(last, total)
+  } else {
+    @quiet_until(last)
+  }
+
+  overflow = run.first_reaching(last + 1, i128(dead) + heap + 1)
+  Collection { at: min(asked, overflow - 1), is_forced: asked >= overflow }
+}
+
+// For a rule that goes by bytes, returns the total allocated at which it fires. The arguments are
+// the totals at the last collection.
+inline fn Rule.threshold(self, heap: Int, allocated: Int, dead: Int) -> i128? {
+  match self {
+    :full | :points(_) => none
+    :occupancy(percent) => percent_of(heap, percent) + dead
+    :growth(percent) => max(
+      max(percent_of(allocated - dead, percent), 1) + allocated,
+      i128(dead) + heap / growth_floor_divisor,
+    )
+    :bytes(bytes) => i128(allocated) + bytes
+  }
+}
+
+// Rounds up.
+inline fn percent_of(bytes: Int, percent: Int) -> i128 {
+  // Dividing an Int is much faster.
+  if bytes.checked_mul(percent) is some(product) { return product.ceil_div(100) }
+  (i128(bytes) * percent + 99) / 100
+}
+
+// The most that can have been allocated with no collection yet, after one at these totals. It stops
+// at the most that any run allocates.
+pub inline fn Rule.quiet_bytes(self, heap: Int, allocated: Int, dead: Int) -> Int {
+  full = dead.saturating_add(heap)
+  threshold = @threshold(heap, allocated, dead) else return full
+  Int(min(threshold - 1, i128(full)))
+}
+
+// For a rule that goes by points, returns where it fires after a collection at `last`. For any
+// other, that's past the end of every run.
+pub inline fn Rule.quiet_until(self, last: Int) -> Int {
+  if self is :points(points) { last.saturating_add(points) } else { Int.max_value() }
 }
 
 // One rule of each kind. The two periodic ones fire about once for each half a heap allocated.

@@ -15,12 +15,12 @@ test "each rule collects where it should" {
     (:points(5), Outcome { schedule: [5, 9], forced: 1, total: 80 }),
   ]
   for (rule, outcome) in cases {
-    expect rule.simulate(collector, run_of(stretches)) == outcome
+    expect rule.simulate(collector, Timeline.of(run_of(stretches))) == outcome
   }
 }
 
 test "the growth rule waits for a sixteenth of the heap" {
-  run = run_of(List.filled(7, (10, 10)))
+  run = Timeline.of(run_of(List.filled(7, (10, 10))))
   expect Rule.growth(100).simulate(Collector { heap: 480, byte_price: 1 }, run).schedule == [3, 6]
 }
 
@@ -38,9 +38,21 @@ test "no rule overflows or beats the best schedule" (
 ) {
   run = random_run(seed, 100)
   collector = Collector { heap: planner.smallest_heap(run) + spare, byte_price: 2, fixed_price }
-  outcome = rule.simulate(collector, run)
+  outcome = rule.simulate(collector, Timeline.of(run))
   expect collector.replay(run, outcome.schedule) == outcome.total
   expect outcome.total >= planner.cheapest(collector, run).total
+}
+
+test "going from one collection to the next gives what asking at every point does" (
+  any_rule: Rule,
+  seed: u64,
+  heap: u8,
+) {
+  run = random_run(seed, 100)
+  collector = Collector { heap, byte_price: 2, fixed_price: 1 }
+  for rule in common_rules(heap, Timeline.of(run)) + [any_rule] {
+    expect rule.simulate(collector, Timeline.of(run)) == rule.plain_simulate(collector, run)
+  }
 }
 
 test "a printed rule reads back" (rule: Rule) { expect Rule.read("{rule}") == rule }

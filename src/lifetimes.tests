@@ -1,14 +1,23 @@
 import random
+import ./plain_lifetimes { Event, Id }
+import ./samples { trace_of }
+import ./traces { BadLine }
+
+fn line_of(event: Event?) -> Text {
+  match event {
+    some(:alloc(id, bytes)) => "alloc {id} {bytes}\n"
+    some(:hold(id)) => "hold {id}\n"
+    some(:drop(id)) => "drop {id}\n"
+    some(:link(source, field, some(target))) => "link {source} {field} {target}\n"
+    some(:link(source, field, none)) => "link {source} {field} -\n"
+    none => "point here\n"
+  }
+}
 
 // Each none is a point.
 fn live_at_points(events: [Event?]) -> List<Int> {
-  var tracker = Tracker()
-  for each_event in events {
-    if each_event is some(event) { tracker.apply(event) } else { tracker.pass_point() }
-  }
-
-  run = tracker.finish()
-  List.filled_by(run.point_count(), index => Int(run.live(index + 1)))
+  run = trace_of(events.map(line_of).join(""), lines_per_piece: each(1, 7, 1000)).run
+  run.every_point().map(point => Int(run.live(point)))
 }
 
 test "an object lives until its last hold is dropped" {
@@ -53,11 +62,30 @@ test "an id that's used again names a new object" {
 }
 
 test "events that make no sense are refused" {
-  expect live_at_points([:hold(1)]) fails :unknown(1)
-  expect live_at_points([:alloc(1, 8), :link(1, 0, 2)]) fails :unknown(2)
-  expect live_at_points([:alloc(1, 8), :drop(1), :drop(1)]) fails :not_held(1)
-  expect live_at_points([:alloc(1, 8), :alloc(1, 8)]) fails :still_held(1)
-  expect live_at_points([:alloc(1, Int.max_value()), :alloc(2, 1)]) fails :too_many_bytes
+  expect live_at_points([:hold(1)]) fails BadLine {
+    line: 1,
+    problem: "object 1 was never allocated",
+  }
+
+  expect live_at_points([:alloc(1, 8), :link(1, 0, 2)]) fails BadLine {
+    line: 2,
+    problem: "object 2 was never allocated",
+  }
+
+  expect live_at_points([:alloc(1, 8), :drop(1), :drop(1)]) fails BadLine {
+    line: 3,
+    problem: "object 1 has no hold left to drop",
+  }
+
+  expect live_at_points([:alloc(1, 8), :alloc(1, 8)]) fails BadLine {
+    line: 2,
+    problem: "object 1 is still held, so its id can't be used again",
+  }
+
+  expect live_at_points([:alloc(1, Int.max_value()), :alloc(2, 1)]) fails BadLine {
+    line: 2,
+    problem: "the trace allocates 2^63 bytes or more",
+  }
 }
 
 // The plain version marks the whole heap at every point. It takes ids that count up from 0.

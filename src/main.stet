@@ -5,6 +5,7 @@ import system
 import ./amounts { TypedPrice, TypedSize }
 import ./collector { Collector }
 import ./listings
+import ./pieces
 import ./planner { Plan }
 import ./reports
 import ./schedules
@@ -117,9 +118,18 @@ fn best_plan(recorded: Trace, collector: Collector) -> Plan fails Failure {
 }
 
 fn read_trace(file: cli.FileOrDash) -> Trace fails Failure {
-  var parser = traces.Parser()
-  read_lines(file, line => parser.add_line(line))
-  parser.finish()
+  var reader = traces.Reader(u64(Random.below(Int.max_value())), 400_000), text = List<u8>()
+  read_lines(file, line => {
+    text.extend(line)
+    text.push('\n')
+    if text.size >= pieces.max_size {
+      reader.add(text)
+      text.clear()
+    }
+  })
+
+  reader.add(text) catch bad { fail :bad_input("{file.text()}:{bad.line}: {bad.problem}") }
+  reader.finish()
 }
 
 fn read_lines(file: cli.FileOrDash, handle: fn([u8]) fails BadLine) fails Failure {

@@ -1,7 +1,7 @@
 // Runs for the tests of several modules.
 import random
 import ./profile { Profile, Stretch }
-import ./traces { Parser, Trace }
+import ./traces { Reader, Trace }
 
 // Takes the bytes that are allocated, and those that die, in each stretch.
 pub fn run_of(stretches: [(Int, Int)]) -> Profile {
@@ -26,10 +26,11 @@ pub fn run_of_steps(steps: [Step], last_allocated: Small) -> Profile {
   run_of(stretches)
 }
 
-pub fn trace_of(text: [u8]) -> Trace {
-  var parser = Parser()
-  for line in text.split('\n') { parser.add_line(line) }
-  parser.finish()
+// With a small `slack`, the graph is pruned after nearly every piece.
+pub fn trace_of(text: [u8], lines_per_piece: Int = 1000, slack: Int = 1) -> Trace {
+  var reader = Reader(1, slack)
+  for lines in text.split_inclusive('\n').chunks(lines_per_piece) { reader.add(concat(lines)) }
+  reader.finish()
 }
 
 // A longer run, in which most of what's live dies now and then. Some stretches allocate nothing,

@@ -1,8 +1,11 @@
-// Reads a trace, a line at a time. README.md describes the format.
+// Puts a trace together from its pieces, in order.
 import printf
 import ./columns { Column }
-import ./lifetimes { Event, Misuse, Tracker }
-import ./profile { ByteCount }
+import ./lifetimes { Graph }
+import ./names { Name, Names }
+import ./pieces { Piece, Points }
+import ./scanner { Scanner }
+import ./syntax { Id }
 import ./timeline { Timeline }
 
 // `location` is an index of the trace's `locations`.
@@ -24,105 +27,131 @@ pub fn Trace.location_of(self, number: Int) -> Str { @locations[@point(number).l
 
 pub data BadLine { line: Int, problem: Text }
 
-pub type Parser {
-  tracker: Tracker,
-  locations: Set<Text> = Set(),
+// All that's known so far, apart from the objects and their pointers, which are in a Graph.
+pub type Ledger {
+  names: Names,
+  line_count: Int = 0,
+  allocated: Int = 0,
+  totals: Column,  // the bytes allocated by each position
   lines: Column = Column(),
   visited: Column = Column(),
-  line: Int = 0,
+  locations: Set<Text> = Set(),
+  // For each scanner, turns its numbers for locations into indexes of `locations`.
+  translations: List<List<Int>> = [],
 }
 
-pub fn Parser.new() -> Parser { Parser { tracker: Tracker() } }
-
-pub fn Parser.add_line(edit self, line: [u8]) fails BadLine {
-  @line += 1
-  var words = Words { rest: line.trim() }
-  first = words.next()
-  if first.is_empty() or first[0] == '#' { return }
-
-  keyword = Keyword.all.first_where(keyword => keyword.name.bytes == first)
-    else fail @bad_line("expected alloc, hold, drop, link or point")
-  if keyword is :point { return @add_point(words.rest) }
-
-  event = parse_event(keyword, edit words) else fail @bad_line("expected {keyword.form}")
-  @tracker.apply(event) catch misuse { fail @bad_line(describe(misuse)) }
+// The seed decides where things go in hash tables, and changes no answer.
+pub fn Ledger.new(seed: u64) -> Ledger {
+  var totals = Column()
+  totals.extend([0])
+  Ledger { names: Names(seed), totals }
 }
 
-pub fn Parser.finish(take self) -> Trace {
-  Parser { tracker, locations, lines, visited, .. } = take self
-  printable = locations.map(name => printf.replace_control_chars(name))
-  Trace { run: tracker.finish(), locations: printable, lines, visited }
+// Adds the next piece, and returns the names for the graph. Returns none, and changes nothing, if
+// the piece has a mistake. Each scanner has to read its pieces in order.
+pub fn Ledger.add(edit self, piece: Piece, scanner: Int) -> List<Name>? {
+  allocated = try @allocated.checked_add(piece.allocated)
+  names = @names.admit(piece.uses) catch _ { return none }
+  @add_points(piece.points, scanner)
+  @allocated = allocated
+  @line_count += piece.line_count
+  names
 }
 
-fn Parser.add_point(edit self, name: [u8]) fails BadLine {
-  if name.is_empty() { fail @bad_line("expected {Keyword.point.form}") }
-  text = name.utf8() else fail @bad_line("the location isn't UTF-8")
-  location = if @locations.position(text) is some(known) {
-    known
-  } else {
-    @locations.add(text)
-    @locations.size - 1
+fn Ledger.add_points(edit self, points: Points, scanner: Int) {
+  @translations.grow_to(scanner + 1, [])
+  edit translation = @translations[scanner]
+  for name in points.new_locations {
+    @locations.add(name)
+    translation.push(@locations.position(name) else panic("it was just added"))
   }
 
-  @lines.extend([@line])
-  @visited.extend([location])
-  @tracker.pass_point()
+  (allocated, line_count) = (@allocated, @line_count)
+  @totals.extend(points.totals.map(total => allocated + total))
+  @lines.extend(points.lines.map(line => line_count + line))
+  @visited.extend(points.locations.map(location => translation[location]))
 }
 
-fn Parser.bad_line(self, problem: Str) -> BadLine { BadLine { line: @line, problem } }
-
-table Keyword | form: Str {
-  alloc       | "alloc ID BYTES"
-  drop        | "drop ID"
-  point       | "point LOCATION"
-  link        | "link ID FIELD TARGET"
-  hold        | "hold ID"
-}
-
-fn parse_event(keyword: Keyword, edit words: Words) -> Event? {
-  id = try parse_number(words.next())
-  event: Event = match keyword {
-    :alloc => :alloc(id, try ByteCount.of(try parse_number(words.next())))
-    :hold => :hold(id)
-    :drop => :drop(id)
-    :link => {
-      field = try parse_number(words.next())
-      target = words.next()
-      :link(id, field, if target == "-" { none } else { try parse_number(target) })
+// Returns the first bad line in the text of the next piece.
+pub fn Ledger.first_mistake(self, text: [u8]) -> BadLine? {
+  var checker = Checker { earlier: @names, allocated: @allocated }
+  for index, line in syntax.lines(text) {
+    checker.check(line) catch problem {
+      return BadLine { line: @line_count + index + 1, problem: problem.text }
     }
-    :point => return none
   }
 
-  if words.rest.is_empty() { event } else { none }
+  none
 }
 
-fn parse_number(word: [u8]) -> u64? {
-  if word.strip_prefix("0x") is some(digits) { digits.parse_digits_u64(16) } else { word.to_u64() }
+pub fn Ledger.finish(take self, take graph: Graph) -> Trace {
+  Ledger { names, allocated, totals, lines, visited, locations, .. } = take self
+  deaths = graph.finish(names.held())
+  var all_totals = totals
+  all_totals.extend([allocated])
+  printable = locations.map(name => printf.replace_control_chars(name))
+  Trace { run: Timeline(all_totals, deaths), locations: printable, lines, visited }
 }
 
-fn describe(misuse: Misuse) -> Text {
-  match misuse {
-    :unknown(id) => "{object_name(id)} was never allocated"
-    :not_held(id) => "{object_name(id)} has no hold left to drop"
-    :still_held(id) => "{object_name(id)} is still held, so its id can't be used again"
-    :too_many_bytes => "the trace allocates 2^63 bytes or more"
+data Problem { text: Text }
+
+// `holds` has the ids that have changed since `earlier`.
+type Checker { earlier: read Names, holds: Map<Id, Int> = Map(), allocated: Int }
+
+fn Checker.check(edit self, line: [u8]) fails Problem {
+  match (syntax.parse(line) catch malformed { fail Problem { text: malformed.message } }) {
+    :nothing | :point(_) => {}
+    :alloc(id, bytes) => {
+      @allocated = @allocated.checked_add(bytes)
+        else fail Problem { text: "the trace allocates 2^63 bytes or more" }
+      if (@holds.get(id) else @earlier.holds(id) else 0) > 0 {
+        fail misuse(id, "is still held, so its id can't be used again")
+      }
+
+      @holds[id] = 1
+    }
+    :hold(id) => @holds[id] = @holds_on(id) + 1
+    :drop(id) => {
+      holds = @holds_on(id)
+      if holds == 0 { fail misuse(id, "has no hold left to drop") }
+      @holds[id] = holds - 1
+    }
+    :link(source, _, target) => {
+      _ = @holds_on(source)
+      if target is some(id) { _ = @holds_on(id) }
+    }
   }
+}
+
+fn Checker.holds_on(self, id: Id) -> Int fails Problem {
+  @holds.get(id) else @earlier.holds(id) else fail misuse(id, "was never allocated")
 }
 
 // The trace may have written the id in either base.
-fn object_name(id: u64) -> Text {
-  if id < 10 { "object {id}" } else { "object {id} (0x{id.hex(1)})" }
+fn misuse(id: Id, what: Str) -> Problem {
+  Problem {
+    text: if id < 10 { "object {id} {what}" } else { "object {id} (0x{id.hex(1)}) {what}" },
+  }
 }
 
-const blank = ascii_set(" \t")
+// Reads the pieces one after another, on one core.
+pub type Reader { scanner: Scanner, ledger: Ledger, graph: Graph }
 
-// What's left of a line, which has no blanks at either end.
-type Words { rest: [u8] }
+pub fn Reader.new(seed: u64, slack: Int) -> Reader {
+  Reader { scanner: Scanner(seed), ledger: Ledger(seed), graph: Graph(slack) }
+}
 
-// Returns an empty word at the end of the line.
-fn Words.next(edit self) -> [u8] {
-  end = @rest.find_in(blank) else @rest.size
-  word = @rest[..end]
-  @rest = @rest[@rest.skip(end, blank)..]
-  word
+pub fn Reader.add(edit self, text: [u8]) fails BadLine {
+  piece = @scanner.scan(text) catch _ { fail @mistake_in(text) }
+  names = @ledger.add(piece, 0) else fail @mistake_in(text)
+  @graph.add(piece, names)
+}
+
+fn Reader.mistake_in(self, text: [u8]) -> BadLine {
+  @ledger.first_mistake(text) else panic("a piece is only refused for a mistake")
+}
+
+pub fn Reader.finish(take self) -> Trace {
+  Reader { ledger, graph, .. } = take self
+  ledger.finish(graph)
 }

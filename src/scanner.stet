@@ -4,6 +4,7 @@ import ./pieces {
   Export, Import, Link, Local, Objects, Piece, Points, Uses, import_number, local_count, no_object,
   wide_field,
 }
+import ./places { Places }
 import ./profile { ByteCount }
 import ./syntax { Id }
 
@@ -39,12 +40,12 @@ pub type Scanner {
   wide_fields: List<u64> = [],
   visits: List<Visit> = [],
   progress: Progress = Progress {},
-  locations: Set<Text> = Set(),
+  places: Places,
   seed: u64,
 } where slots.size == local_count, objects.size == local_count, links.size == local_count
 
 // The seed decides where things go in hash tables, and changes no answer.
-pub fn Scanner.new(seed: u64) -> Scanner { Scanner { seed } }
+pub fn Scanner.new(seed: u64) -> Scanner { Scanner { seed, places: Places(seed) } }
 
 // Every line of `text` has to begin within `pieces.max_size` bytes.
 pub fn Scanner.scan(edit self, text: [u8]) -> Piece fails Mistake {
@@ -180,18 +181,19 @@ fn Scanner.new_objects(self) -> Objects {
 }
 
 fn Scanner.points(edit self, text: [u8]) -> Points fails Mistake {
-  var locations = List<Int>(), new_locations = List<Text>()
-  for visit in @visits {
-    line = syntax.parse(text[visit.start..visit.end]) catch _ { fail Mistake {} }
-    :point(name) = line else panic("the line began with `point`")
-    if @locations.add(name) { new_locations.push(name) }
-    locations.push(@locations.position(name) else panic("it was just added"))
+  known = @places.names.size
+  var locations = List.filled(@visits.size, 0)
+  for index, visit in @visits {
+    locations[index] = @places.number(text, visit.start, visit.end) catch _ { fail Mistake {} }
   }
 
   Points {
     lines: @visits.map(visit => visit.line),
     totals: @visits.map(visit => visit.allocated),
     locations,
-    new_locations,
+    new_locations: List.filled_by(
+      @places.names.size - known,
+      index => copy @places.names.key_at(known + index),
+    ),
   }
 }

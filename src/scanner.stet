@@ -1,18 +1,23 @@
 // Reads a piece of a trace, and sums it up.
+import hint
+import masks
 import ./hashing
+import ./keys { Key }
 import ./pieces {
   Export, Import, Link, Local, Objects, Piece, Points, Uses, import_number, local_count, no_object,
   wide_field,
 }
 import ./places { Places }
 import ./profile { ByteCount }
-import ./syntax { Id }
+import ./syntax
+
+part quick_lines
 
 // The piece has a mistake, though it takes the pieces before it to tell which line has the first.
 pub data Mistake {}
 
 data Object {
-  id: Id = 0,
+  key: Key = Key {},
   bytes: Int = 0,
   holds: u16 = 0,
   released: u16 = 0,
@@ -22,6 +27,7 @@ data Object {
 
 // What's known so far about the piece that's being read.
 data Progress {
+  line_count: Int = 0,
   newest: Local = 0,
   import_count: u16 = 0,
   link_count: u16 = 0,
@@ -49,46 +55,52 @@ pub fn Scanner.new(seed: u64) -> Scanner { Scanner { seed, places: Places(seed) 
 
 // Every line of `text` has to begin within `pieces.max_size` bytes.
 pub fn Scanner.scan(edit self, text: [u8]) -> Piece fails Mistake {
-  @progress = Progress {}
-  @slots.fill(no_object)
-  @wide_fields.clear()
-  @visits.clear()
-
-  var start = 0, line_count = 0
-  while start < text.size {
-    end = start + text[start..].find_or_end('\n')
-    line_count += 1
-    @add_line(text, start, end, line_count)
-    start = end + 1
-  }
-
+  uses = @add_lines(text, true) catch _ { @add_lines(text, false) }
   Piece {
-    line_count,
+    line_count: @progress.line_count,
     allocated: @progress.allocated,
-    uses: @uses(),
+    uses,
     objects: @new_objects(),
     points: @points(text),
   }
 }
 
+fn Scanner.add_lines(edit self, text: [u8], is_hopeful: Bool) -> Uses fails Mistake {
+  @progress = Progress {}
+  @slots.fill(no_object)
+  @wide_fields.clear()
+  @visits.clear()
+
+  var start = if is_hopeful { @add_lines_quickly(text) } else { 0 }
+  while start < text.size {
+    end = start + text[start..].find_or_end('\n')
+    @progress.line_count += 1
+    @add_line(text, start, end, @progress.line_count)
+    start = end + 1
+  }
+
+  @uses() else fail Mistake {}
+}
+
 fn Scanner.add_line(edit self, text: [u8], start: Int, end: Int, line: Int) fails Mistake {
+  hint.no_inline()
   match (syntax.parse(text[start..end]) catch _ { fail Mistake {} }) {
     :nothing => {}
-    :alloc(id, bytes) => @allocate(id, bytes)
-    :hold(id) => @hold(id)
-    :drop(id) => @drop(id)
+    :alloc(id, bytes) => @allocate(Key.of(id), bytes)
+    :hold(id) => @hold(Key.of(id))
+    :drop(id) => @drop(Key.of(id))
     :link(source, field, target) => {
       if field >= wide_field { @wide_fields.push(field) }
-      from = @touch(source)
-      to = if target is some(id) { @touch(id) } else { no_object }
+      from = @touch(Key.of(source))
+      to = if target is some(id) { @touch(Key.of(id)) } else { no_object }
       @link(from, u16(min(field, wide_field)), to)
     }
     :point(_) => @pass_point(line, start, end)
   }
 }
 
-inline fn Scanner.allocate(edit self, id: Id, bytes: ByteCount) fails Mistake {
-  (slot, previous) = @find(id)
+inline fn Scanner.allocate(edit self, key: Key, bytes: ByteCount) fails Mistake {
+  (slot, previous) = @find(key)
   if previous != no_object {
     if @objects[previous].holds > 0 { fail Mistake {} }
     @objects[previous].is_replaced = true
@@ -97,16 +109,16 @@ inline fn Scanner.allocate(edit self, id: Id, bytes: ByteCount) fails Mistake {
   @progress.allocated = @progress.allocated.checked_add(bytes) else fail Mistake {}
   @progress.newest += 1
   @slots[slot] = @progress.newest
-  @objects[@progress.newest] = Object { id, bytes, holds: 1, stamp: @progress.now }
+  @objects[@progress.newest] = Object { key, bytes, holds: 1, stamp: @progress.now }
 }
 
-inline fn Scanner.hold(edit self, id: Id) {
-  object = @touch(id)
+inline fn Scanner.hold(edit self, key: Key) {
+  object = @touch(key)
   @objects[object].holds += 1
 }
 
-inline fn Scanner.drop(edit self, id: Id) fails Mistake {
-  object = @touch(id)
+inline fn Scanner.drop(edit self, key: Key) fails Mistake {
+  object = @touch(key)
   if @objects[object].holds > 0 {
     @objects[object].holds -= 1
   } else if object > @progress.newest {
@@ -127,8 +139,8 @@ inline fn Scanner.pass_point(edit self, line: Int, start: Int, end: Int) {
 }
 
 // Stamps the object that has this id, which is a new import if the piece hasn't used the id yet.
-inline fn Scanner.touch(edit self, id: Id) -> Local {
-  (slot, known) = @find(id)
+inline fn Scanner.touch(edit self, key: Key) -> Local {
+  (slot, known) = @find(key)
   if known != no_object {
     @objects[known].stamp = @progress.now
     return known
@@ -137,37 +149,41 @@ inline fn Scanner.touch(edit self, id: Id) -> Local {
   imported = import_number(@progress.import_count)
   @progress.import_count += 1
   @slots[slot] = imported
-  @objects[imported] = Object { id, stamp: @progress.now }
+  @objects[imported] = Object { key, stamp: @progress.now }
   imported
 }
 
 // Returns the id's slot and its object, or else a free slot and `no_object`.
-inline fn Scanner.find(self, id: Id) -> (u16, Local) {
-  var slot = u16.wrap(hashing.mix(id ^ @seed, hashing.spreader))
-  while @slots[slot] != no_object and @objects[@slots[slot]].id != id { slot +%= 1 }
+inline fn Scanner.find(self, key: Key) -> (u16, Local) {
+  var slot = u16.wrap(hashing.mix(key.low ^ @seed, key.high ^ hashing.spreader))
+  while @slots[slot] != no_object and @objects[@slots[slot]].key != key { slot +%= 1 }
   (slot, @slots[slot])
 }
 
-fn Scanner.uses(self) -> Uses {
-  var uses = Uses { ids: [], imports: [], exports: [] }
-  for index in 0..Int(@progress.import_count) {
+// Returns none if something that was taken for an id isn't one.
+fn Scanner.uses(self) -> Uses? {
+  import_count = Int(@progress.import_count)
+  newest = Int(@progress.newest)
+  var highs = List<u64>.filled(import_count + newest, 0)
+  var lows = List<u64>.filled(import_count + newest, 0)
+  imports = List.filled_by(import_count, index => {
     object = @objects[import_number(index)]
-    uses.ids.push(object.id)
-    uses.imports.push(Import {
-      released: object.released,
-      holds: object.holds,
-      stamp: object.stamp,
-    })
-  }
+    (highs[index], lows[index]) = (object.key.high, object.key.low)
+    Import { released: object.released, holds: object.holds, stamp: object.stamp }
+  })
 
-  for number in 1..=Int(@progress.newest) {
+  // Each is written, and then overwritten if it isn't an export, which saves a branch.
+  var exports = List.filled(newest, Export { object: 0, holds: 0 }), count = 0
+  for number in 1..=newest {
     object = @objects[number]
-    if object.is_replaced { continue }
-    uses.ids.push(object.id)
-    uses.exports.push(Export { object: u16(number), holds: object.holds })
+    (highs[import_count + count], lows[import_count + count]) = (object.key.high, object.key.low)
+    exports[count] = Export { object: u16(number), holds: object.holds }
+    count += Int(not object.is_replaced)
   }
 
-  uses
+  exports.truncate(count)
+  ids = try keys.decode(highs[..import_count + count], lows[..import_count + count])
+  Uses { ids, imports, exports }
 }
 
 fn Scanner.new_objects(self) -> Objects {

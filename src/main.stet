@@ -1,11 +1,11 @@
-// The command line, the files and the exit codes. No other module uses a port.
+// The command line, the output and the exit codes.
 import cli
 import io
 import system
 import ./amounts { TypedPrice, TypedSize }
 import ./collector { Collector }
 import ./listings
-import ./pieces
+import ./pipeline
 import ./planner { Plan }
 import ./reports
 import ./schedules
@@ -118,24 +118,23 @@ fn best_plan(recorded: Trace, collector: Collector) -> Plan fails Failure {
 }
 
 fn read_trace(file: cli.FileOrDash) -> Trace fails Failure {
-  var reader = traces.Reader(u64(Random.below(Int.max_value())), 400_000), text = List<u8>()
-  read_lines(file, line => {
-    text.extend(line)
-    text.push('\n')
-    if text.size >= pieces.max_size {
-      reader.add(text)
-      text.clear()
-    }
-  })
+  tuning = pipeline.Tuning { seed: u64(Random.below(Int.max_value())) }
+  pipeline.read(file.path(), tuning) catch unreadable {
+    fail :bad_input(match unreadable {
+      :bad_line(bad) => bad_line_text(file, bad)
+      :failed(error) => "{error}"
+    })
+  }
+}
 
-  reader.add(text) catch bad { fail :bad_input("{file.text()}:{bad.line}: {bad.problem}") }
-  reader.finish()
+fn bad_line_text(file: cli.FileOrDash, bad: BadLine) -> Text {
+  "{file.text()}:{bad.line}: {bad.problem}"
 }
 
 fn read_lines(file: cli.FileOrDash, handle: fn([u8]) fails BadLine) fails Failure {
   io.reader_or_stdin(file.path()).each_line(line => handle(line)) catch e {
     fail :bad_input(match e {
-      BadLine(bad) => "{file.text()}:{bad.line}: {bad.problem}"
+      BadLine(bad) => bad_line_text(file, bad)
       io.Error(error) => "{error}"
     })
   }

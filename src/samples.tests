@@ -1,7 +1,9 @@
 // Runs for the tests of several modules.
 import random
+import ./lifetimes { Graph }
 import ./profile { Profile, Stretch }
-import ./traces { Reader, Trace }
+import ./scanner { Scanner }
+import ./traces { BadLine, Ledger, Trace }
 
 // Takes the bytes that are allocated, and those that die, in each stretch.
 pub fn run_of(stretches: [(Int, Int)]) -> Profile {
@@ -28,9 +30,19 @@ pub fn run_of_steps(steps: [Step], last_allocated: Small) -> Profile {
 
 // With a small `slack`, the graph is pruned after nearly every piece.
 pub fn trace_of(text: [u8], lines_per_piece: Int = 1000, slack: Int = 1) -> Trace {
-  var reader = Reader(1, slack)
-  for lines in text.split_inclusive('\n').chunks(lines_per_piece) { reader.add(concat(lines)) }
-  reader.finish()
+  var scanners = [Scanner(1), Scanner(2)], ledger = Ledger(1), graph = Graph(slack)
+  for number, lines in text.split_inclusive('\n').chunks(lines_per_piece).list() {
+    piece_text = concat(lines)
+    piece = scanners[number % 2].scan(piece_text) catch _ { fail mistake_in(piece_text, ledger) }
+    names = ledger.add(piece, number % 2) else fail mistake_in(piece_text, ledger)
+    graph.add(piece, names)
+  }
+
+  ledger.finish(graph)
+}
+
+fn mistake_in(text: [u8], ledger: Ledger) -> BadLine {
+  ledger.first_mistake(text) else panic("a refused piece has a mistake")
 }
 
 // A longer run, in which most of what's live dies now and then. Some stretches allocate nothing,

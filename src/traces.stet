@@ -4,7 +4,6 @@ import ./columns { Column }
 import ./lifetimes { Graph }
 import ./names { Name, Names }
 import ./pieces { Piece, Points }
-import ./scanner { Scanner }
 import ./syntax { Id }
 import ./timeline { Timeline }
 
@@ -132,26 +131,4 @@ fn misuse(id: Id, what: Str) -> Problem {
   Problem {
     text: if id < 10 { "object {id} {what}" } else { "object {id} (0x{id.hex(1)}) {what}" },
   }
-}
-
-// Reads the pieces one after another, on one core.
-pub type Reader { scanner: Scanner, ledger: Ledger, graph: Graph }
-
-pub fn Reader.new(seed: u64, slack: Int) -> Reader {
-  Reader { scanner: Scanner(seed), ledger: Ledger(seed), graph: Graph(slack) }
-}
-
-pub fn Reader.add(edit self, text: [u8]) fails BadLine {
-  piece = @scanner.scan(text) catch _ { fail @mistake_in(text) }
-  names = @ledger.add(piece, 0) else fail @mistake_in(text)
-  @graph.add(piece, names)
-}
-
-fn Reader.mistake_in(self, text: [u8]) -> BadLine {
-  @ledger.first_mistake(text) else panic("a piece is only refused for a mistake")
-}
-
-pub fn Reader.finish(take self) -> Trace {
-  Reader { ledger, graph, .. } = take self
-  ledger.finish(graph)
 }

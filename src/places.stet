@@ -1,84 +1,112 @@
 // Numbers the locations of `point` lines, in the order in which they're first met.
+import hint
+import masks
 import ./hashing
 import ./syntax { Malformed }
 
-const word_count = 7
-const longest_cached = 8 * word_count
-const slot_count = 1 << 15
+// A line is compared as a window of this many bytes, so it has to be shorter to be cached.
+const window_size = 64
 
-// A whole line, padded with zeros. With the other two fields it fills a cache line.
-data Entry { words: [u64; word_count], size: u32, number: u32 }
+const slot_count = 1 << 14
+const most_probes = 8
 
-// A few lines come up again and again, so they're kept in a hash table that needs no parsing.
+// Entries are aligned to this, so that a u16 can say where one is.
+const entry_unit = 8
+const most_entry_bytes = entry_unit << 16
+
+// The line is at `start..end` of a piece's text. Its first word has to be `point`.
+pub data Span { start: Int, end: Int }
+
+// The same lines come up again and again, so they're cached in a hash table that needs no parsing.
+// It's kept small, so that it stays in the processor's cache too.
 pub type Places {
   pub readonly names: Set<Text> = Set(),
-  slots: List<u16> = List.filled(slot_count, 0),  // 0 is free, and 1 is the first entry
-  entries: List<Entry> = [],
-  salts: [u64; word_count + 1],
+  slots: List<u16> = List.filled(slot_count, 0),  // 0 is free
+  // Each entry is a location's number, and then a line with its line feed. A window's worth of
+  // padding follows the last.
+  entries: List<u8> = List.filled(entry_unit + window_size, 0),
+  seed: u64,
 } where slots.size == slot_count
 
+const number_size = 4
+
 // The seed decides where things go in the table, and changes no answer.
-pub fn Places.new(seed: u64) -> Places {
-  var salts = [seed; word_count + 1]
-  for index in 1..salts.size {
-    salts[index] = hashing.mix(~salts[index - 1], hashing.spreader)
+pub fn Places.new(seed: u64) -> Places { Places { seed } }
+
+pub simd fn Places.number_all(edit self, text: [u8], spans: [Span]) -> List<Int> fails Malformed {
+  // The first pass has no branch that waits for memory, so its loads overlap.
+  var numbers = spans.map(span => {
+    entry = if is_cached(text, span) { @slots[@home(text, span)] } else { 0 }
+    @entries.prefetch(entry_unit * Int(entry))
+    Int(entry)
+  })
+
+  for index, span in spans {
+    entry = numbers[index]
+    numbers[index] = if entry != 0 and @matches(entry, text, span) {
+      @number_in(entry)
+    } else {
+      @search(text, span)
+    }
   }
 
-  Places { salts }
+  numbers
 }
 
-// By a line's size, the bytes of the words that it fills.
-const masks: [[u64; word_count]; longest_cached + 1] = make_masks()
-
-fn make_masks() -> [[u64; word_count]; longest_cached + 1] {
-  var made = [[u64(0); word_count]; longest_cached + 1]
-  for at in 0..longest_cached {
-    made[at + 1] = made[at]
-    made[at + 1][at / 8] |= u64(0xff) << (at % 8 * 8)
-  }
-
-  made
+inline fn is_cached(text: [u8], span: Span) -> Bool {
+  "point a".size <= span.end - span.start < window_size and span.start + window_size <= text.size
 }
 
-// The line is at `start..end` of the text, and its first word has to be `point`.
-pub inline fn Places.number(edit self, text: [u8], start: Int, end: Int) -> Int fails Malformed {
-  size = end - start
-  if size > longest_cached or start + longest_cached > text.size { return @parse(text[start..end]) }
+// It looks at both ends of the line, and leaves out the middle of a long one.
+inline fn Places.home(self, text: [u8], span: Span) -> Int {
+  window = text[span.start..span.start + window_size]
+  last = span.end - span.start - 7
+  front = hashing.mix(
+    window.load_le64(min(6, last)) ^ @seed,
+    window.load_le64(min(14, last)) ^ hashing.spreader,
+  )
+  back = hashing.mix(
+    window.load_le64(last) ^ @seed,
+    window.load_le64(max(last - 8, 0)) ^ ~hashing.spreader,
+  )
+  Int(((front ^ back) *% hashing.spreader) >> 50)
+}
 
-  window = text[start..start + longest_cached]
-  var words = [u64(0); word_count]
-  for index in 0..word_count {
-    words[index] = window.load_le64(8 * index) & masks[size][index]
+inline fn Places.matches(self, entry: Int, text: [u8], span: Span) -> Bool {
+  window = text[span.start..span.start + window_size]
+  at = entry_unit * entry + number_size
+  cached = @entries[at..at + window_size]
+  masks.bitmask_x64(lane => window[lane] != cached[lane]).trailing_zeros() > span.end - span.start
+}
+
+inline fn Places.number_in(self, entry: Int) -> Int { @entries.load_le32(entry_unit * entry) }
+
+simd fn Places.search(edit self, text: [u8], span: Span) -> Int fails Malformed {
+  hint.no_inline()
+  if is_cached(text, span) {
+    home = @home(text, span)
+    for probe in 0..most_probes {
+      slot = (home + probe) % slot_count
+      entry = @slots[slot]
+      if entry == 0 { return @parse_into(slot, text[span.start..span.end + 1]) }
+      if @matches(entry, text, span) { return @number_in(entry) }
+    }
   }
 
-  var slot = @home(words)
-  while @slots[slot] != 0 {
-    entry = @entries[@slots[slot] - 1]
-    var differences = u64(entry.size) ^ u64(size)
-    for index in 0..word_count { differences |= entry.words[index] ^ words[index] }
-    if differences == 0 { return entry.number }
-    slot = (slot + 1) % slot_count
-  }
+  @parse(text[span.start..span.end])
+}
 
-  number = @parse(text[start..end])
-  if @entries.size < slot_count / 2 {
-    @entries.push(Entry { words, size: u32(size), number: u32(number) })
-    @slots[slot] = u16(@entries.size)
+fn Places.parse_into(edit self, slot: Int, line: [u8]) -> Int fails Malformed {
+  number = @parse(line)
+  at = @entries.size - window_size
+  if at < most_entry_bytes {
+    @entries.grow_by((number_size + line.size).round_up(entry_unit), 0)
+    @entries.store_le32(at, u32(number))
+    @entries[at + number_size..][..line.size].copy_from(line)
+    @slots[slot] = u16(at / entry_unit)
   }
 
   number
-}
-
-inline fn Places.home(self, words: [u64; word_count]) -> Int {
-  var hash = hashing.mix(words[word_count - 1] ^ @salts[word_count - 1], @salts[word_count])
-  for pair in 0..word_count / 2 {
-    hash ^= hashing.mix(
-      words[2 * pair] ^ @salts[2 * pair],
-      words[2 * pair + 1] ^ @salts[2 * pair + 1],
-    )
-  }
-
-  Int(hash % slot_count)
 }
 
 fn Places.parse(edit self, line: [u8]) -> Int fails Malformed {

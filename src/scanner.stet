@@ -7,7 +7,7 @@ import ./pieces {
   Export, Import, Link, Local, Objects, Piece, Points, Uses, import_number, local_count, no_object,
   wide_field,
 }
-import ./places { Places }
+import ./places { Places, Span }
 import ./profile { ByteCount }
 import ./syntax
 
@@ -35,16 +35,16 @@ data Progress {
   allocated: ByteCount = 0,
 }
 
-// `line` counts from 1, and the text is at `start..end` of the piece.
-data Visit { line: Int, allocated: Int, start: Int, end: Int }
-
 // It keeps its tables from one piece to the next. Only the parts that are used take any memory.
 pub type Scanner {
   slots: List<Local> = List.filled(local_count, no_object),  // a hash table of the named objects
   objects: List<Object> = List.filled(local_count, Object {}),
   links: List<Link> = List.filled(local_count, Link { source: 0, target: 0, field: 0, stamp: 0 }),
   wide_fields: List<u64> = [],
-  visits: List<Visit> = [],
+  // These three have an entry for each point.
+  point_lines: List<Int> = [],
+  point_totals: List<Int> = [],
+  point_spans: List<Span> = [],
   progress: Progress = Progress {},
   places: Places,
   seed: u64,
@@ -69,7 +69,9 @@ fn Scanner.add_lines(edit self, text: [u8], is_hopeful: Bool) -> Uses fails Mist
   @progress = Progress {}
   @slots.fill(no_object)
   @wide_fields.clear()
-  @visits.clear()
+  @point_lines.clear()
+  @point_totals.clear()
+  @point_spans.clear()
 
   var start = if is_hopeful { @add_lines_quickly(text) } else { 0 }
   while start < text.size {
@@ -134,7 +136,9 @@ inline fn Scanner.link(edit self, source: Local, field: u16, target: Local) {
 }
 
 inline fn Scanner.pass_point(edit self, line: Int, start: Int, end: Int) {
-  @visits.push(Visit { line, allocated: @progress.allocated, start, end })
+  @point_lines.push(line)
+  @point_totals.push(@progress.allocated)
+  @point_spans.push(Span { start, end })
   @progress.now += 1
 }
 
@@ -198,14 +202,10 @@ fn Scanner.new_objects(self) -> Objects {
 
 fn Scanner.points(edit self, text: [u8]) -> Points fails Mistake {
   known = @places.names.size
-  var locations = List.filled(@visits.size, 0)
-  for index, visit in @visits {
-    locations[index] = @places.number(text, visit.start, visit.end) catch _ { fail Mistake {} }
-  }
-
+  locations = @places.number_all(text, @point_spans) catch _ { fail Mistake {} }
   Points {
-    lines: @visits.map(visit => visit.line),
-    totals: @visits.map(visit => visit.allocated),
+    lines: @point_lines,
+    totals: @point_totals,
     locations,
     new_locations: List.filled_by(
       @places.names.size - known,

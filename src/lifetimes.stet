@@ -10,20 +10,19 @@
 // death is settled, and a *pruning* now and then records those deaths and forgets the objects.
 import ./marking { Edge, Mark, Node, as_reached, is_reached, mark_of, stamp_of }
 import ./names { Name }
-import ./pieces { Link, Piece, import_number, local_count, wide_field }
+import ./pieces { Link, Piece, field_bit, import_number, local_count, wide_field }
 import ./timeline { Death }
 
 // The first node stands for no object. It's never pruned, and no edge leads to it.
 const no_node: Node = 0
 
 // Most fields are small numbers and are only written once, and such a pointer is just added to a
-// list of edges. To tell which they are, each object has a bit for every 15th field that has been
+// list of edges. To tell which they are, each object has the `field_bit` of each that has been
 // written. Any other pointer goes in a map, and then `has_stale_edge` is set if it may have
 // overwritten an edge.
 type Written = u16
 
 const small_fields = 256
-const field_bits: List<Written> = List.filled_by(small_fields, field => u16(1 << (field % 15)))
 const has_stale_edge: Written = 1 << 15
 
 // `since` is the stretch in which it was first put in the map.
@@ -74,6 +73,7 @@ pub fn Graph.add(edit self, piece: Piece, names: [Name]) {
   for index, export in piece.uses.exports { @named[exported[index]] = @locals[export.object] }
 
   @add_links(piece.objects.links, piece.objects.wide_fields)
+  for death in piece.objects.deaths { @deaths.add(Death { ..death, stretch: now + death.stretch }) }
   @now += piece.points.lines.size
 }
 
@@ -81,9 +81,9 @@ fn Graph.add_links(edit self, links: [Link], wide_fields: [u64]) {
   var wide_count = 0
   for link in links {
     (source, target) = (@locals[link.source], @locals[link.target])
-    if link.field < small_fields and @written[source] & field_bits[link.field] == 0 {
+    if link.field < small_fields and @written[source] & field_bit(link.field) == 0 {
       if target == no_node { continue }
-      @written[source] |= field_bits[link.field]
+      @written[source] |= field_bit(link.field)
       @edges.push(Edge { source, target })
       @fields.push(u8(link.field))
     } else if link.field == wide_field {
@@ -213,6 +213,7 @@ fn Graph.renumber(edit self) {
 type Deaths { list: List<Death> = [], tidy_size: Int = 0 }
 
 fn Deaths.add(edit self, death: Death) {
+  if death.bytes == 0 { return }
   @list.push(death)
   if @list.size > 2 * @tidy_size + 256 * 1024 { @tidy() }
 }

@@ -6,6 +6,7 @@
 // that it leaves naming its own objects are its *exports*.
 import ./profile { ByteCount }
 import ./syntax { Id }
+import ./timeline { Death }
 
 // Every line of a piece begins within this many bytes. That's too few for any count of objects,
 // links, points or holds to overflow a u16.
@@ -27,16 +28,27 @@ pub data Link { source: Local, target: Local, field: u16, stamp: u16 }
 
 pub const wide_field: u16 = 0xffff
 
+// To tell that a field is written for the first time, an object has a bit for every 15th field.
+// That keeps them apart whether they count pointers or bytes, and leaves one bit of a u16 spare.
+pub inline fn field_bit(field: u16) -> u16 { u16(1) << (field % 15) }
+
 // The piece drops `released` of the holds that the object came with, and leaves `holds` new ones.
 pub data Import { released: u16, holds: u16, stamp: u16 }
 
 pub data Export { object: Local, holds: u16 }
 
 // What a piece does with ids. The imports come first in `ids`, and then the exports.
-pub data Uses { ids: List<Id>, imports: List<Import>, exports: List<Export> }
+pub data Uses { ids: List<Id> = [], imports: List<Import> = [], exports: List<Export> = [] }
 
-// The objects that a piece allocates, in order, and the pointers that it writes.
-pub data Objects { sizes: List<Int>, stamps: List<u16>, links: List<Link>, wide_fields: List<u64> }
+// The objects that a piece allocates, in order, and the pointers that it writes. It leaves out
+// those whose `deaths` it could settle by itself.
+pub data Objects {
+  sizes: List<Int> = [],
+  stamps: List<u16> = [],
+  links: List<Link> = [],
+  wide_fields: List<u64> = [],
+  deaths: List<Death> = [],
+}
 
 // The `lines` and `totals` count from the start of the piece. Each scanner numbers the locations in
 // its own way, and `new_locations` has those that it met for the first time.

@@ -10,8 +10,9 @@ import ./pieces {
 import ./places { Places, Span }
 import ./profile { ByteCount }
 import ./syntax
+import ./timeline { Death }
 
-part quick_lines
+part quick_lines, settling
 
 // The piece has a mistake, though it takes the pieces before it to tell which line has the first.
 pub data Mistake {}
@@ -30,6 +31,7 @@ data Progress {
   line_count: Int = 0,
   newest: Local = 0,
   import_count: u16 = 0,
+  replaced_count: u16 = 0,
   link_count: u16 = 0,
   now: u16 = 0,
   allocated: ByteCount = 0,
@@ -48,24 +50,36 @@ pub type Scanner {
   progress: Progress = Progress {},
   places: Places,
   seed: u64,
-} where slots.size == local_count, objects.size == local_count, links.size == local_count
+  // The rest are only for summing up. The first three are by object.
+  fates: List<u16> = List.filled(local_count, 0),
+  written: List<u16> = List.filled(local_count, 0),
+  numbers: List<Local> = List.filled(local_count, no_object),
+  highs: List<u64> = [],
+  lows: List<u64> = [],
+}
+  where slots.size == local_count,
+    objects.size == local_count,
+    links.size == local_count,
+    fates.size == local_count,
+    written.size == local_count,
+    numbers.size == local_count
 
 // The seed decides where things go in hash tables, and changes no answer.
 pub fn Scanner.new(seed: u64) -> Scanner { Scanner { seed, places: Places(seed) } }
 
 // Every line of `text` has to begin within `pieces.max_size` bytes.
 pub fn Scanner.scan(edit self, text: [u8]) -> Piece fails Mistake {
-  uses = @add_lines(text, true) catch _ { @add_lines(text, false) }
+  (uses, objects) = @add_lines(text, true) catch _ { @add_lines(text, false) }
   Piece {
     line_count: @progress.line_count,
     allocated: @progress.allocated,
     uses,
-    objects: @new_objects(),
+    objects,
     points: @points(text),
   }
 }
 
-fn Scanner.add_lines(edit self, text: [u8], is_hopeful: Bool) -> Uses fails Mistake {
+fn Scanner.add_lines(edit self, text: [u8], is_hopeful: Bool) -> (Uses, Objects) fails Mistake {
   @progress = Progress {}
   @slots.fill(no_object)
   @wide_fields.clear()
@@ -81,7 +95,7 @@ fn Scanner.add_lines(edit self, text: [u8], is_hopeful: Bool) -> Uses fails Mist
     start = end + 1
   }
 
-  @uses() else fail Mistake {}
+  @sum_up() else fail Mistake {}
 }
 
 fn Scanner.add_line(edit self, text: [u8], start: Int, end: Int, line: Int) fails Mistake {
@@ -106,6 +120,7 @@ inline fn Scanner.allocate(edit self, key: Key, bytes: ByteCount) fails Mistake 
   if previous != no_object {
     if @objects[previous].holds > 0 { fail Mistake {} }
     @objects[previous].is_replaced = true
+    @progress.replaced_count += 1
   }
 
   @progress.allocated = @progress.allocated.checked_add(bytes) else fail Mistake {}
@@ -162,42 +177,6 @@ inline fn Scanner.find(self, key: Key) -> (u16, Local) {
   var slot = u16.wrap(hashing.mix(key.low ^ @seed, key.high ^ hashing.spreader))
   while @slots[slot] != no_object and @objects[@slots[slot]].key != key { slot +%= 1 }
   (slot, @slots[slot])
-}
-
-// Returns none if something that was taken for an id isn't one.
-fn Scanner.uses(self) -> Uses? {
-  import_count = Int(@progress.import_count)
-  newest = Int(@progress.newest)
-  var highs = List<u64>.filled(import_count + newest, 0)
-  var lows = List<u64>.filled(import_count + newest, 0)
-  imports = List.filled_by(import_count, index => {
-    object = @objects[import_number(index)]
-    (highs[index], lows[index]) = (object.key.high, object.key.low)
-    Import { released: object.released, holds: object.holds, stamp: object.stamp }
-  })
-
-  // Each is written, and then overwritten if it isn't an export, which saves a branch.
-  var exports = List.filled(newest, Export { object: 0, holds: 0 }), count = 0
-  for number in 1..=newest {
-    object = @objects[number]
-    (highs[import_count + count], lows[import_count + count]) = (object.key.high, object.key.low)
-    exports[count] = Export { object: u16(number), holds: object.holds }
-    count += Int(not object.is_replaced)
-  }
-
-  exports.truncate(count)
-  ids = try keys.decode(highs[..import_count + count], lows[..import_count + count])
-  Uses { ids, imports, exports }
-}
-
-fn Scanner.new_objects(self) -> Objects {
-  allocated = @objects[1..Int(@progress.newest) + 1]
-  Objects {
-    sizes: allocated.map(object => object.bytes),
-    stamps: allocated.map(object => object.stamp),
-    links: copy @links[..@progress.link_count],
-    wide_fields: @wide_fields,
-  }
 }
 
 fn Scanner.points(edit self, text: [u8]) -> Points fails Mistake {

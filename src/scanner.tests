@@ -12,7 +12,7 @@ test "an id that's used before it's allocated is an import" {
 
 test "only the last object that an id names is exported" {
   piece = piece_of("alloc 5 10\ndrop 5\nalloc 0x5 20\nhold 5\n")
-  expect piece.uses == Uses { ids: [5], imports: [], exports: [Export { object: 2, holds: 2 }] }
+  expect piece.uses == Uses { ids: [5], imports: [], exports: [Export { object: 1, holds: 2 }] }
   expect piece.allocated == 30 and piece.line_count == 4
 }
 
@@ -51,4 +51,14 @@ test "the densest pieces fit the tables" {
   line = each("hold 1\n", "drop 1\n", "point a\n", "link 1 1 2\n", "\n")
   count = pieces.max_size.ceil_div(line.size)
   expect piece_of(line.repeat(count)).line_count == count
+}
+
+test "a structure whose ids are all used again dies within the piece" {
+  built = "alloc 1 10\nalloc 2 20\nlink 1 0 2\nlink 2 0 1\ndrop 2\npoint a\ndrop 1\npoint b\n"
+  objects = piece_of("{built}alloc 1 1\nalloc 2 2").objects
+  expect objects.sizes == [1, 2] and objects.links.is_empty()
+  expect objects.deaths.filter(death => death.bytes > 0) == [Death { stretch: 1, bytes: 30 }]
+
+  // The trace could still use object 2, and so keep both alive.
+  expect piece_of("{built}alloc 1 1").objects.sizes == [10, 20, 1]
 }

@@ -73,3 +73,15 @@ test "a damaged byte has the same effect as in the plain version" (seed: u64, ne
   lines_per_piece = 1 + rng.below(400)
   expect_plain_answer(text, () => trace_of(text, lines_per_piece))
 }
+
+// Sweeping doesn't settle such a list, either within a piece or in the graph.
+test "a list that's linked in a random order dies with its head" (seed: u64) {
+  var rng = random.new(seed), order = List.filled_by(60, node => node)
+  rng.shuffle(edit order)
+  allocations = List.filled_by(61, node => "alloc {node} {node}\n").join("")
+  text = allocations
+    + order.map(node => "link {node} 0 {node + 1}\n").join("")
+    + order.map(node => "drop {node + 1}\npoint a\n").join("")
+    + "drop 0\npoint b\n{allocations}point c"
+  expect_plain_answer(text, () => trace_of(text, each(50, 1000)))
+}

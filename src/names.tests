@@ -31,3 +31,13 @@ test "every id is still found once the table has grown" (seed: u64, step: u32) {
   expect given == List.filled_by(500, index => u32(index + 1))
   expect names.admit_text(ids.map(id => "drop {id}\n").join("")) == given
 }
+
+test "an object can have more holds than a u32 counts" {
+  var names = Names(1)
+  _ = names.admit_text("alloc 7 1")
+  names.set_holds(names.find(7), Int(many) - 1)
+  _ = names.admit_text("hold 7\nhold 7\nhold 7")
+  expect names.holds(7) == Int(many) + 2
+  _ = names.admit_text("drop 7\n".repeat(4))
+  expect names.holds(7) == Int(many) - 2
+}

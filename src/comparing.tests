@@ -10,7 +10,7 @@ pub fn random_trace(edit rng: random.Rng, slips: Int) -> Text {
     2 + rng.below(30),
     _ => u64(rng.below(Int.max_value())) <<% 1 >> rng.below(64),
   )
-  fields: List<u64> = [0, 0, 1, 1, 2, 15, 16, 255, 256, 65_535, 99_999_999, u64.max_value()]
+  fields: List<u64> = [0, 0, 1, 1, 2, 31, 32, 255, 256, 65_535, 99_999_999, u64.max_value()]
   field_count = 1 + rng.below(fields.size)
   oddness = rng.below(3) * rng.below(10)
   var holds = Map<u64, Int>(), text = ""

@@ -8,9 +8,10 @@
 //
 // The trace can only use an object while its id names it. So if no named object reaches it, its
 // death is settled, and a *pruning* now and then records those deaths and forgets the objects.
+import hint
 import ./marking { Edge, Mark, Node, as_reached, is_reached, mark_of, stamp_of }
 import ./names { Name }
-import ./pieces { Link, Piece, field_bit, import_number, local_count, wide_field }
+import ./pieces { Link, Piece, field_bit, import_number, local_count, no_object, wide_field }
 import ./timeline { Death }
 
 // The first node stands for no object. It's never pruned, and no edge leads to it.
@@ -18,12 +19,13 @@ const no_node: Node = 0
 
 // Most fields are small numbers and are only written once, and such a pointer is just added to a
 // list of edges. To tell which they are, each object has the `field_bit` of each that has been
-// written. Any other pointer goes in a map, and then `has_stale_edge` is set if it may have
-// overwritten an edge.
-type Written = u16
+// written. Any other pointer goes in a map. Once a small field does, all of that object's bits are
+// set, and its edges are *stale* until the next pruning has checked them against the map.
+type Written = u32
 
 const small_fields = 256
-const has_stale_edge: Written = 1 << 15
+const small_field_bits: List<Written> = List.filled_by(small_fields, field => field_bit(u16(field)))
+const uses_map: Written = 1 << 31
 
 // `since` is the stretch in which it was first put in the map.
 data Pointer { target: Node, since: Int }
@@ -50,25 +52,40 @@ pub type Graph {
 // At least `slack` objects are added between one pruning and the next.
 pub fn Graph.new(slack: Int) -> Graph { Graph { slack, prune_at: slack } }
 
+// Room that isn't used takes no memory, but each list that's outgrown does.
+fn Graph.reserve(edit self) {
+  @marks.reserve(3 * @slack)
+  @sizes.reserve(3 * @slack)
+  @written.reserve(3 * @slack)
+  @moved.reserve(3 * @slack)
+  @edges.reserve(4 * @slack)
+  @fields.reserve(4 * @slack)
+}
+
 // `names` has a name for each of the piece's ids.
 pub fn Graph.add(edit self, piece: Piece, names: [Name]) {
+  if @marks.size == 1 { @reserve() }
   if @marks.size >= @prune_at { @prune() }
 
   now = @now
+
+  // The imports are scattered, and short loops let more of the waits for memory overlap.
+  import_count = piece.uses.imports.size
+  for index in 0..import_count { @locals[import_number(index)] = @named[names[index]] }
+  for node in @locals[local_count - import_count..] { @written.prefetch(node) }
   for index, used in piece.uses.imports {
-    node = @named[names[index]]
-    @locals[import_number(index)] = node
-    @marks[node] = mark_of(now + used.stamp)
+    @marks[@locals[import_number(index)]] = mark_of(now + used.stamp)
   }
 
   first = @marks.size
   count = piece.objects.sizes.size
-  for index in 0..count { @locals[index + 1] = u32(first + index) }
-  for stamp in piece.objects.stamps { @marks.push(mark_of(now + stamp)) }
+  count_up(u32(first), edit @locals[1..count + 1])
+  @marks.grow_by(count, 0)
+  widen_stamps(piece.objects.stamps, now, edit @marks[first..])
   @sizes.extend(piece.objects.sizes)
   @written.grow_by(count, 0)
 
-  exported = names[piece.uses.imports.size..]
+  exported = names[import_count..]
   @named.grow_to(Int(exported.max() else 0) + 1, no_node)
   for index, export in piece.uses.exports { @named[exported[index]] = @locals[export.object] }
 
@@ -77,28 +94,78 @@ pub fn Graph.add(edit self, piece: Piece, names: [Name]) {
   @now += piece.points.lines.size
 }
 
+simd fn count_up(first: Node, edit nodes: [Node]) {
+  require first + nodes.size <= Node.max_value()
+
+  for index in 0..nodes.size { nodes[index] = u32(first + index) }
+}
+
+simd fn widen_stamps(stamps: [u16], now: Size, edit marks: [Mark]) {
+  require marks.size == stamps.size
+
+  for index, stamp in stamps { marks[index] = mark_of(now + stamp) }
+}
+
 fn Graph.add_links(edit self, links: [Link], wide_fields: [u64]) {
+  first = @edges.size
+  @edges.grow_by(links.size, Edge { source: no_node, target: no_node })
+  @fields.grow_by(links.size, 0)
+  var others = List<Link>()
+  count = add_edges(
+    links,
+    @locals,
+    edit @written,
+    edit @edges[first..],
+    edit @fields[first..],
+    edit others,
+  )
+  @edges.truncate(first + count)
+  @fields.truncate(first + count)
+
   var wide_count = 0
+  for link in others {
+    field = if link.field == wide_field { wide_fields[wide_count] } else { u64(link.field) }
+    wide_count += Int(link.field == wide_field)
+    @overwrite(@locals[link.source], field, @locals[link.target], @now + link.stamp)
+  }
+}
+
+// Makes an edge of each link that's the first in a small field, and returns how many there are.
+fn add_edges(
+  links: [Link],
+  locals: [Node],
+  edit written: [Written],
+  edit edges: [Edge],
+  edit fields: [u8],
+  edit others: List<Link>,
+) -> Int {
+  require locals.size == local_count, fields.size == edges.size
+
+  hint.no_inline()
+  var count = 0
   for link in links {
-    (source, target) = (@locals[link.source], @locals[link.target])
-    if link.field < small_fields and @written[source] & field_bit(link.field) == 0 {
-      if target == no_node { continue }
-      @written[source] |= field_bit(link.field)
-      @edges.push(Edge { source, target })
-      @fields.push(u8(link.field))
-    } else if link.field == wide_field {
-      @overwrite(source, wide_fields[wide_count], target, @now + link.stamp)
-      wide_count += 1
-    } else {
-      @overwrite(source, link.field, target, @now + link.stamp)
+    source = locals[link.source]
+    if link.field < small_fields
+        and link.target != no_object
+        and written[source] & small_field_bits[link.field] == 0 {
+      written[source] |= small_field_bits[link.field]
+      edges[count] = Edge { source, target: locals[link.target] }
+      fields[count] = u8(link.field)
+      count += 1
+    } else if link.target != no_object
+        or link.field >= small_fields
+        or written[source] & small_field_bits[link.field] != 0 {
+      others.push(link)
     }
   }
+
+  count
 }
 
 fn Graph.overwrite(edit self, source: Node, field: u64, target: Node, stamp: Int) {
   is_small = field < small_fields
-  if is_small and not @pointers.has((source, field)) {
-    @written[source] |= has_stale_edge
+  if is_small and @written[source] & uses_map == 0 {
+    @written[source] = Written.max_value()
     @has_stale_edges = true
   }
 
@@ -140,14 +207,20 @@ fn Graph.mark(edit self) {
   @edges.truncate(@fields.size)
 }
 
-// Removes the edges that pointers in the map have overwritten, and stamps their targets.
+// Moves the edges of objects that have begun to use the map into it, unless they've been
+// overwritten.
 fn Graph.remove_stale_edges(edit self) {
   var kept = 0
   for index in 0..@edges.size {
     (edge, field) = (@edges[index], @fields[index])
-    if @written[edge.source] & has_stale_edge != 0
-        and @pointers.get((edge.source, u64(field))) is some(pointer) {
-      @marks[edge.target] = max(@marks[edge.target], mark_of(pointer.since))
+    if @written[edge.source] & uses_map != 0 {
+      key = (edge.source, u64(field))
+      if @pointers.get(key) is some(pointer) {
+        @marks[edge.target] = max(@marks[edge.target], mark_of(pointer.since))
+      } else {
+        @pointers[key] = Pointer { target: edge.target, since: 0 }
+      }
+
       continue
     }
 
@@ -170,7 +243,7 @@ fn Graph.remove_dead_nodes(edit self) {
       @moved[node] = u32(kept)
       @marks[kept] = mark_of(stamp_of(mark))
       @sizes[kept] = @sizes[node]
-      @written[kept] = @written[node] & ~has_stale_edge
+      @written[kept] = @written[node]
       kept += 1
     } else if stamp_of(mark) == dying.stretch {
       dying.bytes += @sizes[node]
@@ -199,14 +272,20 @@ fn Graph.renumber(edit self) {
   @fields.truncate(kept)
   for edit node in @named { node = @moved[node] }
 
-  var pointers = Map<(Node, u64), Pointer>()
-  pointers.reserve(@pointers.size)
-  for (source, field), pointer in @pointers {
-    if @moved[source] == no_node or pointer.target == no_node { continue }
-    pointers[(@moved[source], field)] = Pointer { ..pointer, target: @moved[pointer.target] }
+  // Objects with many fields tend to be old, and so to stay where they are.
+  var displaced = List<((Node, u64), Pointer)>()
+  for key, edit pointer in @pointers {
+    pointer.target = @moved[pointer.target]
+    if @moved[key.0] != key.0 or pointer.target == no_node { displaced.push((key, pointer)) }
   }
 
-  @pointers = pointers
+  if displaced.is_empty() { return }
+  @pointers.retain((key, pointer) => @moved[key.0] == key.0 and pointer.target != no_node)
+  for ((source, field), pointer) in displaced {
+    if @moved[source] != no_node and pointer.target != no_node {
+      @pointers[(@moved[source], field)] = pointer
+    }
+  }
 }
 
 // It's tidied whenever it has doubled, so that it grows with the stretches and not the objects.

@@ -25,30 +25,42 @@ const most_sweeps = 6
 // the top down or from the bottom up. So a few sweeps back and forth usually settle every mark, far
 // more quickly than following the pointers would.
 pub fn spread(edit marks: [Mark], edges: [Edge]) {
-  for edge in reverse edges {
-    marks[edge.target] = join(marks[edge.source], marks[edge.target])
-  }
-
-  for edge in edges {
-    marks[edge.target] = join(marks[edge.source], marks[edge.target])
-  }
-
-  for sweep in 2..most_sweeps {
-    var has_changed = false
-    if sweep % 2 == 0 {
-      for edge in reverse edges {
-        if raise(edit marks, edge) { has_changed = true }
-      }
-    } else {
-      for edge in edges {
-        if raise(edit marks, edge) { has_changed = true }
-      }
-    }
-
-    if not has_changed { return }
+  for _ in 0..most_sweeps / 2 {
+    if sweep_backward(edit marks, edges) or sweep_forward(edit marks, edges) { return }
   }
 
   follow(edit marks, edges)
+}
+
+// Returns true if the marks are settled, which it knows if none changed.
+fn sweep_backward(edit marks: [Mark], edges: [Edge]) -> Bool {
+  var changes = 0
+  for index in reverse 0..edges.size {
+    // The processor is slow to see a backward scan coming.
+    edges.prefetch(index - 256)
+    if index >= 48 { marks.prefetch(edges[index - 48].source) }
+
+    edge = edges[index]
+    before = marks[edge.target]
+    marks[edge.target] = join(marks[edge.source], before)
+    changes |= marks[edge.target] ^ before
+  }
+
+  changes == 0
+}
+
+// Returns true if the marks are settled, which it knows if none changed after it had been spread.
+// In a structure that's built from the top down, a target is newer than every source so far.
+fn sweep_forward(edit marks: [Mark], edges: [Edge]) -> Bool {
+  var late_changes = 0, newest_source: Node = 0
+  for edge in edges {
+    before = marks[edge.target]
+    marks[edge.target] = join(marks[edge.source], before)
+    newest_source = max(newest_source, edge.source)
+    late_changes |= (marks[edge.target] ^ before) & -Int(edge.target <= newest_source)
+  }
+
+  late_changes == 0
 }
 
 // Returns whether the target's mark changed.

@@ -28,9 +28,9 @@ pub data Link { source: Local, target: Local, field: u16, stamp: u16 }
 
 pub const wide_field: u16 = 0xffff
 
-// To tell that a field is written for the first time, an object has a bit for every 15th field.
-// That keeps them apart whether they count pointers or bytes, and leaves one bit of a u16 spare.
-pub inline fn field_bit(field: u16) -> u16 { u16(1) << (field % 15) }
+// To tell that a field is written for the first time, an object has a bit for every 31st field.
+// That keeps them apart whether they count pointers or bytes, and leaves one bit of a u32 spare.
+pub inline fn field_bit(field: u16) -> u32 { u32(1) << (field % 31) }
 
 // The piece drops `released` of the holds that the object came with, and leaves `holds` new ones.
 pub data Import { released: u16, holds: u16, stamp: u16 }

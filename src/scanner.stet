@@ -52,7 +52,7 @@ pub type Scanner {
   seed: u64,
   // The rest are only for summing up. The first three are by object.
   fates: List<u16> = List.filled(local_count, 0),
-  written: List<u16> = List.filled(local_count, 0),
+  written: List<u32> = List.filled(local_count, 0),
   numbers: List<Local> = List.filled(local_count, no_object),
   highs: List<u64> = [],
   lows: List<u64> = [],

@@ -49,7 +49,7 @@ const most_checks = 4
 // object that's kept gets the stamp of any dead one that points to it.
 fn spread_fates(
   edit fates: [u16],
-  edit written: [u16],
+  edit written: [u32],
   edit objects: [Object],
   links: [Link],
 ) -> Bool {

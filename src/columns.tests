@@ -6,7 +6,7 @@ fn random_numbers(edit rng: random.Rng) -> List<Int> {
   for _ in 0..rng.below(6) {
     spread = Int.max_value() >> rng.below(64)
     least = rng.below(max(Int.max_value() - spread, 1))
-    for _ in 0..rng.below(200) { numbers.push(least + rng.below(max(spread, 1))) }
+    for _ in 0..rng.below(page_size) { numbers.push(least + rng.below(max(spread, 1))) }
   }
 
   numbers
@@ -31,15 +31,15 @@ test "it gives back the numbers that were added" (seed: u64, batch_size: u8) {
 }
 
 test "a block can hold both ends of the range" {
-  column = column_of([0, Int.max_value()].repeat(block_size), 1)
+  column = column_of([0, Int.max_value()].repeat(page_size), 1)
   expect column.at(0) == 0 and column.at(block_size - 1) == Int.max_value()
 }
 
 test "it finds the first number that reaches a goal" (seed: u64) {
   var rng = random.new(seed)
-  numbers = List.filled_by(rng.below(300), _ => rng.below(100)).sorted()
+  numbers = List.filled_by(rng.below(3 * page_size), _ => rng.below(1000)).sorted()
   first = rng.below(numbers.size + 1)
-  goal = rng.below(102)
+  goal = rng.below(1002)
   expect column_of(numbers, 50).first_reaching(first, goal)
     == max(first, numbers.count(number => number < goal))
 }

@@ -66,9 +66,10 @@ fn Ledger.add_points(edit self, points: Points, scanner: Int) {
   }
 
   (allocated, line_count) = (@allocated, @line_count)
-  @totals.extend(points.totals.map(total => allocated + total))
-  @lines.extend(points.lines.map(line => line_count + line))
-  @visited.extend(points.locations.map(location => translation[location]))
+  count = points.lines.size
+  @totals.extend_by(count, index => allocated + points.totals[index])
+  @lines.extend_by(count, index => line_count + points.lines[index])
+  @visited.extend_by(count, index => translation[points.locations[index]])
 }
 
 // Returns the first bad line in the text of the next piece.

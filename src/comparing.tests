@@ -23,7 +23,7 @@ pub fn random_trace(edit rng: random.Rng, slips: Int) -> Text {
     line = match rng.below(20) {
       0..=5 if held == 0 or is_slip => {
         holds[id] = 1
-        "alloc {name} {rng.below(1 << rng.below(40))}"
+        "alloc {name} {if rng.below(20) == 0 { 65_534 + rng.below(3) } else { rng.below(1 << rng.below(40)) }}"
       }
       0..=7 if held > 0 or is_slip => {
         holds[id] = held - 1

@@ -11,7 +11,9 @@
 import hint
 import ./marking { Edge, Mark, Node, as_reached, is_reached, mark_of, stamp_of }
 import ./names { Name }
-import ./pieces { Link, Piece, field_bit, import_number, local_count, no_object, wide_field }
+import ./pieces {
+  Export, Import, Link, Objects, field_bit, import_number, local_count, no_object, wide_field,
+}
 import ./timeline { Death }
 
 // The first node stands for no object. It's never pruned, and no edge leads to it.
@@ -33,8 +35,9 @@ data Pointer { target: Node, since: Int }
 pub type Graph {
   // These three are by node.
   marks: List<Mark> = [0],
-  sizes: List<Int> = [0],
+  sizes: List<u16> = [0],
   written: List<Written> = [0],
+  large_sizes: List<(Node, Int)> = [],  // for the nodes whose `sizes` entry is `large`
   // These two are in step.
   edges: List<Edge> = [],
   fields: List<u8> = [],
@@ -62,36 +65,46 @@ fn Graph.reserve(edit self) {
   @fields.reserve(4 * @slack)
 }
 
-// `names` has a name for each of the piece's ids.
-pub fn Graph.add(edit self, piece: Piece, names: [Name]) {
+// What the graph needs of a piece. `names` has the imports' names, and then the exports'.
+pub data Changes {
+  objects: Objects,
+  imports: List<Import>,
+  exports: List<Export>,
+  names: List<Name>,
+  point_count: Int,
+}
+
+pub fn Graph.add(edit self, changes: Changes) {
+  Changes { objects, imports, exports, names, point_count } = changes
   if @marks.size == 1 { @reserve() }
   if @marks.size >= @prune_at { @prune() }
 
   now = @now
 
   // The imports are scattered, and short loops let more of the waits for memory overlap.
-  import_count = piece.uses.imports.size
+  import_count = imports.size
   for index in 0..import_count { @locals[import_number(index)] = @named[names[index]] }
   for node in @locals[local_count - import_count..] { @written.prefetch(node) }
-  for index, used in piece.uses.imports {
+  for index, used in imports {
     @marks[@locals[import_number(index)]] = mark_of(now + used.stamp)
   }
 
   first = @marks.size
-  count = piece.objects.sizes.size
+  count = objects.sizes.size
   count_up(u32(first), edit @locals[1..count + 1])
   @marks.grow_by(count, 0)
-  widen_stamps(piece.objects.stamps, now, edit @marks[first..])
-  @sizes.extend(piece.objects.sizes)
+  widen_stamps(objects.stamps, now, edit @marks[first..])
+  @sizes.extend(objects.sizes)
+  for (object, bytes) in objects.large_sizes { @large_sizes.push((@locals[object], bytes)) }
   @written.grow_by(count, 0)
 
   exported = names[import_count..]
   @named.grow_to(Int(exported.max() else 0) + 1, no_node)
-  for index, export in piece.uses.exports { @named[exported[index]] = @locals[export.object] }
+  for index, export in exports { @named[exported[index]] = @locals[export.object] }
 
-  @add_links(piece.objects.links, piece.objects.wide_fields)
-  for death in piece.objects.deaths { @deaths.add(Death { ..death, stretch: now + death.stretch }) }
-  @now += piece.points.lines.size
+  @add_links(objects.links, objects.wide_fields)
+  for death in objects.deaths { @deaths.add(Death { ..death, stretch: now + death.stretch }) }
+  @now += point_count
 }
 
 simd fn count_up(first: Node, edit nodes: [Node]) {
@@ -234,6 +247,12 @@ fn Graph.remove_stale_edges(edit self) {
 }
 
 fn Graph.remove_dead_nodes(edit self) {
+  // The rest of a large object's bytes are counted below, like any other's.
+  for (node, bytes) in @large_sizes {
+    if is_reached(@marks[node]) { continue }
+    @deaths.add(Death { stretch: stamp_of(@marks[node]), bytes: bytes - pieces.large })
+  }
+
   @moved.clear()
   @moved.grow_by(@marks.size, no_node)
   var kept = 0, dying = Death { stretch: 0, bytes: 0 }
@@ -271,6 +290,8 @@ fn Graph.renumber(edit self) {
   @edges.truncate(kept)
   @fields.truncate(kept)
   for edit node in @named { node = @moved[node] }
+  for edit entry in @large_sizes { entry.0 = @moved[entry.0] }
+  @large_sizes.retain(entry => entry.0 != no_node)
 
   // Objects with many fields tend to be old, and so to stay where they are.
   var displaced = List<((Node, u64), Pointer)>()

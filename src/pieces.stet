@@ -40,11 +40,14 @@ pub data Export { object: Local, holds: u16 }
 // What a piece does with ids. The imports come first in `ids`, and then the exports.
 pub data Uses { ids: List<Id> = [], imports: List<Import> = [], exports: List<Export> = [] }
 
+pub const large: u16 = 0xffff
+
 // The objects that a piece allocates, in order, and the pointers that it writes. It leaves out
 // those whose `deaths` it could settle by itself.
 pub data Objects {
-  sizes: List<Int> = [],
+  sizes: List<u16> = [],
   stamps: List<u16> = [],
+  large_sizes: List<(Local, Int)> = [],  // for the objects whose `sizes` entry is `large`
   links: List<Link> = [],
   wide_fields: List<u64> = [],
   deaths: List<Death> = [],

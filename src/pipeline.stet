@@ -6,8 +6,7 @@ import cores
 import io
 import tasks
 import ./input { Seekable, Stream }
-import ./lifetimes { Graph }
-import ./names { Name }
+import ./lifetimes { Changes, Graph }
 import ./pieces { Piece }
 import ./scanner { Scanner }
 import ./traces { BadLine, Ledger, Trace }
@@ -51,13 +50,11 @@ data Scanned { number: Int, scanner: Int, text: List<u8>, outcome: Outcome }
 
 type Outcome = piece(Piece) | mistake | failed(io.Error)
 
-data Entered { piece: Piece, names: List<Name> }
-
 type Job =
   | read_file(number: Int)
   | read_stream(number: Int, Stream)
   | enter(Scanned)
-  | add_to_graph(Entered)
+  | add_to_graph(Changes)
   | stop
 
 fn work(core: Int, roles: Roles, seekable: Seekable?, tuning: Tuning) fails Unreadable {
@@ -80,7 +77,7 @@ fn work(core: Int, roles: Roles, seekable: Seekable?, tuning: Tuning) fails Unre
       }
       :read_stream(number, stream) => read_stream(number, stream, core, edit scanner)
       :enter(scanned) => Board.add_entered(enter(scanned, edit ledger, seekable))
-      :add_to_graph(entered) => graph.add(entered.piece, entered.names)
+      :add_to_graph(changes) => graph.add(changes)
       :stop => {
         if roles.has_ledger { Board.leave_ledger(ledger) }
         if roles.has_graph { Board.leave_graph(graph) }
@@ -106,13 +103,11 @@ fn scan(edit scanner: Scanner, text: [u8]) -> Outcome {
   :piece(scanner.scan(text) catch _ { return :mistake })
 }
 
-fn enter(take scanned: Scanned, edit ledger: Ledger, seekable: Seekable?) -> Entered
+fn enter(take scanned: Scanned, edit ledger: Ledger, seekable: Seekable?) -> Changes
     fails Unreadable {
   Scanned { number, scanner, text, outcome } = take scanned
   match take outcome {
-    :piece(piece) => if ledger.add(piece, scanner) is some(names) {
-      return Entered { piece, names }
-    }
+    :piece(piece) => if ledger.add(piece, scanner) is some(changes) { return changes }
     :mistake => {}
     :failed(e) => fail :failed(e)
   }
@@ -145,7 +140,7 @@ type Jobs {
   read_count: Int = 0,
   scanned: Map<Int, Scanned> = Map(),
   ledger_count: Int = 0,
-  entered: Deque<Entered> = Deque(),
+  entered: Deque<Changes> = Deque(),
   graph_count: Int = 0,
   ledger: Ledger? = none,
   graph: Graph? = none,
@@ -200,7 +195,7 @@ fn Jobs.add_scanned(edit self, take scanned: Scanned) {
   if number == @ledger_count { board_changed.wake_all() }
 }
 
-fn Jobs.add_entered(edit self, take entered: Entered) {
+fn Jobs.add_entered(edit self, take entered: Changes) {
   @entered.push_back(entered)
   if @entered.size == 1 { board_changed.wake_all() }
 }

@@ -34,8 +34,7 @@ pub fn trace_of(text: [u8], lines_per_piece: Int = 1000, slack: Int = 1) -> Trac
   for number, lines in text.split_inclusive('\n').chunks(lines_per_piece).list() {
     piece_text = concat(lines)
     piece = scanners[number % 2].scan(piece_text) catch _ { fail mistake_in(piece_text, ledger) }
-    names = ledger.add(piece, number % 2) else fail mistake_in(piece_text, ledger)
-    graph.add(piece, names)
+    graph.add(ledger.add(piece, number % 2) else fail mistake_in(piece_text, ledger))
   }
 
   ledger.finish(graph)

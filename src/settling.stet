@@ -115,9 +115,10 @@ fn Scanner.sum_up_allocations(edit self, edit uses: Uses, edit objects: Objects)
     } else if fate != kept {
       objects.deaths.push(replace(edit dying, Death { stretch: fate, bytes: object.bytes }))
     } else {
-      objects.sizes.push(object.bytes)
+      objects.sizes.push(u16(min(object.bytes, pieces.large)))
       objects.stamps.push(object.stamp)
       @numbers[number] = u16(objects.sizes.size)
+      if object.bytes >= pieces.large { objects.large_sizes.push((@numbers[number], object.bytes)) }
       if object.is_replaced { continue }
       uses.exports.push(Export { object: @numbers[number], holds: object.holds })
       @highs.push(object.key.high)

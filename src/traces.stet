@@ -1,8 +1,8 @@
 // Puts a trace together from its pieces, in order.
 import printf
 import ./columns { Column }
-import ./lifetimes { Graph }
-import ./names { Name, Names }
+import ./lifetimes { Changes, Graph }
+import ./names { Names }
 import ./pieces { Piece, Points }
 import ./syntax { Id }
 import ./timeline { Timeline }
@@ -46,15 +46,21 @@ pub fn Ledger.new(seed: u64) -> Ledger {
   Ledger { names: Names(seed), totals }
 }
 
-// Adds the next piece, and returns the names for the graph. Returns none, and changes nothing, if
+// Adds the next piece, and returns its changes to the graph. Returns none, and changes nothing, if
 // the piece has a mistake. Each scanner has to read its pieces in order.
-pub fn Ledger.add(edit self, piece: Piece, scanner: Int) -> List<Name>? {
+pub fn Ledger.add(edit self, take piece: Piece, scanner: Int) -> Changes? {
   allocated = try @allocated.checked_add(piece.allocated)
   names = @names.admit(piece.uses) catch _ { return none }
   @add_points(piece.points, scanner)
   @allocated = allocated
   @line_count += piece.line_count
-  names
+  Changes {
+    objects: take piece.objects,
+    imports: take piece.uses.imports,
+    exports: take piece.uses.exports,
+    names,
+    point_count: piece.points.lines.size,
+  }
 }
 
 fn Ledger.add_points(edit self, points: Points, scanner: Int) {

@@ -6,6 +6,7 @@
 // for any, and one pass over the points finds the *gaps*, where there may be some.
 import parallel
 import ./collector { Collector, Cost }
+import ./profile { ByteCount }
 import ./timeline { Timeline }
 import ./traces { Trace }
 import ./triggers { Rule }
@@ -29,18 +30,26 @@ pub fn effects(recorded: Trace, collector: Collector, rule: Rule, alone: Cost) -
 
   var effects = List<Effect>(), gaps = parts.flat_map(part => copy part.gaps)
   for location in 0..location_count {
-    var effect = Effect { visits: 0, saving: alone }, last = 0
+    var effect = Effect { visits: 0, saving: alone }
+    var latest = Tally { quiet_bytes: rule.quiet_bytes(collector.heap, 0, 0) }
     for part in parts {
       tally = part.tallies[location]
       if tally.visits == 0 { continue }
-      gaps.push(Gap { location, last, visit: tally.first })
+      first = part.first_visits[location]
+      if not latest.is_quiet_until(first, run.allocated.at(first), rule.period()) {
+        gaps.push(Gap { location, last: latest.last, visit: first })
+      }
+
       effect.visits += tally.visits
       effect.saving -= tally.survivors * collector.byte_price
       effect.saving -= i128(tally.visits) * collector.fixed_price
-      last = tally.last
+      latest = tally
     }
 
-    gaps.push(Gap { location, last, visit: run.end() })
+    if not latest.is_quiet_until(run.end(), run.total_allocated(), rule.period()) {
+      gaps.push(Gap { location, last: latest.last, visit: run.end() })
+    }
+
     effects.push(effect)
   }
 
@@ -56,55 +65,74 @@ pub fn effects(recorded: Trace, collector: Collector, rule: Rule, alone: Cost) -
 // From one visit to a location, or the start, until the next visit or the end.
 data Gap { location: Int, last: Int, visit: Int }
 
-// A location's visits in one part of the run. If the next comes by the time that `quiet_bytes` have
-// been allocated, and by position `quiet_until`, the rule doesn't collect before it.
-data Tally {
-  survivors: i128 = 0,
-  visits: Int = 0,
-  first: Int = 0,
-  last: Int = 0,
-  quiet_bytes: Int = -1,
-  quiet_until: Int = 0,
+// A location's visits in one part of the run. `quiet_bytes` is the rule's, after the last of them.
+data Tally { survivors: i128 = 0, visits: Int = 0, last: Size = 0, quiet_bytes: Int = -1 }
+
+// Whether the rule is sure not to collect between the last visit and position `at`.
+inline fn Tally.is_quiet_until(self, at: Size, allocated: Int, period: Int) -> Bool {
+  allocated <= @quiet_bytes and at - @last <= period
 }
 
-data Part { tallies: List<Tally>, gaps: List<Gap> }
+// The lists of tallies and first visits are by location.
+data Part { tallies: List<Tally>, first_visits: List<Int>, gaps: List<Gap> = [] }
 
 const batch_size = 1024
 
 fn survey(recorded: Trace, heap: Int, rule: Rule, first: Int, end: Int) -> Part {
-  run = recorded.run
-  var tallies = List.filled(recorded.locations.size, Tally {}), gaps = List<Gap>()
-  var totals = [0; batch_size], locations = [0; batch_size]
-  var era = 0, dead = 0, era_end = 0
+  (run, location_count) = (recorded.run, recorded.locations.size)
+  var part = Part {
+    tallies: List.filled(location_count, Tally {}),
+    first_visits: List.filled(location_count, 0),
+  }
+
+  var totals = [0; batch_size], locations = [0; batch_size], era = run.era_at(min(first, end))
   for start in first..end by batch_size {
     count = min(batch_size, end - start)
     run.allocated.read(start, edit totals[..count])
     recorded.visited.read(start - 1, edit locations[..count])
-    for index in 0..count {
-      (visit, allocated, location) = (start + index, totals[index], locations[index])
-      if visit >= era_end {
-        era = run.era_at(visit)
-        (dead, era_end) = (run.eras[era].dead, run.era_end(era))
-      }
 
-      edit tally = tallies[location]
-      if allocated > tally.quiet_bytes or visit > tally.quiet_until {
-        if tally.visits == 0 {
-          tally.first = visit
-        } else {
-          gaps.push(Gap { location, last: tally.last, visit })
-        }
-      }
-
-      tally.survivors += allocated - dead
-      tally.visits += 1
-      tally.last = visit
-      tally.quiet_bytes = rule.quiet_bytes(heap, allocated, dead)
-      tally.quiet_until = rule.quiet_until(visit)
+    var done = 0
+    while done < count {
+      if run.era_end(era) <= start + done { era += 1 }
+      next = min(run.era_end(era) - start, count)
+      dead = run.eras[era].dead
+      part.add_visits(start + done, totals[done..next], locations[done..next], dead, heap, rule)
+      done = next
     }
   }
 
-  Part { tallies, gaps }
+  part
+}
+
+// The visits are to the points from `first` on, which are all in one era.
+fn Part.add_visits(
+  edit self,
+  first: Size,
+  totals: [Int],
+  locations: [Int],
+  dead: ByteCount,
+  heap: Int,
+  rule: Rule,
+) {
+  require locations.size == totals.size
+
+  period = rule.period()
+  for index, allocated in totals {
+    (visit, location) = (Size(first + index), locations[index])
+    edit tally = @tallies[location]
+    if not tally.is_quiet_until(visit, allocated, period) {
+      if tally.visits == 0 {
+        @first_visits[location] = visit
+      } else {
+        @gaps.push(Gap { location, last: tally.last, visit })
+      }
+    }
+
+    tally.survivors += allocated - dead
+    tally.visits += 1
+    tally.last = visit
+    tally.quiet_bytes = rule.quiet_bytes(heap, allocated, dead)
+  }
 }
 
 // Each collection leads to a fixed chain of later ones, and chains soon merge. This remembers the

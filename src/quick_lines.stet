@@ -23,26 +23,29 @@ const target_start = " 0x".bytes.load_le64_padded()
 
 // Adds as many lines as it can, and returns where the next begins.
 simd fn Scanner.add_lines_quickly(edit self, text: [u8]) -> Int fails Mistake {
-  var feeds = [u16(0); batch_size + block_size]
-  var start = 0, line = 0
+  // The first entry is where the batch's first line begins.
+  var starts = [u32(0); batch_size + block_size + 1]
   whole_blocks = min(text.size, pieces.max_size) / block_size * block_size
   for batch in 0..whole_blocks by batch_size {
-    count = find_feeds(text[batch..min(batch + batch_size, whole_blocks)], edit feeds)
-    for feed in feeds[..count] {
-      end = batch + feed
-      line += 1
+    count = find_starts(text[batch..min(batch + batch_size, whole_blocks)], batch, edit starts[1..])
+    lines_before = Size(@progress.line_count)
+    for index in 0..count {
+      (start, end) = (Int(starts[index]), Int(starts[index + 1]) - 1)
+      line = lines_before + index + 1
       if not @add_quick_line(text, start, end, line) { @add_line(text, start, end, line) }
-      start = end + 1
     }
+
+    @progress.line_count += count
+    starts[0] = starts[count]
   }
 
-  @progress.line_count = line
-  start
+  starts[0]
 }
 
-// Returns how many there are.
-inline fn find_feeds(batch: [u8], edit feeds: [u16; batch_size + block_size]) -> Int {
-  require batch.size <= batch_size
+// Finds the offset after each line feed, and returns how many there are.
+inline fn find_starts(batch: [u8], offset: Int, edit starts: [u32]) -> Int {
+  require batch.size <= batch_size, 0 <= offset <= pieces.max_size
+  require starts.size == batch_size + block_size
 
   var count = 0
   for block in 0..batch.size / block_size {
@@ -52,14 +55,14 @@ inline fn find_feeds(batch: [u8], edit feeds: [u16; batch_size + block_size]) ->
 
     // Few blocks have more than four. Writing that many regardless saves a branch that's hard to
     // predict, and the extra ones are overwritten.
-    edit next = feeds[count..count + block_size]
+    edit next = starts[count..count + block_size]
     for index in 0..4 {
-      next[index] = u16(at + found.trailing_zeros())
+      next[index] = u32(offset + at + 1 + found.trailing_zeros())
       found = masks.clear_first_set_bit(found)
     }
 
     for index in 4..more {
-      next[index] = u16(at + found.trailing_zeros())
+      next[index] = u32(offset + at + 1 + found.trailing_zeros())
       found = masks.clear_first_set_bit(found)
     }
 
@@ -72,7 +75,7 @@ inline fn find_feeds(batch: [u8], edit feeds: [u16; batch_size + block_size]) ->
 // Returns false, and changes nothing, if the line isn't of the usual form.
 inline fn Scanner.add_quick_line(edit self, text: [u8], start: Int, end: Int, line: Int) -> Bool
     fails Mistake {
-  require 0 <= start <= pieces.max_size, 0 <= end <= pieces.max_size
+  require 0 <= start < 1 << 32, -1 <= end < 1 << 32
 
   if start < margin or start + longest_quick > text.size { return false }
   window = text[start - margin..start + longest_quick]

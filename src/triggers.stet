@@ -87,7 +87,7 @@ pub fn Rule.next_collection(self, heap: Int, run: Timeline, last: Int) -> Collec
   asked = if @threshold(heap, run.allocated.at(last), dead) is some(total) {
     run.first_reaching(last, total)
   } else {
-    @quiet_until(last)
+    last + min(@period(), run.end() + 1 - last)
   }
 
   overflow = run.first_reaching(last + 1, i128(dead) + heap + 1)
@@ -123,10 +123,9 @@ pub inline fn Rule.quiet_bytes(self, heap: Int, allocated: Int, dead: Int) -> In
   Int(min(threshold - 1, i128(full)))
 }
 
-// For a rule that goes by points, returns where it fires after a collection at `last`. For any
-// other, that's past the end of every run.
-pub inline fn Rule.quiet_until(self, last: Int) -> Int {
-  if self is :points(points) { last.saturating_add(points) } else { Int.max_value() }
+// The most points from one collection to the next. Only one kind of rule has a limit.
+pub inline fn Rule.period(self) -> Int {
+  if self is :points(points) { points } else { Int.max_value() }
 }
 
 // One rule of each kind. The two periodic ones fire about once for each half a heap allocated.

@@ -75,7 +75,7 @@ fn run(command: Command) fails Failure {
     :replay(file, schedule_file, options) => replay(file, schedule_file, options)
     :live(file) => {
       recorded = read_trace(file)
-      print(add => listings.write_live(recorded, add))
+      listings.print_live(recorded) catch e { fail lost_output(e) }
     }
   }
 }
@@ -141,8 +141,10 @@ fn read_lines(file: cli.FileOrDash, handle: fn([u8]) fails BadLine) fails Failur
 }
 
 fn print(fill: fn(fn([u8]) fails io.Error) fails io.Error) fails Failure {
-  io.with_stdout(fill) catch e { fail :lost_output("the output is incomplete: {e}") }
+  io.with_stdout(fill) catch e { fail lost_output(e) }
 }
+
+fn lost_output(error: io.Error) -> Failure { :lost_output("the output is incomplete: {error}") }
 
 fn report_error(exit_code: u8, message: Str) -> u8 {
   io.report(exit_code, "moments: {system.unquoted_line(message)}")

@@ -253,13 +253,12 @@ fn Graph.remove_dead_nodes(edit self) {
     @deaths.add(Death { stretch: stamp_of(@marks[node]), bytes: bytes - pieces.large })
   }
 
-  @moved.clear()
-  @moved.grow_by(@marks.size, no_node)
+  @moved.grow_to(@marks.size, no_node)
   var kept = 0, dying = Death { stretch: 0, bytes: 0 }
   for node in 0..@marks.size {
     mark = @marks[node]
+    @moved[node] = if is_reached(mark) { u32(kept) } else { no_node }
     if is_reached(mark) {
-      @moved[node] = u32(kept)
       @marks[kept] = mark_of(stamp_of(mark))
       @sizes[kept] = @sizes[node]
       @written[kept] = @written[node]

@@ -1,5 +1,6 @@
 // The command line, the output and the exit codes.
 import cli
+import cores
 import io
 import system
 import ./amounts { TypedPrice, TypedSize }
@@ -119,12 +120,17 @@ fn best_plan(recorded: Trace, collector: Collector) -> Plan fails Failure {
 
 fn read_trace(file: cli.FileOrDash) -> Trace fails Failure {
   tuning = pipeline.Tuning { seed: u64(Random.below(Int.max_value())) }
-  pipeline.read(file.path(), tuning) catch unreadable {
+  recorded = pipeline.read(file.path(), tuning) catch unreadable {
     fail :bad_input(match unreadable {
       :bad_line(bad) => bad_line_text(file, bad)
       :failed(error) => "{error}"
     })
   }
+
+  // Starting threads would take longer than all that's left to do for a short run.
+  if recorded.run.point_count() < 10_000 { cores.at_most(1) }
+
+  recorded
 }
 
 fn bad_line_text(file: cli.FileOrDash, bad: BadLine) -> Text {

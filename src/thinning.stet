@@ -1,5 +1,6 @@
 // Plans and prices a long run by looking at only the points that can matter. agreement.stet
 // claims that this changes no answer.
+import parallel
 import ./collector { Collector, Cost, Overflow }
 import ./planner { Plan }
 import ./timeline { Timeline }
@@ -20,16 +21,14 @@ pub fn cheapest(collector: Collector, run: Timeline) -> Plan fails Overflow {
 fn candidates(collector: Collector, run: Timeline) -> List<Int> {
   if collector.byte_price == 0 { return run.every_point() }  // All of an era's points tie.
 
-  var points = List<Int>()
-  for era in 1..run.eras.size {
-    var point = run.eras[era].first
-    if point == run.end() { break }
-    allocated = run.allocated.at(point)
-    while point + 1 < run.era_end(era) and run.allocated.at(point + 1) == allocated { point += 1 }
-    points.push(point)
-  }
-
-  points
+  // The first era begins with the start, which is free, and the last may only have the end.
+  eras = run.eras[1..run.era_at(run.end() - 1) + 1]
+  parallel.filled_by(eras.size, index => {
+    var point = eras[index].first
+    (allocated, era_end) = (run.allocated.at(point), run.era_end(index + 1))
+    while point + 1 < era_end and run.allocated.at(point + 1) == allocated { point += 1 }
+    point
+  })
 }
 
 pub fn replay(collector: Collector, run: Timeline, schedule: [Int]) -> Cost fails Overflow {
@@ -54,12 +53,15 @@ fn overflow_after(collector: Collector, run: Timeline, last: Int) -> Overflow {
 
 // An era's last stretch needs the most.
 pub fn smallest_heap(run: Timeline) -> Int {
-  var most = 0
-  for index, era in run.eras {
-    most = max(most, run.allocated.at(run.era_end(index)) - era.dead)
-  }
-
-  most
+  parallel.fold(
+    run.eras.size,
+    8,
+    0,
+    (edit most, era) => {
+      most = max(most, run.allocated.at(run.era_end(era)) - run.eras[era].dead)
+    },
+    (edit most, take other) => { most = max(most, other) },
+  )
 }
 
 // Costs are rarely so large that they have to be added up to tell.

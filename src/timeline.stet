@@ -3,6 +3,7 @@
 //
 // In most stretches nothing dies. So the dead bytes are only kept for each *era*, which is a span
 // of positions that all have the same.
+import parallel
 import ./columns { Column }
 import ./profile { ByteCount, Profile, Stretch }
 
@@ -89,12 +90,10 @@ pub fn Timeline.first_reaching(self, last: Int, total: i128) -> Int {
 
 // The run as it would be if it could only collect at `points`, which have to rise.
 pub fn Timeline.profile_at(self, points: [Int]) -> Profile {
-  var allocated = 0, dead = 0
-  Profile(List.filled_by(points.size + 1, index => {
-    at = points.get(index) else @end()
-    allocated_before = replace(edit allocated, @allocated.at(at))
-    dead_before = replace(edit dead, @dead(at))
-    Stretch { allocated: allocated - allocated_before, died: dead - dead_before }
+  Profile(parallel.filled_by(points.size + 1, index => {
+    from = if index == 0 { 0 } else { points[index - 1] }
+    to = points.get(index) else @end()
+    Stretch { allocated: @allocated.at(to) - @allocated.at(from), died: @dead(to) - @dead(from) }
   }))
 }
 

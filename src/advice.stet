@@ -55,6 +55,10 @@ pub fn effects(recorded: Trace, collector: Collector, rule: Rule, alone: Cost) -
 
   gaps.sort_by_int(gap => gap.visit)
   var chains = Chains {}
+  if gaps.size > run.end() / 32 {
+    chains.all = parallel.filled_by(run.end(), at => first_jump(at, collector, rule, run))
+  }
+
   for gap in gaps {
     effects[gap.location].saving -= chains.cost_in(gap, collector, rule, run)
   }
@@ -136,30 +140,37 @@ fn Part.add_visits(
 }
 
 // Each collection leads to a fixed chain of later ones, and chains soon merge. This remembers the
-// parts that have been followed, so that no gap has to follow them again.
-type Chains { jumps: Map<Int, Jump> = Map(), path: List<(Int, Cost)> = [] }
+// parts that have been followed, so that no gap has to follow them again. The jumps are by
+// position, in `all` if there are enough gaps to need most of them, and otherwise in `few`.
+type Chains { all: List<Jump> = [], few: Map<Int, Jump> = Map(), path: List<(Int, Cost)> = [] }
 
 // Leads from one collection to a later one. `cost` includes the first, and not the later one.
 data Jump { to: Int, cost: Cost }
 
+fn first_jump(at: Int, collector: Collector, rule: Rule, run: Timeline) -> Jump {
+  Jump {
+    to: rule.next_collection(collector.heap, run, at).at,
+    cost: collector.cost_of(run.live(at)),
+  }
+}
+
 // Returns the cost of the rule's collections in a gap. The jumps that it takes are pointed straight
 // past the gap, which is sound as long as gaps are given in the order in which they end.
 fn Chains.cost_in(edit self, gap: Gap, collector: Collector, rule: Rule, run: Timeline) -> Cost {
-  var at = rule.next_collection(collector.heap, run, gap.last).at
+  var at = gap.last
   var total: Cost = 0
   @path.clear()
   while at < gap.visit {
-    jump = @jumps.get(at) else Jump {
-      to: rule.next_collection(collector.heap, run, at).at,
-      cost: collector.cost_of(run.live(at)),
-    }
-
+    jump = @all.get(at) else @few.get(at) else first_jump(at, collector, rule, run)
     @path.push((at, total))
     total += jump.cost
     at = jump.to
   }
 
-  for (from, before) in @path { @jumps[from] = Jump { to: at, cost: total - before } }
+  for (from, before) in @path {
+    jump = Jump { to: at, cost: total - before }
+    if @all.is_empty() { @few[from] = jump } else { @all[from] = jump }
+  }
 
-  total
+  total - collector.cost_of(run.live(gap.last))
 }

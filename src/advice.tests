@@ -68,3 +68,18 @@ test "every visit is counted" {
   counted = effects(recorded, Collector { heap: 0, byte_price: 1, fixed_price: 1 }, :full, 0)
   expect counted == [Effect { visits: 2000, saving: -2000 }, Effect { visits: 1000, saving: -1000 }]
 }
+
+test "a location that's seldom visited gets the right saving too" (seed: u64) {
+  var rng = random.new(seed), text = "alloc 0 5\n"
+  for _ in 0..1000 {
+    place = if rng.below(200) == 0 { "rare" } else { "common" }
+    text.add("alloc 1 {rng.below(10)}\n{"point {place}\n".repeat(rng.below(2))}drop 1\n")
+  }
+
+  recorded = trace_of(text)
+  collector = Collector { heap: 300, byte_price: 3, fixed_price: 1 }
+  alone = Rule.full.plain_simulate(collector, recorded.run.profile()).total
+  for location, saving in savings(recorded, collector, :full) {
+    expect saving == alone - total_with(recorded, collector, :full, location)
+  }
+}

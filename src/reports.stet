@@ -1,4 +1,5 @@
 // What's printed for people to read.
+import parallel
 import unicode
 import ./advice { Effect }
 import ./amounts { cost_text }
@@ -12,7 +13,7 @@ import ./triggers { Outcome, Rule }
 pub fn report(recorded: Trace, collector: Collector, plan: Plan, chosen: [Rule], top: Int) -> Text {
   run = recorded.run
   rules = if chosen.is_empty() { triggers.common_rules(collector.heap, run) } else { copy chosen }
-  outcomes = rules.map(rule => rule.simulate(collector, run))
+  outcomes = parallel.map(rules, rule => rule.simulate(collector, run))
   alone = outcomes[0].total
   locations = survey(recorded, plan, advice.effects(recorded, collector, rules[0], alone))
   [

@@ -130,3 +130,44 @@ inline fn unpack(packed: [u8], width: Width, least: Int, edit into: [Int]) {
     into[index] = least + Int(packed.load_le64(index * width) & mask)
   }
 }
+
+// A column of numbers that never go down, which keeps the steps between them. That takes even less
+// memory, but each number takes longer to find.
+pub type Steps {
+  steps: Column = Column(),
+  befores: List<Int> = [],  // the number before each block
+  last: Int = 0,
+}
+
+pub fn Steps.new() -> Steps { Steps {} }
+
+pub fn Steps.size(self) -> Int { @steps.size() }
+
+pub fn Steps.at(self, index: Size) -> Int {
+  var steps = [0; block_size]
+  count = index % block_size + 1
+  @steps.read(index + 1 - count, edit steps[..count])
+  @befores[index / block_size] + steps[..count].sum()
+}
+
+pub fn Steps.read(self, first: Size, edit into: [Int]) {
+  @steps.read(first, edit into)
+  var total = if first == 0 { 0 } else { @at(first - 1) }
+  for edit number in into {
+    total += number
+    number = total
+  }
+}
+
+// Adds `base` plus each of the offsets.
+pub fn Steps.extend(edit self, base: Int, offsets: [Int]) {
+  if offsets.is_empty() { return }
+
+  before = @last - base
+  for index in @size().round_up(block_size) - @size()..offsets.size by block_size {
+    @befores.push(base + (offsets.get(index - 1) else before))
+  }
+
+  @steps.extend_by(offsets.size, index => offsets[index] - (offsets.get(index - 1) else before))
+  @last = base + offsets[offsets.size - 1]
+}

@@ -43,3 +43,20 @@ test "it finds the first number that reaches a goal" (seed: u64) {
   expect column_of(numbers, 50).first_reaching(first, goal)
     == max(first, numbers.count(number => number < goal))
 }
+
+test "steps add up to the numbers that were added" (seed: u64, batch_size: u8) {
+  var rng = random.new(seed), steps = Steps()
+  numbers = List.filled_by(rng.below(300), _ => rng.below(100_000)).sorted()
+  for batch in numbers.chunks(Int(batch_size) + 1) {
+    base = rng.below(batch[0] + 1)
+    steps.extend(base, batch.map(number => number - base))
+    steps.extend(base, [])
+  }
+
+  expect List.filled_by(steps.size(), index => steps.at(index)) == numbers
+
+  first = rng.below(numbers.size + 1)
+  var rest = List.filled(numbers.size - first, 0)
+  steps.read(first, edit rest)
+  expect rest == numbers[first..]
+}

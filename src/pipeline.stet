@@ -17,7 +17,7 @@ pub data Tuning {
   most_cores: Int = 8,  // Any more would only wait for the stages that go in order.
   piece_size: Int = pieces.max_size,
   slack: Int = 400_000,  // the fewest objects that are added between prunings
-  lookahead: Int = 256,  // the most pieces that are begun and not yet in the graph
+  lookahead: Int = 160,  // the most pieces that are begun and not yet in the graph
 }
 
 pub type Unreadable = bad_line(BadLine) | failed(io.Error)

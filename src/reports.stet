@@ -67,7 +67,7 @@ fn survey(recorded: Trace, plan: Plan, effects: [Effect]) -> List<Location> {
     })
   }
 
-  for point in plan.schedule { locations[recorded.point(point).location].collections += 1 }
+  for point in plan.schedule { locations[recorded.visited.at(point - 1)].collections += 1 }
 
   locations
 }

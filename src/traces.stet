@@ -1,6 +1,6 @@
 // Puts a trace together from its pieces, in order.
 import printf
-import ./columns { Column }
+import ./columns { Column, Steps }
 import ./lifetimes { Changes, Graph }
 import ./names { Names }
 import ./pieces { Piece, Points }
@@ -14,7 +14,7 @@ pub type Trace {
   pub readonly run: Timeline,
   pub readonly locations: List<Text>,
   // These two have an entry for each point.
-  pub readonly lines: Column,
+  pub readonly lines: Steps,
   pub readonly visited: Column,
 }
 
@@ -22,7 +22,7 @@ pub fn Trace.point(self, number: Int) -> Point {
   Point { line: @lines.at(number - 1), location: @visited.at(number - 1) }
 }
 
-pub fn Trace.location_of(self, number: Int) -> Str { @locations[@point(number).location] }
+pub fn Trace.location_of(self, number: Int) -> Str { @locations[@visited.at(number - 1)] }
 
 pub data BadLine { line: Int, problem: Text }
 
@@ -32,7 +32,7 @@ pub type Ledger {
   line_count: Int = 0,
   allocated: Int = 0,
   totals: Column,  // the bytes allocated by each position
-  lines: Column = Column(),
+  lines: Steps = Steps(),
   visited: Column = Column(),
   locations: Set<Text> = Set(),
   // For each scanner, turns its numbers for locations into indexes of `locations`.
@@ -71,10 +71,10 @@ fn Ledger.add_points(edit self, points: Points, scanner: Int) {
     translation.push(@locations.position(name) else panic("it was just added"))
   }
 
-  (allocated, line_count) = (@allocated, @line_count)
+  allocated = @allocated
   count = points.lines.size
   @totals.extend_by(count, index => allocated + points.totals[index])
-  @lines.extend_by(count, index => line_count + points.lines[index])
+  @lines.extend(@line_count, points.lines)
   @visited.extend_by(count, index => translation[points.locations[index]])
 }
 

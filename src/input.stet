@@ -17,9 +17,9 @@ pub fn open(path: Path?, piece_size: Int) -> (Seekable?, Stream?) fails io.Error
   opened = if path is some(named) { some(io.open(named)) } else { io.open_stdin() }
   some(file) = take opened else return (none, Stream { reader: io.stdin(), piece_size })
 
-  // Some files, such as those in /proc, claim to be empty and aren't.
+  // A small file is read in order too, since some, such as those in /proc, give a false size.
   stat = file.stat()
-  if stat.kind is :file and stat.size > 0 {
+  if stat.kind is :file and stat.size > piece_size {
     (Seekable { file, size: stat.size, piece_size }, none)
   } else {
     (none, Stream { reader: file.into_reader(), piece_size })

@@ -8,7 +8,6 @@
 //
 // The trace can only use an object while its id names it. So if no named object reaches it, its
 // death is settled, and a *pruning* now and then records those deaths and forgets the objects.
-import hint
 import ./marking { Edge, Mark, Node, as_reached, is_reached, mark_of, stamp_of }
 import ./names { Name }
 import ./pieces {
@@ -154,7 +153,6 @@ fn add_edges(
 ) -> Int {
   require locals.size == local_count, fields.size == edges.size
 
-  hint.no_inline()
   var count = 0
   for link in links {
     source = locals[link.source]

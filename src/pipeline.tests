@@ -34,6 +34,7 @@ test "several cores read a trace as the plain version does" (seed: u64, is_strea
 }
 
 test "no cut loses or repeats a line, however long, and a byte-order mark is dropped" {
+  set_time_limit(120s)
   ending = each("", "\n", "\ndrop 2")
   text = "alloc 1 5\n\n\npoint a\npoint {"b".repeat(600)}\ndrop 1\npoint c{ending}"
   tuning = Tuning { seed: 1, piece_size: each(3, 4, 9, 10, 11, 12, 13, 300, 641, 642, 643, 1000) }

@@ -1,5 +1,4 @@
 // Numbers the locations of `point` lines, in the order in which they're first met.
-import hint
 import masks
 import ./hashing
 import ./syntax { Malformed }
@@ -82,7 +81,6 @@ inline fn Places.matches(self, entry: Int, text: [u8], span: Span) -> Bool {
 inline fn Places.number_in(self, entry: Int) -> Int { @entries.load_le32(entry_unit * entry) }
 
 simd fn Places.search(edit self, text: [u8], span: Span) -> Int fails Malformed {
-  hint.no_inline()
   if is_cached(text, span) {
     home = @home(text, span)
     for probe in 0..most_probes {

@@ -1,5 +1,4 @@
 // Reads a piece of a trace, and sums it up.
-import hint
 import masks
 import ./hashing
 import ./keys { Key }
@@ -37,7 +36,7 @@ data Progress {
   allocated: ByteCount = 0,
 }
 
-// It keeps its tables from one piece to the next. Only the parts that are used take any memory.
+// It keeps its tables from one piece to the next.
 pub type Scanner {
   slots: List<Local> = List.filled(local_count, no_object),  // a hash table of the named objects
   objects: List<Object> = List.filled(local_count, Object {}),
@@ -99,7 +98,6 @@ fn Scanner.add_lines(edit self, text: [u8], is_hopeful: Bool) -> (Uses, Objects)
 }
 
 fn Scanner.add_line(edit self, text: [u8], start: Int, end: Int, line: Int) fails Mistake {
-  hint.no_inline()
   match (syntax.parse(text[start..end]) catch _ { fail Mistake {} }) {
     :nothing => {}
     :alloc(id, bytes) => @allocate(Key.of(id), bytes)

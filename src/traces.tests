@@ -85,3 +85,9 @@ test "a list that's linked in a random order dies with its head" (seed: u64) {
     + "drop 0\npoint b\n{allocations}point c"
   expect_plain_answer(text, () => trace_of(text, each(50, 1000)))
 }
+
+test "a wide field of an object that dies young isn't taken for another's" {
+  text = "alloc 1 1\nalloc 2 20\nlink 1 70000 2\ndrop 1\nalloc 1 300\nlink 1 80000 2\ndrop 2\n"
+    + "point a\nlink 1 80000 -\npoint b"
+  expect_plain_answer(text, () => trace_of(text, 7))
+}

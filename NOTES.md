@@ -14,10 +14,13 @@
 5. The live bytes at a point are those of the objects that my program could still reach there.
 6. An explicit collection at a location that's recommended saves exactly what I was told.
 7. A million points take seconds at most, whatever the heap size or the number of locations.
+8. The output, and the mistake that's reported, don't depend on the number of cores or on where the trace is cut into pieces.
 
 ## Other rules
 - A heap may be exactly full. Nothing is collected or charged at the end of the run.
 - A trace that allocates 2^63 bytes or more is refused. So are costs at which collecting at every point, and at the start and the end, would total 2^127 millionths or more.
+- Fewer than 2^32 distinct ids, and fewer than 2^32 objects whose deaths aren't yet settled, can be tracked. Either would take over 100 GB of memory.
+- A trace from a pipe is read 256 KB at a time, so a bad line isn't reported until its piece has arrived or the input has ended.
 - The default `bytes` rule fires every half a heap, and the default `points` rule about as often.
 - Locations that tie are listed in the order of their first visit.
 - "Over best" is `n/a` if the best schedule is free and the other isn't.

@@ -71,17 +71,26 @@ The heap holds what survived the last collection and all that was allocated sinc
 
 Every rule is *forced* to collect at a point if the run would overflow before the next one.
 
+## Speed
+`awk -v objects=10000000 -f test/busy_server.awk` prints the trace of a busy server: 5 million points in 1 GB. On four cores, each command takes 0.3 to 0.4 seconds for it, and about 100 MB. On one core, `report` takes about 1.2 seconds. `STET_CORES` limits how many are used.
+
+A file is read faster than a pipe, and the quickest lines have lowercase hex ids and one space between words. Memory grows with the points, the distinct ids and the objects that those ids reach, so it helps if ids are used again.
+
 ## What's proved
-For any heap size, costs and measured bytes, whenever the planner gives an answer:
-- The best schedule never overflows the heap, and no schedule that fits on the same points costs less.
+To be quick, the commands give the planner and the replay only the points that can matter. For any heap size, costs and measured bytes, whenever the planner gives an answer for the points that it was given:
+- The best schedule never overflows the heap, and no schedule that fits on those points costs less.
 - Replaying it gives exactly its total. Replay accepts just the schedules that fit, and charges the stated costs.
-- It says that nothing fits only if nothing does. The stretch that it names is the first that overflows even straight after a collection, and the heap that it asks for is what the worst stretch needs.
-- If any schedule fits, no trigger rule overflows. A rule's total is the stated cost of its collections.
+- It says that nothing fits only if nothing does.
+
+That the same holds for the whole run is only tested.
 
 ## What's only tested
+- That packing a run and leaving out points changes no answer: the schedule, its total, a replay's total, where the heap first overflows, and the heap that the run needs. Each is compared with a proved version that looks at every point (src/agreement.stet).
+- The trigger rules' collections and totals, against a plain simulation that asks the rule at every point. That one is proved to charge the stated costs, and not to overflow if any schedule fits.
 - Measuring the live bytes, against marking the whole heap at every point.
+- Reading a trace in pieces and on several cores, against a plain version that reads a line at a time and keeps every object. That includes which mistake is reported.
 - Each location's saving, against running the simulation again with that collection added.
 - That the best schedule has the fewest collections of those that tie, against trying every schedule.
 - When each rule fires, reading the files and options, and printing the results.
 - That no input makes it panic. Indexes and sums are checked at run time, so none wraps.
-- Speed. test/large.sh runs each command on a million points. Traces of that size, with 3 to 7 million lines, took 0.3 to 1.3 seconds and under 300 MB.
+- Speed. test/large.sh runs each command on a million points, and test/busy_server.sh on a tenth of the busy server's trace.

@@ -72,7 +72,7 @@ The heap holds what survived the last collection and all that was allocated sinc
 Every rule is *forced* to collect at a point if the run would overflow before the next one.
 
 ## Speed
-`awk -v objects=10000000 -f test/busy_server.awk` prints the trace of a busy server: 5 million points in 1 GB. On four cores, each command takes 0.3 to 0.4 seconds for it, and about 100 MB. On one core, `report` takes about 1.2 seconds. `STET_CORES` limits how many are used.
+`awk -v objects=10000000 -f test/busy_server.awk` prints the trace of a busy server: 5 million points in 1 GB. On four cores, each command takes 0.3 to 0.5 seconds for it, and about 100 MB. On one core, `report` takes 1.2 to 2 seconds. `STET_CORES` limits how many are used.
 
 A file is read faster than a pipe, and the quickest lines have lowercase hex ids and one space between words. Memory grows with the points, the distinct ids and the objects that those ids reach, so it helps if ids are used again.
 

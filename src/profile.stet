@@ -26,6 +26,11 @@ pub data Stretch { allocated: ByteCount = 0, died: ByteCount = 0 }
 // The bytes allocated have to add up to an Int, and can't die before they're allocated.
 pub fn Profile.new(stretches: [Stretch]) -> Profile {
   require stretches.size >= 1
+  claim result.totals.size == stretches.size + 1
+  claim every at, totals in result.totals {
+    totals.allocated == stretches[..at].sum(stretch => stretch.allocated)
+      and totals.dead == stretches[..at].sum(stretch => stretch.died)
+  }
 
   var totals: List<Totals> = [Totals { allocated: 0, dead: 0 }]
   totals.reserve(stretches.size)

@@ -13,7 +13,7 @@ import ./names { Name }
 import ./pieces {
   Export, Import, Link, Objects, field_bit, import_number, local_count, no_object, wide_field,
 }
-import ./timeline { Death }
+import ./timeline { Death, are_in_order, dead_by }
 
 // The first node stands for no object. It's never pruned, and no edge leads to it.
 const no_node: Node = 0
@@ -188,6 +188,8 @@ fn Graph.overwrite(edit self, source: Node, field: u64, target: Node, stamp: Int
 
 // Ends the run, and returns the deaths in order. Whatever the `held` names reach never dies.
 pub fn Graph.finish(take self, held: [Name]) -> List<Death> {
+  claim are_in_order(result)
+
   var graph = take self
   graph.named = held.map(name => graph.named[name])
   graph.mark()
@@ -310,6 +312,8 @@ fn Graph.renumber(edit self) {
 type Deaths { list: List<Death> = [], tidy_size: Int = 0 }
 
 fn Deaths.add(edit self, death: Death) {
+  claim every at: Int { dead_by(@list, at) == dead_by(old @list + [death], at) }
+
   if death.bytes == 0 { return }
   @list.push(death)
   if @list.size > 2 * @tidy_size + 256 * 1024 { @tidy() }
@@ -317,9 +321,18 @@ fn Deaths.add(edit self, death: Death) {
 
 // Leaves one death for each stretch, in order.
 fn Deaths.tidy(edit self) {
+  claim are_in_order(@list)
+  claim every at: Int { dead_by(@list, at) == dead_by(old @list, at) }
+
   @list.sort_by_int(death => death.stretch)
+  spec sorted = @list
   var kept = 0
   for index in 0..@list.size {
+    invariant 0 <= kept <= index and @list.size == sorted.size and are_in_order(@list[..kept])
+    invariant every later in index..sorted.size { @list[later] == sorted[later] }
+    invariant kept == 0 or @list[kept - 1].stretch == sorted[index - 1].stretch
+    invariant every at: Int { dead_by(@list[..kept], at) == dead_by(sorted[..index], at) }
+
     death = @list[index]
     if kept > 0 and @list[kept - 1].stretch == death.stretch {
       @list[kept - 1].bytes += death.bytes

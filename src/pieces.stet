@@ -68,4 +68,8 @@ pub data Piece {
   uses: Uses,
   objects: Objects,
   points: Points,
+} where rise_to(points.totals, allocated)
+
+fn rise_to(totals: [Int], most: Int) -> Bool {
+  totals.is_empty() or (totals[0] >= 0 and totals.is_sorted() and totals[totals.size - 1] <= most)
 }

@@ -4,13 +4,24 @@
 // In most stretches nothing dies. So the dead bytes are only kept for each *era*, which is a span
 // of positions that all have the same.
 import parallel
-import ./columns { Column }
+import ./columns { Column, never_falls }
 import ./profile { ByteCount, Profile, Stretch }
 
 // An era lasts from the position `first` until the next era begins.
 pub data Era { first: Int, dead: ByteCount }
 
 pub data Death { stretch: Int, bytes: ByteCount }
+
+// The bytes that have died by position `at`.
+pub spec fn dead_by(deaths: [Death], at: Int) -> Int {
+  deaths.sum(death => if death.stretch < at { Int(death.bytes) } else { 0 })
+}
+
+pub spec fn are_in_order(deaths: [Death]) -> Bool {
+  every late in 0..deaths.size {
+    every early in 0..late { deaths[early].stretch <= deaths[late].stretch }
+  }
+}
 
 pub type Timeline {
   pub readonly allocated: Column,
@@ -21,9 +32,11 @@ pub type Timeline {
 
 const index_step = 64
 
-// `allocated` has the total at each position. `deaths` has to be in order of stretch.
+// `allocated` has the total at each position.
 pub fn Timeline.new(take allocated: Column, deaths: [Death]) -> Timeline {
   require allocated.size() >= 2
+  proved require allocated.numbers[0] == 0 and never_falls(allocated.numbers)
+  proved require are_in_order(deaths)
 
   var eras: List<Era> = [Era { first: 0, dead: 0 }]
   for death in deaths {

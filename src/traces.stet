@@ -1,6 +1,6 @@
 // Puts a trace together from its pieces, in order.
 import printf
-import ./columns { Column, Steps }
+import ./columns { Column, Steps, never_falls }
 import ./lifetimes { Changes, Graph }
 import ./names { Names }
 import ./pieces { Piece, Points }
@@ -38,6 +38,9 @@ pub type Ledger {
   // For each scanner, turns its numbers for locations into indexes of `locations`.
   translations: List<List<Int>> = [],
 }
+  claim @totals.numbers.size == @visited.numbers.size + 1
+  claim @totals.numbers[0] == 0 and never_falls(@totals.numbers)
+  claim every total in @totals.numbers { total <= @allocated }
 
 // The seed decides where things go in hash tables, and changes no answer.
 pub fn Ledger.new(seed: u64) -> Ledger {
@@ -51,8 +54,8 @@ pub fn Ledger.new(seed: u64) -> Ledger {
 pub fn Ledger.add(edit self, take piece: Piece, scanner: Int) -> Changes? {
   allocated = try @allocated.checked_add(piece.allocated)
   names = @names.admit(piece.uses) catch _ { return none }
-  @add_points(piece.points, scanner)
-  @allocated = allocated
+  before = replace(edit @allocated, allocated)
+  @add_points(piece.points, before, scanner)
   @line_count += piece.line_count
   Changes {
     objects: take piece.objects,
@@ -63,7 +66,12 @@ pub fn Ledger.add(edit self, take piece: Piece, scanner: Int) -> Changes? {
   }
 }
 
-fn Ledger.add_points(edit self, points: Points, scanner: Int) {
+// `allocated` is the total before the piece.
+fn Ledger.add_points(edit self, points: Points, allocated: Int, scanner: Int) {
+  proved require every total in @totals.numbers { total <= allocated }
+  proved require never_falls(points.totals)
+  proved require every total in points.totals { 0 <= total <= @allocated - allocated }
+
   @translations.grow_to(scanner + 1, [])
   edit translation = @translations[scanner]
   for name in points.new_locations {
@@ -71,9 +79,14 @@ fn Ledger.add_points(edit self, points: Points, scanner: Int) {
     translation.push(@locations.position(name) else panic("it was just added"))
   }
 
-  allocated = @allocated
   count = points.lines.size
+  spec known = @totals.numbers.size
   @totals.extend_by(count, index => allocated + points.totals[index])
+  prove every at in 0..known { @totals.numbers[at] == (old @totals.numbers)[at] }
+  prove every at in known..known + count {
+    @totals.numbers[at] == allocated + points.totals[at - known]
+  }
+
   @lines.extend(@line_count, points.lines)
   @visited.extend_by(count, index => translation[points.locations[index]])
 }

@@ -52,7 +52,9 @@ pub fn Column.size(self) -> Int {
 }
 
 pub inline fn Column.at(self, index: Size) -> Int {
-  claim index < @numbers.size and result == @numbers[index]
+  require index < @size()
+  claim result == @numbers[index]
+  claim never panics
 
   page = @pages.get(index / page_size) else return @recent[index - @pages.size * page_size]
   block = index % page_size / block_size

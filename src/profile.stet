@@ -3,6 +3,7 @@
 //
 // The points are numbered from 1. Position 0 is the start of the run and the last position is its
 // end, and nothing can be collected at either. Stretch n runs from position n to the next.
+import ./columns { never_falls }
 
 pub type ByteCount = Int where it >= 0
 
@@ -26,6 +27,13 @@ pub data Stretch { allocated: ByteCount = 0, died: ByteCount = 0 }
 // The bytes allocated have to add up to an Int, and can't die before they're allocated.
 pub fn Profile.new(stretches: [Stretch]) -> Profile {
   require stretches.size >= 1
+  proved require every at in 0..=stretches.size {
+    stretches[..at].sum(stretch => stretch.died)
+      <= stretches[..at].sum(stretch => stretch.allocated)
+      <= Int.max_value()
+  }
+
+  claim never panics
   claim result.totals.size == stretches.size + 1
   claim every at, totals in result.totals {
     totals.allocated == stretches[..at].sum(stretch => stretch.allocated)
@@ -42,6 +50,45 @@ pub fn Profile.new(stretches: [Stretch]) -> Profile {
   }
 
   Profile { totals }
+}
+
+// The profile that has these totals at each position.
+pub spec fn Profile.of(allocated: [Int], dead: [Int]) -> Profile {
+  opaque
+
+  require 2 <= allocated.size <= most_positions, dead.size == allocated.size
+  require allocated[0] == 0, never_falls(allocated), never_falls(dead)
+  require every at in 0..dead.size { 0 <= dead[at] <= allocated[at] <= Int.max_value() }
+  claim result.totals.size == allocated.size
+  claim every at, totals in result.totals {
+    totals.allocated == allocated[at] and totals.dead == dead[at]
+  }
+
+  Profile {
+    totals: range_list(0, dead.size).map(at => Totals { allocated: allocated[at], dead: dead[at] }),
+  }
+}
+
+// No list can be longer.
+pub const most_positions = 1 << 48
+
+// Whether `thinned` is this run as it would be if it could only collect at `points`.
+pub spec fn Profile.thins_to(self, points: [Int], thinned: Profile) -> Bool {
+  thinned.totals.size == points.size + 2 and every number in 0..thinned.totals.size {
+    at = @whole_position(points, number)
+    0 <= at < @totals.size and thinned.totals[number] == @totals[at]
+  }
+}
+
+// The position in this run of one in the run that has only these points.
+pub spec fn Profile.whole_position(self, points: [Int], number: Int) -> Int {
+  if number <= 0 {
+    0
+  } else if number <= points.size {
+    points[number - 1]
+  } else {
+    @totals.size - 1
+  }
 }
 
 // The position of the end of the run.

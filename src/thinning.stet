@@ -1,7 +1,7 @@
 // Plans and prices a long run by looking at only the points that can matter. agreement.stet
 // claims that this changes no answer.
 import parallel
-import ./collector { Collector, Cost, Overflow }
+import ./collector { Collector, Cost, Overflow, is_schedule }
 import ./planner { Plan }
 import ./timeline { Timeline }
 
@@ -19,19 +19,28 @@ pub fn cheapest(collector: Collector, run: Timeline) -> Plan fails Overflow {
 // Collecting anywhere in an era frees the same bytes, so it's best done before any more are
 // allocated. Of the points that tie, the planner takes the last, so that's the one to keep.
 fn candidates(collector: Collector, run: Timeline) -> List<Int> {
+  claim is_schedule(result, run.whole.end())
+
   if collector.byte_price == 0 { return run.every_point() }  // All of an era's points tie.
 
   // The first era begins with the start, which is free, and the last may only have the end.
-  eras = run.eras[1..run.era_at(run.end() - 1) + 1]
-  parallel.filled_by(eras.size, index => {
-    var point = eras[index].first
-    (allocated, era_end) = (run.allocated.at(point), run.era_end(index + 1))
-    while point + 1 < era_end and run.allocated.at(point + 1) == allocated { point += 1 }
-    point
-  })
+  parallel.filled_by(run.era_at(run.end() - 1), index => best_point_in(run, index + 1))
+}
+
+inline fn best_point_in(run: Timeline, era: Int) -> Int {
+  proved require 0 <= era < run.eras.size and run.eras[era].first < run.whole.end()
+  claim run.eras[era].first <= result < run.era_end(era)
+  claim run.whole.totals[result].allocated == run.whole.totals[run.eras[era].first].allocated
+
+  var point = run.eras[era].first
+  (allocated, era_end) = (run.allocated.at(point), run.era_end(era))
+  while point + 1 < era_end and run.allocated.at(point + 1) == allocated { point += 1 }
+  point
 }
 
 pub fn replay(collector: Collector, run: Timeline, schedule: [Int]) -> Cost fails Overflow {
+  proved require is_schedule(schedule, run.whole.end())
+
   thinned_run = run.profile_at(schedule)
   every_point = List.filled_by(thinned_run.point_count(), index => index + 1)
   collector.replay(thinned_run, every_point) catch thinned {

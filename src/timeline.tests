@@ -17,3 +17,19 @@ test "leaving a point out joins the stretches on either side of it" {
   expect Timeline.of(run_of([(10, 1), (20, 2), (30, 3)])).profile_at([2])
     == run_of([(30, 3), (30, 3)])
 }
+
+test "a total beyond an Int is reached at once, or never" {
+  run = Timeline.of(run_of([(10, 1), (20, 2)]))
+  expect run.first_reaching(0, i128.min_value()) == 1
+  expect run.first_reaching(0, i128.max_value()) == 3
+}
+
+test "deaths outside the run, or of bytes that weren't yet allocated, are noticed" {
+  var allocated = Column()
+  allocated.extend([0, 10, 30])
+  possible = [Death { stretch: 0, bytes: 10 }, Death { stretch: 1, bytes: 20 }]
+  expect are_possible(possible, allocated)
+
+  (stretch, bytes) = each((-1, 1), (0, 11), (1, 31), (2, 1))
+  expect not are_possible([Death { stretch, bytes }], allocated)
+}

@@ -2,7 +2,7 @@
 part of columns
 
 spec fn fits_in(width: Int, value: Int) -> Bool {
-  0 <= width <= 8 and 0 <= value <= low_bytes[width]
+  0 <= width <= 8 and 0 <= value <= low_bytes[width] and value <= Int.max_value()
 }
 
 // Whether the `width` bytes at `offset` are those of `value`.
@@ -19,6 +19,7 @@ spec fn reads_as(bytes: [u8], offset: Int, width: Int, value: Int) -> Bool {
   0 <= width <= 8
     and 0 <= offset <= bytes.size - 8
     and bytes.load_le64(offset) & low_bytes[width] == value
+    and value <= Int.max_value()
 }
 
 spec fn Page.width_at(self, index: Int) -> Int {

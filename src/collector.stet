@@ -36,6 +36,34 @@ pub spec fn Collector.fits(self, run: Profile, schedule: [Int], end: Int) -> Boo
     and @reaches(run, last_after(schedule, schedule.size), end)
 }
 
+// Whether this is the first stretch that overflows even straight after a collection.
+pub spec fn Collector.is_first_misfit(self, run: Profile, stretch: Overflow) -> Bool {
+  0 <= stretch.last < run.end()
+    and stretch.at == stretch.last + 1
+    and stretch.needed == run.occupied(stretch.last, stretch.at)
+    and stretch.needed > @heap
+    and every earlier in 0..stretch.last { run.occupied(earlier, earlier + 1) <= @heap }
+}
+
+// Whether the heap first overflows just there, once `done` of the collections have been made.
+pub spec fn Collector.first_overflows(
+  self,
+  run: Profile,
+  schedule: [Int],
+  done: Int,
+  overflow: Overflow,
+) -> Bool {
+  Overflow { last, at, needed } = overflow
+  0 <= done <= schedule.size
+    and (every i in 0..done { @reaches(run, last_after(schedule, i), schedule[i]) })
+    and last == last_after(schedule, done)
+    and 0 <= last < at <= run.end()
+    and (done == schedule.size or at <= schedule[done])
+    and run.occupied(last, at - 1) <= @heap
+    and needed == run.occupied(last, at)
+    and needed > @heap
+}
+
 pub spec fn Collector.stated_cost(self, run: Profile, point: Int) -> Int {
   totals = run.totals.get(point) else return 0
   @fixed_price + @byte_price * (totals.allocated - totals.dead)
@@ -74,6 +102,9 @@ pub fn Collector.replay(self, run: Profile, schedule: [Int]) -> Cost fails Overf
   proved require is_schedule(schedule, run.end())
   claim succeeds == @fits(run, schedule, run.end())
   claim if succeeds { result == @stated_total(run, schedule) }
+  claim if fails overflow {
+    any made in 0..=schedule.size { @first_overflows(run, schedule, made, overflow) }
+  }
 
   var total: Cost = 0
   var used = 0, done = 0, last = 0
@@ -82,9 +113,15 @@ pub fn Collector.replay(self, run: Profile, schedule: [Int]) -> Cost fails Overf
     invariant done == schedule.size or schedule[done] >= at
     invariant used == run.totals[at - 1].allocated - run.totals[last].dead and used <= @heap
     invariant total == @stated_total(run, schedule[..done])
+    invariant every i in 0..done { @reaches(run, last_after(schedule, i), schedule[i]) }
 
     used += run.totals[at].allocated - run.totals[at - 1].allocated
-    if used > @heap { fail Overflow { last, at, needed: used } }
+    if used > @heap {
+      overflow = Overflow { last, at, needed: used }
+      prove @first_overflows(run, schedule, done, overflow)
+      fail overflow
+    }
+
     if done < schedule.size and schedule[done] == at {
       used = run.live(at)
       total += @cost_at(run, at)

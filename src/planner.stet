@@ -28,13 +28,7 @@ pub fn cheapest(collector: Collector, run: Profile) -> Plan fails Overflow {
     }
   }
 
-  claim if fails Overflow { last, at, needed } {
-    0 <= last < run.end()
-      and at == last + 1
-      and needed == run.occupied(last, at)
-      and needed > collector.heap
-      and every earlier in 0..last { run.occupied(earlier, earlier + 1) <= collector.heap }
-  }
+  claim if fails stretch { collector.is_first_misfit(run, stretch) }
 
   for last in 0..run.end() {
     needed = run.occupied(last, last + 1)

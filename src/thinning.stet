@@ -1,25 +1,73 @@
-// Plans and prices a long run by looking at only the points that can matter. agreement.stet
-// claims that this changes no answer.
+// Plans and prices a long run by looking at only the points that can matter. The claims are
+// about the whole run, with all of its points.
 import parallel
-import ./collector { Collector, Cost, Overflow, is_schedule }
+import ./collector { Collector, Cost, Overflow, is_schedule, last_after }
+import ./columns { never_falls }
 import ./planner { Plan }
-import ./timeline { Timeline }
+import ./profile { Profile }
+import ./timeline { Timeline, era_of, is_in_era }
+
+part proofs/thinning
 
 pub fn cheapest(collector: Collector, run: Timeline) -> Plan fails Overflow {
-  points = candidates(collector, run)
-  plan = planner.cheapest(collector, run.profile_at(points)) catch thinned {
-    // Nothing dies on the way there, so the stretch that ends there is too much by itself.
-    overflow = overflow_after(collector, run, position_of(points, thinned.last))
-    fail Overflow { ..overflow, last: overflow.at - 1 }
+  // The schedule never overflows the heap, and its total is the sum of the stated costs.
+  claim if succeeds {
+    is_schedule(result.schedule, run.whole.end())
+      and collector.fits(run.whole, result.schedule, run.whole.end())
+      and result.total == collector.stated_total(run.whole, result.schedule)
   }
 
-  Plan { schedule: plan.schedule.map(number => position_of(points, number)), total: plan.total }
+  // If any schedule fits, there's an answer, and it costs no more.
+  claim every other: List<Int> {
+    if collector.fits(run.whole, other, run.whole.end()) {
+      succeeds and result.total <= collector.stated_total(run.whole, other)
+    }
+  }
+
+  claim if fails stretch { collector.is_first_misfit(run.whole, stretch) }
+
+  points = candidates(collector, run)
+  thinned = run.profile_at(points)
+  spec stand_ins = stand_ins_of(collector, run)
+  proof candidates_stand_in(collector, run, points, thinned)
+  prove every other: List<Int> {
+    if collector.fits(run.whole, other, run.whole.end()) {
+      has_match(collector, thinned, collector.stated_total(run.whole, other))
+    }
+  } by {
+    moving_loses_nothing(collector, run.whole, thinned, stand_ins, other)
+  }
+
+  plan = planner.cheapest(collector, thinned) catch misfit {
+    // Nothing dies on the way there, so the stretch that ends there is too much by itself.
+    prove not collector.reaches(
+      run.whole,
+      run.whole.whole_position(points, misfit.last),
+      run.whole.whole_position(points, misfit.at),
+    )
+    overflow = overflow_after(collector, run, position_of(points, misfit.last))
+    stretch = Overflow { ..overflow, last: overflow.at - 1 }
+    proof misfit_is_first(collector, run.whole, points, thinned, stand_ins, misfit, stretch)
+    fail stretch
+  }
+
+  schedule = plan.schedule.map(number => position_of(points, number))
+  proof alike_in_both(collector, run.whole, points, thinned, plan.schedule, schedule)
+  Plan { schedule, total: plan.total }
+}
+
+// What the `replay` command works out for the best schedule is just the plan's total.
+pub proof fn replays_exactly(collector: Collector, run: Timeline) {
+  claim if cheapest(collector, run) returns plan {
+    replay(collector, run, plan.schedule) == plan.total
+  }
 }
 
 // Collecting anywhere in an era frees the same bytes, so it's best done before any more are
 // allocated. Of the points that tie, the planner takes the last, so that's the one to keep.
 fn candidates(collector: Collector, run: Timeline) -> List<Int> {
   claim is_schedule(result, run.whole.end())
+  claim are_candidates(collector, run, result)
 
   if collector.byte_price == 0 { return run.every_point() }  // All of an era's points tie.
 
@@ -40,11 +88,28 @@ inline fn best_point_in(run: Timeline, era: Int) -> Int {
 
 pub fn replay(collector: Collector, run: Timeline, schedule: [Int]) -> Cost fails Overflow {
   proved require is_schedule(schedule, run.whole.end())
+  claim succeeds == collector.fits(run.whole, schedule, run.whole.end())
+  claim if succeeds { result == collector.stated_total(run.whole, schedule) }
+  claim if fails overflow {
+    any made in 0..=schedule.size {
+      collector.first_overflows(run.whole, schedule, made, overflow)
+    }
+  }
 
-  thinned_run = run.profile_at(schedule)
-  every_point = List.filled_by(thinned_run.point_count(), index => index + 1)
-  collector.replay(thinned_run, every_point) catch thinned {
-    fail overflow_after(collector, run, position_of(schedule, thinned.last))
+  thinned = run.profile_at(schedule)
+  every_point = List.filled_by(thinned.point_count(), index => index + 1)
+  proof alike_in_both(collector, run.whole, schedule, thinned, every_point, schedule)
+  collector.replay(thinned, every_point) catch misfit {
+    prove collector.first_overflows(thinned, every_point, misfit.last, misfit)
+    prove every i in 0..misfit.last {
+      collector.reaches(run.whole, last_after(schedule, i), schedule[i])
+    }
+
+    prove thinned.totals[misfit.at]
+      == run.whole.totals[run.whole.whole_position(schedule, misfit.last + 1)]
+    overflow = overflow_after(collector, run, position_of(schedule, misfit.last))
+    prove collector.first_overflows(run.whole, schedule, misfit.last, overflow)
+    fail overflow
   }
 }
 
@@ -55,22 +120,75 @@ fn position_of(points: [Int], thinned: Int) -> Int {
 
 // Where the heap overflows if there's no collection after the one at `last`.
 fn overflow_after(collector: Collector, run: Timeline, last: Int) -> Overflow {
+  proved require 0 <= last < run.whole.end()
+    and not collector.reaches(run.whole, last, run.whole.end())
+  claim result.last == last and last < result.at <= run.whole.end()
+  claim result.needed == run.whole.occupied(last, result.at) and result.needed > collector.heap
+  claim result.at == last + 1 or collector.reaches(run.whole, last, result.at - 1)
+
   dead = run.dead(last)
   at = run.first_reaching(last, i128(dead) + collector.heap + 1)
   Overflow { last, at, needed: run.allocated.at(at) - dead }
 }
 
-// An era's last stretch needs the most.
+const part_count = 8
+
+// Returns what the tightest stretch needs, which is the smallest heap in which some schedule fits.
 pub fn smallest_heap(run: Timeline) -> Int {
-  parallel.fold(
-    run.eras.size,
-    8,
-    0,
-    (edit most, era) => {
-      most = max(most, run.allocated.at(run.era_end(era)) - run.eras[era].dead)
-    },
-    (edit most, take other) => { most = max(most, other) },
-  )
+  claim every last in 0..run.whole.end() { run.whole.occupied(last, last + 1) <= result }
+  claim any last in 0..run.whole.end() { run.whole.occupied(last, last + 1) == result }
+
+  era_count = run.era_at(run.end() - 1) + 1
+  parts = parallel.filled_by(part_count, part => {
+    tightest_era(run, era_count * part / part_count, era_count * (part + 1) / part_count)
+  })
+
+  var tightest = 0
+  for part, era in parts {
+    invariant 0 <= tightest < era_count
+    invariant every done in 0..era_count * part / part_count {
+      need_in(run, done) <= need_in(run, tightest)
+    }
+
+    if need_of(run, era) > need_of(run, tightest) { tightest = era }
+  }
+
+  prove every last in 0..run.whole.end() {
+    run.whole.occupied(last, last + 1) <= need_in(run, tightest)
+  } by {
+    prove era_of(run.eras, last) < era_count
+    prove run.whole.occupied(last, last + 1) <= need_in(run, era_of(run.eras, last))
+  }
+
+  spec stretch = run.era_end(tightest) - 1
+  prove is_in_era(run.eras, tightest, stretch)
+  prove run.whole.occupied(stretch, stretch + 1) == need_in(run, tightest)
+  need_of(run, tightest)
+}
+
+// Returns an era that needs as much as any in `first..end`.
+fn tightest_era(run: Timeline, first: Int, end: Int) -> Int {
+  require 0 <= first <= end <= run.eras.size
+  claim result == 0 or first <= result < end
+  claim every era in first..end { need_in(run, era) <= need_in(run, result) }
+
+  var tightest = 0, most = need_of(run, 0)
+  for era in first..end {
+    invariant (tightest == 0 or first <= tightest < end) and most == need_in(run, tightest)
+    invariant every done in first..era { need_in(run, done) <= most }
+
+    needed = need_of(run, era)
+    if needed > most { (tightest, most) = (era, needed) }
+  }
+
+  tightest
+}
+
+// An era's last stretch needs the most.
+inline fn need_of(run: Timeline, era: Int) -> Int {
+  claim result == need_in(run, era)
+
+  run.allocated.at(run.era_end(era)) - run.eras[era].dead
 }
 
 // Costs are rarely so large that they have to be added up to tell.

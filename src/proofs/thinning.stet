@@ -1,0 +1,205 @@
+// Why leaving out points changes no answer.
+//
+// Each position of the whole run has a *stand-in* in the thinned run, where collecting frees as
+// much and costs no more. So any schedule can be moved to the stand-ins of its points.
+part of thinning
+
+spec fn are_candidates(collector: Collector, run: Timeline, points: [Int]) -> Bool {
+  opaque
+
+  if collector.byte_price == 0 { return points == range_list(1, run.whole.end()) }
+  is_in_era(run.eras, points.size, run.whole.end() - 1) and every index, point in points {
+    is_in_era(run.eras, index + 1, point)
+      and point < run.whole.end()
+      and run.whole.totals[point].allocated == run.whole.totals[run.eras[index + 1].first].allocated
+  }
+}
+
+spec fn stand_ins_of(collector: Collector, run: Timeline) -> [Int] {
+  opaque
+
+  claim result.size == run.whole.end()
+  claim every at, number in result {
+    if collector.byte_price == 0 { number == at } else { is_in_era(run.eras, number, at) }
+  }
+
+  range_list(0, run.whole.end())
+    .map(at => if collector.byte_price == 0 { at } else { era_of(run.eras, at) })
+}
+
+// Whether stretch `at` of the whole run lies within stretch `number` of the thinned one, and begins
+// with the same bytes dead.
+spec fn stands_in(whole: Profile, at: Int, thinned: Profile, number: Int) -> Bool {
+  0 <= at < whole.end()
+    and 0 <= number < thinned.end()
+    and thinned.totals[number].dead == whole.totals[at].dead
+    and thinned.totals[number].allocated <= whole.totals[at].allocated
+    and whole.totals[at + 1].allocated <= thinned.totals[number + 1].allocated
+}
+
+spec fn are_stand_ins(whole: Profile, thinned: Profile, stand_ins: [Int]) -> Bool {
+  opaque
+
+  stand_ins.size == whole.end()
+    and stand_ins[0] == 0
+    and thinned.totals[thinned.end()] == whole.totals[whole.end()]
+    and never_falls(stand_ins)
+    and every at, number in stand_ins { stands_in(whole, at, thinned, number) }
+}
+
+spec fn stand_for_themselves(points: [Int], stand_ins: [Int]) -> Bool {
+  every index, point in points { stand_ins.get(point) == index + 1 }
+}
+
+proof fn candidates_stand_in(collector: Collector, run: Timeline, points: [Int], thinned: Profile) {
+  require are_candidates(collector, run, points), run.whole.thins_to(points, thinned)
+  claim are_stand_ins(run.whole, thinned, stand_ins_of(collector, run))
+  claim stand_for_themselves(points, stand_ins_of(collector, run))
+
+  stand_ins = stand_ins_of(collector, run)
+  unfold are_candidates(collector, run, points)
+  prove never_falls(stand_ins)
+  prove every at in 0..stand_ins.size { stands_in(run.whole, at, thinned, stand_ins[at]) } by {
+    number = stand_ins[at]
+    prove 0 <= number <= points.size
+    prove thinned.totals[number] == run.whole.totals[run.whole.whole_position(points, number)]
+    prove thinned.totals[number + 1]
+      == run.whole.totals[run.whole.whole_position(points, number + 1)]
+    prove at < run.whole.whole_position(points, number + 1)
+  }
+
+  unfold are_stand_ins(run.whole, thinned, stand_ins)
+}
+
+// The stand-ins of a schedule's points, without repeats or the start.
+spec fn moved(stand_ins: [Int], schedule: [Int]) -> [Int] {
+  claim result.size <= schedule.size
+  decreases schedule.size
+
+  point = schedule.last() else return []
+  before = moved(stand_ins, schedule[..schedule.size - 1])
+  number = stand_ins.get(point) else 0
+  if number == last_after(before, before.size) { before } else { before + [number] }
+}
+
+proof fn moved_fits(
+  collector: Collector,
+  whole: Profile,
+  thinned: Profile,
+  stand_ins: [Int],
+  other: [Int],
+  at: Int,
+  goal: Int,
+) {
+  require are_stand_ins(whole, thinned, stand_ins), collector.fits(whole, other, at)
+  require 0 <= goal <= thinned.end(), thinned.totals[goal].allocated <= whole.totals[at].allocated
+
+  spec schedule = moved(stand_ins, other)
+  claim stand_ins.get(last_after(other, other.size)) == last_after(schedule, schedule.size)
+  claim if last_after(schedule, schedule.size) < goal { collector.fits(thinned, schedule, goal) }
+  claim collector.stated_total(thinned, schedule) <= collector.stated_total(whole, other)
+
+  decreases other.size
+
+  unfold are_stand_ins(whole, thinned, stand_ins)
+  if other.last() is some(point) {
+    number = stand_ins[point]
+    moved_fits(collector, whole, thinned, stand_ins, other[..other.size - 1], point, number)
+    prove 0 <= collector.stated_cost(thinned, number) <= collector.stated_cost(whole, point)
+  }
+}
+
+// Whether some schedule fits the run, and costs at most `most`.
+spec fn has_match(collector: Collector, run: Profile, most: Int) -> Bool {
+  any schedule: List<Int> {
+    collector.fits(run, schedule, run.end()) and collector.stated_total(run, schedule) <= most
+  }
+}
+
+proof fn moving_loses_nothing(
+  collector: Collector,
+  whole: Profile,
+  thinned: Profile,
+  stand_ins: [Int],
+  other: [Int],
+) {
+  require are_stand_ins(whole, thinned, stand_ins), collector.fits(whole, other, whole.end())
+  require other.size <= profile.most_positions
+  claim has_match(collector, thinned, collector.stated_total(whole, other))
+
+  unfold are_stand_ins(whole, thinned, stand_ins)
+  moved_fits(collector, whole, thinned, stand_ins, other, whole.end(), thinned.end())
+  prove collector.fits(thinned, moved(stand_ins, other), thinned.end())
+}
+
+// `numbers` is a schedule of the thinned run, and `schedule` is the same one in the whole run.
+proof fn alike_in_both(
+  collector: Collector,
+  whole: Profile,
+  points: [Int],
+  thinned: Profile,
+  numbers: [Int],
+  schedule: [Int],
+) {
+  require is_schedule(points, whole.end()), whole.thins_to(points, thinned)
+  require is_schedule(numbers, thinned.end()), schedule.size == numbers.size
+  require every i in 0..schedule.size { schedule[i] == whole.whole_position(points, numbers[i]) }
+  claim is_schedule(schedule, whole.end())
+  claim every i in 0..schedule.size {
+    collector.reaches(whole, last_after(schedule, i), schedule[i])
+      == collector.reaches(thinned, last_after(numbers, i), numbers[i])
+  }
+
+  claim collector.fits(whole, schedule, whole.end())
+    == collector.fits(thinned, numbers, thinned.end())
+  claim collector.stated_total(whole, schedule) == collector.stated_total(thinned, numbers)
+
+  prove every i in 0..schedule.size { whole.totals[schedule[i]] == thinned.totals[numbers[i]] }
+  prove every count in 0..=schedule.size {
+    collector.stated_total(whole, schedule[..count])
+      == collector.stated_total(thinned, numbers[..count])
+  }
+}
+
+// `stretch` ends where the heap overflows, after a collection where the thinned run's misfit
+// begins.
+proof fn misfit_is_first(
+  collector: Collector,
+  whole: Profile,
+  points: [Int],
+  thinned: Profile,
+  stand_ins: [Int],
+  misfit: Overflow,
+  stretch: Overflow,
+) {
+  require is_schedule(points, whole.end()), whole.thins_to(points, thinned)
+  require are_stand_ins(whole, thinned, stand_ins), stand_for_themselves(points, stand_ins)
+  require collector.is_first_misfit(thinned, misfit)
+
+  spec last = whole.whole_position(points, misfit.last)
+
+  require last <= stretch.last < whole.end(), stretch.at == stretch.last + 1
+  require stretch.needed == whole.occupied(last, stretch.at), stretch.needed > collector.heap
+  require stretch.last == last or collector.reaches(whole, last, stretch.last)
+
+  claim collector.is_first_misfit(whole, stretch)
+
+  unfold are_stand_ins(whole, thinned, stand_ins)
+  prove stand_ins[last] == misfit.last and thinned.totals[misfit.last] == whole.totals[last]
+  prove stand_ins[stretch.last] == misfit.last
+  prove every earlier in 0..stretch.last {
+    whole.occupied(earlier, earlier + 1) <= collector.heap
+  } by {
+    if earlier < last {
+      number = min(stand_ins[earlier], misfit.last - 1)
+      prove thinned.occupied(number, number + 1) <= collector.heap
+    }
+  }
+}
+
+// The bytes in the heap as an era ends, after a collection in it.
+spec fn need_in(run: Timeline, era: Int) -> Int {
+  if not 0 <= era < run.eras.size { return 0 }
+  end = if era + 1 < run.eras.size { run.eras[era + 1].first } else { run.whole.end() }
+  run.whole.totals[end].allocated - run.eras[era].dead
+}

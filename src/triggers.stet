@@ -1,8 +1,10 @@
 // The ordinary rules for when to collect, and what they do on the simulated collector.
 import ./amounts
-import ./collector { Collector, Cost, last_after }
-import ./profile { Profile }
+import ./collector { Collector, Cost, is_schedule, last_after }
+import ./profile { ByteCount, Profile }
 import ./timeline { Timeline }
+
+part proofs/triggers
 
 pub type Positive = Int where it >= 1
 pub type Percent = Int where 1 <= it <= 100
@@ -18,8 +20,8 @@ pub type Rule =
 // live. Here that's the heap divided by this.
 const growth_floor_divisor = 16
 
-// Whether the rule asks for a collection at `at`, if the last one was at `last`. `simulate` and the
-// advice rely on two things: nothing before `last` matters, and a rule that fires keeps firing.
+// Whether the rule asks for a collection at `at`, if the last one was at `last`. This is the rules'
+// definition, which the claims use. The commands go by `threshold` and `period` instead.
 fn Rule.fires(self, heap: Int, run: Profile, last: Int, at: Int) -> Bool {
   occupied = run.occupied(last, at)
   allocated = occupied - run.live(last)
@@ -39,6 +41,62 @@ pub fn Rule.collects(self, heap: Int, run: Profile, last: Int, at: Int) -> Bool 
   run.occupied(last, at + 1) > heap or @fires(heap, run, last, at)
 }
 
+// A rule that fires keeps firing until the next collection.
+pub proof fn keeps_firing(
+  rule: Rule,
+  heap: ByteCount,
+  run: Profile,
+  last: Int,
+  at: Int,
+  later: Int,
+) {
+  require 0 <= last <= at <= later <= run.end()
+  claim if rule.fires(heap, run, last, at) { rule.fires(heap, run, last, later) }
+}
+
+// Whether `at` is a point after `last`, and the rule collects there.
+pub spec fn Rule.is_due(self, heap: ByteCount, run: Profile, last: Int, at: Int) -> Bool {
+  opaque
+
+  0 <= last < at < run.end() and @collects(heap, run, last, at)
+}
+
+// The collections before position `end`, if the rule is asked at every point.
+pub spec fn Rule.schedule_until(self, heap: ByteCount, run: Profile, end: Int) -> [Int] {
+  decreases end
+
+  if end <= 1 { return [] }
+  before = @schedule_until(heap, run, end - 1)
+  if @is_due(heap, run, last_after(before, before.size), end - 1) {
+    before + [end - 1]
+  } else {
+    before
+  }
+}
+
+// How many of a schedule's collections the rule didn't ask for.
+spec fn Rule.forced_in(self, heap: ByteCount, run: Profile, schedule: [Int]) -> Int {
+  claim 0 <= result <= schedule.size
+  decreases schedule.size
+
+  at = schedule.last() else return 0
+  last = last_after(schedule, schedule.size - 1)
+  is_asked = 0 <= last < at < run.end() and @fires(heap, run, last, at)
+  @forced_in(heap, run, schedule[..schedule.size - 1]) + if is_asked { 0 } else { 1 }
+}
+
+// Whether the rule's first collection after `last` is at `next`, which is the end if it has none.
+pub spec fn Rule.is_next(self, heap: ByteCount, run: Profile, last: Int, next: Int) -> Bool {
+  last < next <= run.end()
+    and @is_quiet(heap, run, last, next)
+    and (next == run.end() or @is_due(heap, run, last, next))
+}
+
+// Whether the rule makes no collection between the one at `last` and position `end`.
+pub spec fn Rule.is_quiet(self, heap: ByteCount, run: Profile, last: Int, end: Int) -> Bool {
+  every at in last + 1..end { not @is_due(heap, run, last, at) }
+}
+
 // `forced` counts the collections that the rule didn't ask for.
 pub data Outcome { schedule: List<Int> = [], forced: Int = 0, total: Cost = 0 }
 
@@ -50,11 +108,15 @@ pub fn Rule.plain_simulate(self, collector: Collector, run: Profile) -> Outcome 
   }
 
   claim result.total == collector.stated_total(run, result.schedule)
+  claim result.schedule == @schedule_until(collector.heap, run, run.end())
+  claim result.forced == @forced_in(collector.heap, run, result.schedule)
 
   var schedule = List<Int>(), last = 0, forced = 0
   var total: Cost = 0
   for at in 1..run.end() {
     invariant 0 <= last < at and last == last_after(schedule, schedule.size)
+    invariant schedule == @schedule_until(collector.heap, run, at)
+    invariant forced == @forced_in(collector.heap, run, schedule)
 
     if not @collects(collector.heap, run, last, at) { continue }
     if not @fires(collector.heap, run, last, at) { forced += 1 }
@@ -68,12 +130,37 @@ pub fn Rule.plain_simulate(self, collector: Collector, run: Profile) -> Outcome 
 
 // Goes straight from each collection to the next.
 pub fn Rule.simulate(self, collector: Collector, run: Timeline) -> Outcome {
+  // No rule overflows the heap, unless every schedule does.
+  claim if every last in 0..run.whole.end() { collector.reaches(run.whole, last, last + 1) } {
+    collector.fits(run.whole, result.schedule, run.whole.end())
+  }
+
+  claim result.total == collector.stated_total(run.whole, result.schedule)
+  claim result.schedule == @schedule_until(collector.heap, run.whole, run.whole.end())
+  claim result.forced == @forced_in(collector.heap, run.whole, result.schedule)
+
+  proof schedule_fits(self, collector, run.whole, run.whole.end())
   var outcome = Outcome {}, next = @next_collection(collector.heap, run, 0)
+  proof quiet_adds_nothing(self, collector.heap, run.whole, 0, next.at)
   while next.at < run.end() {
+    spec last = last_after(outcome.schedule, outcome.schedule.size)
+
+    invariant 0 <= last < next.at <= run.whole.end()
+    invariant outcome.schedule == @schedule_until(collector.heap, run.whole, next.at)
+    invariant outcome.forced == @forced_in(collector.heap, run.whole, outcome.schedule)
+    invariant outcome.total == collector.stated_total(run.whole, outcome.schedule)
+    invariant if next.at < run.whole.end() {
+      @is_due(collector.heap, run.whole, last, next.at)
+        and next.is_forced != @fires(collector.heap, run.whole, last, next.at)
+    }
+
     outcome.schedule.push(next.at)
     outcome.forced += Int(next.is_forced)
     outcome.total += collector.cost_of(run.live(next.at))
+    spec made = next.at
+    prove outcome.schedule == @schedule_until(collector.heap, run.whole, made + 1)
     next = @next_collection(collector.heap, run, next.at)
+    proof quiet_adds_nothing(self, collector.heap, run.whole, made, next.at)
   }
 
   outcome
@@ -82,7 +169,13 @@ pub fn Rule.simulate(self, collector: Collector, run: Timeline) -> Outcome {
 pub data Collection { at: Int, is_forced: Bool }
 
 // Returns the collection after the one at `last`. If there's none, it's at the end of the run.
-pub fn Rule.next_collection(self, heap: Int, run: Timeline, last: Int) -> Collection {
+pub fn Rule.next_collection(self, heap: ByteCount, run: Timeline, last: Int) -> Collection {
+  require 0 <= last < run.end()
+  claim @is_next(heap, run.whole, last, result.at)
+  claim if result.at < run.whole.end() {
+    result.is_forced != @fires(heap, run.whole, last, result.at)
+  }
+
   dead = run.dead(last)
   asked = if @threshold(heap, run.allocated.at(last), dead) is some(total) {
     run.first_reaching(last, total)
@@ -90,7 +183,19 @@ pub fn Rule.next_collection(self, heap: Int, run: Timeline, last: Int) -> Collec
     last + min(@period(), run.end() + 1 - last)
   }
 
+  prove every at in last + 1..run.whole.end() {
+    @fires(heap, run.whole, last, at) == (at >= asked)
+  } by {
+    fires_at_threshold(self, heap, run.whole, last, at)
+  }
+
   overflow = run.first_reaching(last + 1, i128(dead) + heap + 1)
+  prove every at in last + 1..run.whole.end() {
+    @is_due(heap, run.whole, last, at) == (at >= asked or at + 1 >= overflow)
+  } by {
+    unfold @is_due(heap, run.whole, last, at)
+  }
+
   Collection { at: min(asked, overflow - 1), is_forced: asked >= overflow }
 }
 
@@ -110,6 +215,8 @@ inline fn Rule.threshold(self, heap: Int, allocated: Int, dead: Int) -> i128? {
 
 // Rounds up.
 inline fn percent_of(bytes: Int, percent: Int) -> i128 {
+  claim if bytes * percent >= 0 { 100 * (result - 1) < bytes * percent <= 100 * result }
+
   // Dividing an Int is much faster.
   if bytes.checked_mul(percent) is some(product) { return product.ceil_div(100) }
   (i128(bytes) * percent + 99) / 100

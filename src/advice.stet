@@ -5,65 +5,229 @@
 // plus those that the rule makes between one visit and the next. Most visits are too close together
 // for any, and one pass over the points finds the *gaps*, where there may be some.
 import parallel
-import ./collector { Collector, Cost }
-import ./profile { ByteCount }
+import ./collector { Collector, Cost, last_after }
+import ./profile { ByteCount, Profile }
 import ./timeline { Timeline }
 import ./traces { Trace }
 import ./triggers { Rule }
+
+part proofs/advice
 
 // `saving` is how much less the run costs if it also collects on every visit to the location.
 // That's negative if it costs more.
 pub data Effect { visits: Int, saving: Cost }
 
+// All that the advice depends on. `visited` has each point's location.
+pub spec data Study { run: Profile, visited: List<Int>, collector: Collector, rule: Rule }
+
+pub spec fn Study.of(recorded: Trace, collector: Collector, rule: Rule) -> Study {
+  Study { run: recorded.run.whole, visited: recorded.visited.numbers, collector, rule }
+}
+
+// Runs the program again with an explicit collection at the location, and returns all of the
+// collections before position `end`.
+pub spec fn Study.schedule_with(self, location: Int, end: Int) -> [Int] {
+  decreases end
+
+  if end <= 1 { return [] }
+  (before, at) = (@schedule_with(location, end - 1), end - 1)
+  is_due = @rule.is_due(@collector.heap, @run, last_after(before, before.size), at)
+  if @visited.get(at - 1) == location or is_due { before + [at] } else { before }
+}
+
 // Returns the effect for each of the trace's locations. `alone` is the run's cost under `rule`.
 pub fn effects(recorded: Trace, collector: Collector, rule: Rule, alone: Cost) -> List<Effect> {
+  spec whole = recorded.run.whole
+  proved require alone
+    == collector.stated_total(whole, rule.schedule_until(collector.heap, whole, whole.end()))
+  claim result.size == recorded.locations.size
+  claim every location, effect in result {
+    schedule = Study.of(recorded, collector, rule).schedule_with(location, whole.end())
+    effect.saving == alone - collector.stated_total(whole, schedule)
+  }
+
+  claim every location, effect in result {
+    effect.visits == recorded.visited.numbers.count_of(location)
+  }
+
+  study: ProofOnly<Study> = proof_only(Study.of(recorded, collector, rule))
   run = recorded.run
-  location_count = recorded.locations.size
-
-  // Each part has a tally for every location, so it needs many more points than that.
-  part_count = (run.point_count() / (16 * location_count + 1)).clamp(1, 8)
-  part_size = run.point_count().ceil_div(part_count)
-  parts = parallel.filled_by(part_count, part => {
-    first = 1 + part * part_size
-    survey(recorded, collector.heap, rule, first, min(first + part_size, run.end()))
-  })
-
+  parts = survey_in_parts(recorded, collector.heap, rule, study)
   var effects = List<Effect>(), gaps = parts.flat_map(part => copy part.gaps)
-  for location in 0..location_count {
-    var effect = Effect { visits: 0, saving: alone }
-    var latest = Tally { quiet_bytes: rule.quiet_bytes(collector.heap, 0, 0) }
-    for part in parts {
-      tally = part.tallies[location]
-      if tally.visits == 0 { continue }
-      first = part.first_visits[location]
-      if not latest.is_quiet_until(first, run.allocated.at(first), rule.period()) {
-        gaps.push(Gap { location, last: latest.last, visit: first })
-      }
-
-      effect.visits += tally.visits
-      effect.saving -= tally.survivors * collector.byte_price
-      effect.saving -= i128(tally.visits) * collector.fixed_price
-      latest = tally
-    }
-
-    if not latest.is_quiet_until(run.end(), run.total_allocated(), rule.period()) {
-      gaps.push(Gap { location, last: latest.last, visit: run.end() })
-    }
-
-    effects.push(effect)
+  prove every location: Int {
+    study.cost_of(gaps, location) == study.gaps_cost_in(parts, location)
+  } by {
+    joined_gaps_add_up(study, parts, location)
   }
 
-  gaps.sort_by_int(gap => gap.visit)
-  var chains = Chains {}
-  if gaps.size > run.end() / 32 {
-    chains.all = parallel.filled_by(run.end(), at => first_jump(at, collector, rule, run))
+  for location in 0..recorded.locations.size {
+    invariant effects.size == location and study.are_gaps(gaps)
+    invariant every done, effect in effects {
+      effect.visits == study.visits_before(done, whole.end())
+        and effect.saving - study.cost_of(gaps, done) == alone - study.spent(done, whole.end())
+    }
+
+    invariant every later in location..recorded.locations.size {
+      study.cost_of(gaps, later) == study.gaps_cost_in(parts, later)
+    }
+
+    (visits, cost) = join_parts(parts, location, collector, rule, run, edit gaps, study)
+    effects.push(Effect { visits, saving: alone - cost })
   }
 
-  for gap in gaps {
-    effects[gap.location].saving -= chains.cost_in(gap, collector, rule, run)
+  charge_for_gaps(edit effects, gaps, collector, rule, run, study)
+  prove every location in 0..effects.size {
+    effects[location].saving
+        == alone - collector.stated_total(whole, study.schedule_with(location, whole.end()))
+      and effects[location].visits == recorded.visited.numbers.count_of(location)
+  } by {
+    unfold study.spent(location, whole.end())
+    unfold study.visits_before(location, whole.end())
   }
 
   effects
+}
+
+fn survey_in_parts(
+  recorded: Trace,
+  heap: ByteCount,
+  rule: Rule,
+  study: ProofOnly<Study>,
+) -> List<Part> {
+  proved require study.is_of(recorded, heap, rule)
+  claim study.are_parts(result)
+
+  // Each part has a tally for every location, so it needs many more points than that.
+  point_count = recorded.run.point_count()
+  part_count = (point_count / (16 * recorded.locations.size + 1)).clamp(1, 8)
+  part_size = point_count.ceil_div(part_count)
+  bounds = List.filled_by(part_count + 1, part => 1 + min(part * part_size, point_count))
+  prove bounds[0] == 1 and bounds[part_count] == study.run.end()
+  prove every part in 0..part_count { 1 <= bounds[part] <= bounds[part + 1] <= study.run.end() }
+  parallel.filled_by(
+    part_count,
+    part => survey(recorded, heap, rule, bounds[part], bounds[part + 1], study),
+  )
+}
+
+// Returns a location's visits, and the cost of collecting at them. Adds its gaps that aren't within
+// one part.
+inline fn join_parts(
+  parts: [Part],
+  location: Size,
+  collector: Collector,
+  rule: Rule,
+  run: Timeline,
+  edit gaps: List<Gap>,
+  study: ProofOnly<Study>,
+) -> (Int, Cost) {
+  proved require study.is_on(collector, rule, run)
+    and study.are_parts(parts)
+    and study.are_gaps(gaps)
+  claim result.0 == study.visits_before(location, study.run.end())
+  claim result.1 + study.gaps_cost_in(parts, location) + study.cost_of(gaps, location)
+    == study.spent(location, study.run.end()) + study.cost_of(old gaps, location)
+  claim study.are_gaps(gaps) and study.differ_only_for(gaps, old gaps, location)
+
+  var visits = 0
+  var cost: Cost = 0
+  var latest = Tally { quiet_bytes: rule.quiet_bytes(collector.heap, 0, 0) }
+  proof nothing_at_first(study, location)
+  for index, part in parts {
+    spec reached = if index == 0 { 1 } else { parts[index - 1].end }
+
+    invariant study.are_gaps(gaps) and study.differ_only_for(gaps, old gaps, location)
+    invariant visits == study.visits_before(location, reached)
+    invariant latest.last == study.last_visit(location, reached) and study.has_quiet_bytes(latest)
+    invariant cost + study.gaps_cost_in(parts[..index], location) + study.cost_of(gaps, location)
+      == study.spent(location, latest.last + 1) + study.cost_of(old gaps, location)
+
+    tally = part.tallies[location]
+    first = part.first_visits[location]
+    prove part.first == reached and study.has_surveyed(part, part.end)
+    prove study.gaps_cost_in(parts[..index + 1], location)
+      == study.gaps_cost_in(parts[..index], location) + study.cost_of(part.gaps, location)
+    prove study.sums_up(
+      location,
+      part.first,
+      part.end,
+      tally,
+      first,
+      study.cost_of(part.gaps, location),
+    )
+    proof unfold study.sums_up(
+      location,
+      part.first,
+      part.end,
+      tally,
+      first,
+      study.cost_of(part.gaps, location),
+    )
+    if tally.visits == 0 { continue }
+    proof crosses_gap(study, location, latest, first)
+    if not latest.is_quiet_until(first, run.allocated.at(first), rule.period()) {
+      add_gap(edit gaps, Gap { location, last: latest.last, visit: first }, study)
+    }
+
+    visits += tally.visits
+    cost += tally.survivors * collector.byte_price + i128(tally.visits) * collector.fixed_price
+    latest = tally
+  }
+
+  proof crosses_gap(study, location, latest, study.run.end())
+  if not latest.is_quiet_until(run.end(), run.total_allocated(), rule.period()) {
+    add_gap(edit gaps, Gap { location, last: latest.last, visit: run.end() }, study)
+  }
+
+  (visits, cost)
+}
+
+inline fn add_gap(edit gaps: List<Gap>, gap: Gap, study: ProofOnly<Study>) {
+  proved require study.are_gaps(gaps) and study.is_gap(gap)
+  claim study.are_gaps(gaps) and study.differ_only_for(gaps, old gaps, gap.location)
+  claim study.cost_of(gaps, gap.location)
+    == study.cost_of(old gaps, gap.location) + study.between(gap.last, gap.visit)
+
+  gaps.push(gap)
+}
+
+// Takes the cost of the rule's collections in each gap off its location's saving.
+fn charge_for_gaps(
+  edit effects: [Effect],
+  take gaps: List<Gap>,
+  collector: Collector,
+  rule: Rule,
+  run: Timeline,
+  study: ProofOnly<Study>,
+) {
+  proved require study.is_on(collector, rule, run) and study.are_gaps(gaps)
+  claim study.are_charged(effects, old effects, gaps)
+
+  var sorted = gaps
+  sorted.sort_by_int(gap => gap.visit)
+  prove study.are_gaps(sorted)
+  var chains = Chains {}
+  if sorted.size > run.end() / 32 {
+    chains.all = parallel.filled_by(run.end(), at => first_jump(at, collector, rule, run, study))
+  }
+
+  for index, gap in sorted {
+    invariant study.are_sound(
+      chains.all,
+      chains.few,
+      if index == 0 { 0 } else { sorted[index - 1].visit },
+    )
+    invariant study.are_charged(effects, old effects, sorted[..index])
+
+    proof jumps_stay_sound(
+      study,
+      chains.all,
+      chains.few,
+      if index == 0 { 0 } else { sorted[index - 1].visit },
+      gap.visit,
+    )
+    effects[gap.location].saving -= chains.cost_in(gap, collector, rule, run, study)
+  }
 }
 
 // From one visit to a location, or the start, until the next visit or the end.
@@ -77,32 +241,74 @@ inline fn Tally.is_quiet_until(self, at: Size, allocated: Int, period: Int) -> B
   allocated <= @quiet_bytes and at - @last <= period
 }
 
-// The lists of tallies and first visits are by location.
-data Part { tallies: List<Tally>, first_visits: List<Int>, gaps: List<Gap> = [] }
+// The points in `first..end`. The lists of tallies and first visits are by location.
+data Part {
+  first: Int,
+  end: Int,
+  tallies: List<Tally>,
+  first_visits: List<Int>,
+  gaps: List<Gap> = [],
+}
 
 const batch_size = 1024
 
-fn survey(recorded: Trace, heap: Int, rule: Rule, first: Int, end: Int) -> Part {
+fn survey(
+  recorded: Trace,
+  heap: ByteCount,
+  rule: Rule,
+  first: Int,
+  end: Int,
+  study: ProofOnly<Study>,
+) -> Part {
+  proved require study.is_of(recorded, heap, rule) and 1 <= first <= end <= study.run.end()
+  claim result.first == first and result.end == end and study.has_surveyed(result, end)
+
   (run, location_count) = (recorded.run, recorded.locations.size)
   var part = Part {
+    first,
+    end,
     tallies: List.filled(location_count, Tally {}),
     first_visits: List.filled(location_count, 0),
   }
 
-  var totals = [0; batch_size], locations = [0; batch_size], era = run.era_at(min(first, end))
-  for start in first..end by batch_size {
+  var totals = [0; batch_size], locations = [0; batch_size], era = run.era_at(first)
+  proof empty_tallies_sum_up(study, part)
+  var start = first
+  while start < end {
+    invariant first <= start <= end and part.first == first and part.end == end
+    invariant study.has_surveyed(part, start)
+    invariant 0 <= era < run.eras.size and run.eras[era].first <= start <= run.era_end(era)
+
     count = min(batch_size, end - start)
     run.allocated.read(start, edit totals[..count])
     recorded.visited.read(start - 1, edit locations[..count])
 
     var done = 0
     while done < count {
+      invariant 0 <= done <= count and part.first == first and part.end == end
+      invariant study.has_surveyed(part, start + done)
+      invariant 0 <= era < run.eras.size and run.eras[era].first <= start + done <= run.era_end(era)
+
       if run.era_end(era) <= start + done { era += 1 }
       next = min(run.era_end(era) - start, count)
       dead = run.eras[era].dead
-      part.add_visits(start + done, totals[done..next], locations[done..next], dead, heap, rule)
+      prove every at in start + done..start + next { study.run.totals[at].dead == dead } by {
+        prove timeline.is_in_era(run.eras, era, at)
+      }
+
+      part.add_visits(
+        start + done,
+        totals[done..next],
+        locations[done..next],
+        dead,
+        heap,
+        rule,
+        study,
+      )
       done = next
     }
+
+    start += count
   }
 
   part
@@ -115,20 +321,51 @@ fn Part.add_visits(
   totals: [Int],
   locations: [Int],
   dead: ByteCount,
-  heap: Int,
+  heap: ByteCount,
   rule: Rule,
+  study: ProofOnly<Study>,
 ) {
   require locations.size == totals.size
+  proved require heap == study.collector.heap and rule == study.rule
+  proved require 1 <= first
+    and first + totals.size <= study.run.end()
+    and study.has_surveyed(self, first)
+  proved require every index in 0..totals.size {
+    study.run.totals[first + index].allocated == totals[index]
+      and study.run.totals[first + index].dead == dead
+      and study.visited.get(first + index - 1) == locations[index]
+  }
+
+  claim @first == old @first and @end == old @end and study.has_surveyed(self, first + totals.size)
 
   period = rule.period()
   for index, allocated in totals {
+    invariant @first == old @first and @end == old @end and study.has_surveyed(self, first + index)
+
+    spec before = self
     (visit, location) = (Size(first + index), locations[index])
     edit tally = @tallies[location]
+    prove study.sums_up(
+      location,
+      before.first,
+      visit,
+      before.tallies[location],
+      before.first_visits[location],
+      study.cost_of(before.gaps, location),
+    )
+    proof unfold study.sums_up(
+      location,
+      before.first,
+      visit,
+      before.tallies[location],
+      before.first_visits[location],
+      study.cost_of(before.gaps, location),
+    )
     if not tally.is_quiet_until(visit, allocated, period) {
       if tally.visits == 0 {
         @first_visits[location] = visit
       } else {
-        @gaps.push(Gap { location, last: tally.last, visit })
+        add_gap(edit @gaps, Gap { location, last: tally.last, visit }, study)
       }
     }
 
@@ -136,6 +373,7 @@ fn Part.add_visits(
     tally.visits += 1
     tally.last = visit
     tally.quiet_bytes = rule.quiet_bytes(heap, allocated, dead)
+    proof one_more_visit(study, before, self, location, visit)
   }
 }
 
@@ -147,27 +385,67 @@ type Chains { all: List<Jump> = [], few: Map<Int, Jump> = Map(), path: List<(Int
 // Leads from one collection to a later one. `cost` includes the first, and not the later one.
 data Jump { to: Int, cost: Cost }
 
-fn first_jump(at: Int, collector: Collector, rule: Rule, run: Timeline) -> Jump {
-  Jump {
+fn first_jump(
+  at: Int,
+  collector: Collector,
+  rule: Rule,
+  run: Timeline,
+  study: ProofOnly<Study>,
+) -> Jump {
+  proved require study.is_on(collector, rule, run)
+  claim study.is_jump(at, result, 0)
+
+  jump = Jump {
     to: rule.next_collection(collector.heap, run, at).at,
     cost: collector.cost_of(run.live(at)),
   }
+
+  proof next_is_jump(study, at, jump)
+  jump
 }
 
 // Returns the cost of the rule's collections in a gap. The jumps that it takes are pointed straight
 // past the gap, which is sound as long as gaps are given in the order in which they end.
-fn Chains.cost_in(edit self, gap: Gap, collector: Collector, rule: Rule, run: Timeline) -> Cost {
+fn Chains.cost_in(
+  edit self,
+  gap: Gap,
+  collector: Collector,
+  rule: Rule,
+  run: Timeline,
+  study: ProofOnly<Study>,
+) -> Cost {
+  proved require study.is_on(collector, rule, run) and study.is_gap(gap)
+  proved require study.are_sound(@all, @few, gap.visit)
+  claim study.are_sound(@all, @few, gap.visit)
+  claim result == study.between(gap.last, gap.visit)
+
   var at = gap.last
   var total: Cost = 0
   @path.clear()
   while at < gap.visit {
-    jump = @all.get(at) else @few.get(at) else first_jump(at, collector, rule, run)
+    invariant gap.last <= at
+      and (if @path.is_empty() { at == gap.last and total == 0 } else { @path[0] == (gap.last, 0) })
+    invariant every step in @path { study.leads(step.0, at, total - step.1, gap.visit) }
+
+    jump = @all.get(at) else @few.get(at) else first_jump(at, collector, rule, run, study)
+    proof leads_later_too(study, at, jump.to, jump.cost, 0, gap.visit)
+    prove study.is_jump(at, jump, gap.visit)
+    prove every step in @path {
+      study.leads(step.0, jump.to, total + jump.cost - step.1, gap.visit)
+    } by {
+      jumps_join(study, step.0, at, total - step.1, jump, gap.visit)
+    }
+
     @path.push((at, total))
     total += jump.cost
     at = jump.to
   }
 
+  prove study.leads(gap.last, at, total, gap.visit)
+  proof jump_covers_gap(study, gap, at, total)
   for (from, before) in @path {
+    invariant study.are_sound(@all, @few, gap.visit)
+
     jump = Jump { to: at, cost: total - before }
     if @all.is_empty() { @few[from] = jump } else { @all[from] = jump }
   }

@@ -17,6 +17,7 @@ pub type Trace {
   pub readonly lines: Steps,
   pub readonly visited: Column,
 }
+  claim @visited.numbers.size == @run.whole.point_count()
 
 pub fn Trace.point(self, number: Int) -> Point {
   Point { line: @lines.at(number - 1), location: @visited.at(number - 1) }

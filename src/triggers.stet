@@ -230,6 +230,19 @@ pub inline fn Rule.quiet_bytes(self, heap: Int, allocated: Int, dead: Int) -> In
   Int(min(threshold - 1, i128(full)))
 }
 
+// Within those bytes and its period, a rule makes no collection.
+pub proof fn stays_quiet(rule: Rule, heap: ByteCount, run: Profile, last: Int, end: Int) {
+  require 0 <= last < end <= run.end(), end - last <= rule.period()
+  require run.totals[end].allocated
+    <= rule.quiet_bytes(heap, run.totals[last].allocated, run.totals[last].dead)
+  claim rule.is_quiet(heap, run, last, end)
+
+  prove every at in last + 1..end { not rule.is_due(heap, run, last, at) } by {
+    fires_at_threshold(rule, heap, run, last, at)
+    unfold rule.is_due(heap, run, last, at)
+  }
+}
+
 // The most points from one collection to the next. Only one kind of rule has a limit.
 pub inline fn Rule.period(self) -> Int {
   if self is :points(points) { points } else { Int.max_value() }

@@ -9,32 +9,34 @@ import ./timeline { Timeline }
 import ./triggers { Outcome, Rule }
 
 pub fn cheapest(collector: Collector, run: Profile) -> Plan fails Overflow {
+  proved require collector.totals_fit(run)
   tested claim same as planner.cheapest
 
   thinning.cheapest(collector, Timeline.of(run))
 }
 
 pub fn replay(collector: Collector, run: Profile, schedule: [Int]) -> Cost fails Overflow {
-  proved require is_schedule(schedule, run.end())
-  tested claim same as Collector.replay
+  proved require is_schedule(schedule, run.end()) and collector.totals_fit(run)
+  claim same as Collector.replay
 
   thinning.replay(collector, Timeline.of(run), schedule)
 }
 
 pub fn smallest_heap(run: Profile) -> Int {
-  tested claim same as planner.smallest_heap
+  claim same as planner.smallest_heap
 
   thinning.smallest_heap(Timeline.of(run))
 }
 
 pub fn can_total(collector: Collector, run: Profile) -> Bool {
-  tested claim same as Collector.can_total
+  claim same as Collector.can_total
 
   thinning.can_total(collector, Timeline.of(run))
 }
 
 pub fn simulate(rule: Rule, collector: Collector, run: Profile) -> Outcome {
-  tested claim same as Rule.plain_simulate
+  proved require collector.totals_fit(run)
+  claim same as Rule.plain_simulate
 
   rule.simulate(collector, Timeline.of(run))
 }

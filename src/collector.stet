@@ -65,6 +65,8 @@ pub spec fn Collector.first_overflows(
 }
 
 pub spec fn Collector.stated_cost(self, run: Profile, point: Int) -> Int {
+  claim result >= 0
+
   totals = run.totals.get(point) else return 0
   @fixed_price + @byte_price * (totals.allocated - totals.dead)
 }
@@ -85,11 +87,50 @@ pub fn Collector.cost_of(self, survivors: ByteCount) -> Cost {
   i128(@byte_price) * survivors + @fixed_price
 }
 
-// Whether a Cost can hold the total for collecting at every position, and so for any schedule.
-// Callers ask this once, and the sums of costs elsewhere rely on it.
+// The cost of collecting at every position before `end`.
+pub spec fn Collector.total_until(self, run: Profile, end: Int) -> Int {
+  claim result >= 0
+  decreases end
+
+  if end <= 0 { 0 } else { @total_until(run, end - 1) + @stated_cost(run, end - 1) }
+}
+
+// Whether a Cost can hold the total for collecting at every position. The functions that add up
+// costs require it.
+pub spec fn Collector.totals_fit(self, run: Profile) -> Bool {
+  @total_until(run, run.totals.size) <= Cost.max_value()
+}
+
+pub proof fn total_grows(collector: Collector, run: Profile, early: Int, late: Int) {
+  require early <= late
+  claim collector.total_until(run, early) <= collector.total_until(run, late)
+  decreases late - early
+
+  if early < late { total_grows(collector, run, early, late - 1) }
+}
+
+// No schedule costs more than collecting everywhere, even with a collection at the start.
+pub proof fn none_costs_more(collector: Collector, run: Profile, schedule: [Int], end: Int) {
+  require end > 0, is_schedule(schedule, end)
+  claim collector.stated_cost(run, 0) + collector.stated_total(run, schedule)
+    <= collector.total_until(run, end)
+  decreases schedule.size
+
+  total_grows(collector, run, last_after(schedule, schedule.size) + 1, end)
+  if schedule.last() is some(point) {
+    none_costs_more(collector, run, schedule[..schedule.size - 1], point)
+  }
+}
+
 pub fn Collector.can_total(self, run: Profile) -> Bool {
+  claim result == @totals_fit(run)
+  claim never panics
+
   var total: Cost = 0
-  for at in 0..=run.end() {
+  for at in 0..run.totals.size {
+    invariant total == @total_until(run, at)
+
+    proof total_grows(self, run, at + 1, run.totals.size)
     total = total.checked_add(@cost_at(run, at)) else return false
   }
 
@@ -99,7 +140,8 @@ pub fn Collector.can_total(self, run: Profile) -> Bool {
 // Steps through the run with a counter of the bytes in the heap, and returns the schedule's cost.
 // Fails at the first position that the heap is too small to reach.
 pub fn Collector.replay(self, run: Profile, schedule: [Int]) -> Cost fails Overflow {
-  proved require is_schedule(schedule, run.end())
+  proved require is_schedule(schedule, run.end()) and @totals_fit(run)
+  claim never panics
   claim succeeds == @fits(run, schedule, run.end())
   claim if succeeds { result == @stated_total(run, schedule) }
   claim if fails overflow {
@@ -124,6 +166,7 @@ pub fn Collector.replay(self, run: Profile, schedule: [Int]) -> Cost fails Overf
 
     if done < schedule.size and schedule[done] == at {
       used = run.live(at)
+      proof none_costs_more(self, run, schedule[..done + 1], run.totals.size)
       total += @cost_at(run, at)
       last = at
       done += 1

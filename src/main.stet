@@ -99,6 +99,8 @@ fn replay(file: cli.FileOrDash, schedule_file: cli.FileOrDash, options: Collecto
 }
 
 fn collector_for(recorded: Trace, options: CollectorOptions) -> Collector fails Failure {
+  claim if succeeds { result.totals_fit(recorded.run.whole) }
+
   collector = Collector {
     heap: options.heap.bytes,
     byte_price: options.byte_cost.units,
@@ -113,6 +115,8 @@ fn collector_for(recorded: Trace, options: CollectorOptions) -> Collector fails 
 }
 
 fn best_plan(recorded: Trace, collector: Collector) -> Plan fails Failure {
+  proved require collector.totals_fit(recorded.run.whole)
+
   thinning.cheapest(collector, recorded.run) catch stretch {
     fail :overflow(reports.nothing_fits(recorded, collector, stretch))
   }

@@ -3,7 +3,7 @@
 // The cheapest way to collect at a point is that collection's cost, plus the cheapest way to
 // collect at any earlier position from which the point can be reached. Dead bytes only grow, so
 // those positions are a window that slides forward, and a monotonic queue keeps its minimum.
-import ./collector { Collector, Cost, Overflow, is_schedule, last_after }
+import ./collector { Collector, Cost, Overflow, is_schedule, last_after, total_grows }
 import ./profile { Profile }
 
 part proofs/planner
@@ -16,6 +16,9 @@ data Route { cost: Cost, collections: Int, previous: Int }
 // Of the schedules that cost the least, returns one with the fewest collections. If none fits,
 // fails with the first stretch that overflows even straight after a collection.
 pub fn cheapest(collector: Collector, run: Profile) -> Plan fails Overflow {
+  proved require collector.totals_fit(run)
+  claim never panics
+  claim terminates
   claim if succeeds {
     is_schedule(result.schedule, run.end())
       and collector.fits(run, result.schedule, run.end())
@@ -56,6 +59,7 @@ pub fn cheapest(collector: Collector, run: Profile) -> Plan fails Overflow {
 // The simulated collector, which counts the heap's bytes at every position, never overflows on the
 // best schedule, and charges exactly its total.
 pub proof fn replays_exactly(collector: Collector, run: Profile) {
+  require collector.totals_fit(run)
   claim if cheapest(collector, run) returns plan {
     collector.replay(run, plan.schedule) == plan.total
   }
@@ -77,8 +81,10 @@ pub fn smallest_heap(run: Profile) -> Int {
 // Returns a route for each position. The last one is charged for a collection at the end of the
 // run, which never happens, so only its `previous` is of use.
 fn best_routes(collector: Collector, run: Profile) -> List<Route> {
+  proved require collector.totals_fit(run)
   proved require every last in 0..run.end() { collector.reaches(run, last, last + 1) }
   claim result.size == run.totals.size and are_best(collector, run, result)
+  claim never panics
 
   var routes: List<Route> = [Route { cost: 0, collections: 0, previous: 0 }]
   routes.reserve(run.end())
@@ -88,6 +94,10 @@ fn best_routes(collector: Collector, run: Profile) -> List<Route> {
   var head = 0
   for at in 1..run.totals.size {
     invariant routes.size == at and are_best(collector, run, routes)
+    invariant every done, route in routes {
+      0 <= route.cost <= collector.total_until(run, done + 1) and route.collections <= done
+    }
+
     invariant 0 <= head < queue.size and queue[queue.size - 1] == at - 1
     invariant holds_minimums(routes, queue, head)
 
@@ -101,6 +111,8 @@ fn best_routes(collector: Collector, run: Profile) -> List<Route> {
     }
 
     previous = queue[head]
+    proof total_grows(collector, run, previous + 1, at)
+    proof total_grows(collector, run, at + 1, run.totals.size)
     route = Route {
       cost: routes[previous].cost + collector.cost_at(run, at),
       collections: routes[previous].collections + 1,

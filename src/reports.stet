@@ -11,6 +11,8 @@ import ./triggers { Outcome, Rule }
 
 // With no `chosen` rules, it compares the common ones. `top` limits each table of locations.
 pub fn report(recorded: Trace, collector: Collector, plan: Plan, chosen: [Rule], top: Int) -> Text {
+  proved require collector.totals_fit(recorded.run.whole)
+
   run = recorded.run
   rules = if chosen.is_empty() { triggers.common_rules(collector.heap, run) } else { copy chosen }
   outcomes = parallel.map(rules, rule => rule.simulate(collector, run))

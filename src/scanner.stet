@@ -69,6 +69,8 @@ pub fn Scanner.new(seed: u64) -> Scanner { Scanner { seed, places: Places(seed) 
 // Every line of `text` has to begin within `pieces.max_size` bytes.
 pub fn Scanner.scan(edit self, text: [u8]) -> Piece fails Mistake {
   (uses, objects) = @add_lines(text, true) catch _ { @add_lines(text, false) }
+
+  // allow(slow-guard): one comparison for each point is too little to measure.
   Piece {
     line_count: @progress.line_count,
     allocated: @progress.allocated,

@@ -1,7 +1,7 @@
 // Plans and prices a long run by looking at only the points that can matter. The claims are
 // about the whole run, with all of its points.
 import parallel
-import ./collector { Collector, Cost, Overflow, is_schedule, last_after }
+import ./collector { Collector, Cost, Overflow, is_schedule, last_after, total_grows }
 import ./columns { never_falls }
 import ./planner { Plan }
 import ./profile { Profile }
@@ -10,6 +10,10 @@ import ./timeline { Timeline, era_of, is_in_era }
 part proofs/thinning
 
 pub fn cheapest(collector: Collector, run: Timeline) -> Plan fails Overflow {
+  proved require collector.totals_fit(run.whole)
+  claim never panics
+  claim terminates
+
   // The schedule never overflows the heap, and its total is the sum of the stated costs.
   claim if succeeds {
     is_schedule(result.schedule, run.whole.end())
@@ -28,6 +32,7 @@ pub fn cheapest(collector: Collector, run: Timeline) -> Plan fails Overflow {
 
   points = candidates(collector, run)
   thinned = run.profile_at(points)
+  proof fewer_points_cost_less(collector, run.whole, points, thinned, thinned.end())
   spec stand_ins = stand_ins_of(collector, run)
   proof candidates_stand_in(collector, run, points, thinned)
   prove every other: List<Int> {
@@ -58,6 +63,7 @@ pub fn cheapest(collector: Collector, run: Timeline) -> Plan fails Overflow {
 
 // What the `replay` command works out for the best schedule is just the plan's total.
 pub proof fn replays_exactly(collector: Collector, run: Timeline) {
+  require collector.totals_fit(run.whole)
   claim if cheapest(collector, run) returns plan {
     replay(collector, run, plan.schedule) == plan.total
   }
@@ -87,7 +93,9 @@ inline fn best_point_in(run: Timeline, era: Int) -> Int {
 }
 
 pub fn replay(collector: Collector, run: Timeline, schedule: [Int]) -> Cost fails Overflow {
-  proved require is_schedule(schedule, run.whole.end())
+  proved require is_schedule(schedule, run.whole.end()) and collector.totals_fit(run.whole)
+  claim never panics
+  claim terminates
   claim succeeds == collector.fits(run.whole, schedule, run.whole.end())
   claim if succeeds { result == collector.stated_total(run.whole, schedule) }
   claim if fails overflow {
@@ -97,6 +105,7 @@ pub fn replay(collector: Collector, run: Timeline, schedule: [Int]) -> Cost fail
   }
 
   thinned = run.profile_at(schedule)
+  proof fewer_points_cost_less(collector, run.whole, schedule, thinned, thinned.end())
   every_point = List.filled_by(thinned.point_count(), index => index + 1)
   proof alike_in_both(collector, run.whole, schedule, thinned, every_point, schedule)
   collector.replay(thinned, every_point) catch misfit {
@@ -135,6 +144,7 @@ const part_count = 8
 
 // Returns what the tightest stretch needs, which is the smallest heap in which some schedule fits.
 pub fn smallest_heap(run: Timeline) -> Int {
+  claim never panics
   claim every last in 0..run.whole.end() { run.whole.occupied(last, last + 1) <= result }
   claim any last in 0..run.whole.end() { run.whole.occupied(last, last + 1) == result }
 
@@ -193,6 +203,10 @@ inline fn need_of(run: Timeline, era: Int) -> Int {
 
 // Costs are rarely so large that they have to be added up to tell.
 pub fn can_total(collector: Collector, run: Timeline) -> Bool {
+  claim result == collector.totals_fit(run.whole)
+  claim never panics
+
+  proof at_most_all_survive(collector, run.whole, run.whole.totals.size)
   collector.cost_of(run.total_allocated()) <= Cost.max_value() / (run.end() + 1)
     or collector.can_total(run.profile())
 }

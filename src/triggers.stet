@@ -1,6 +1,6 @@
 // The ordinary rules for when to collect, and what they do on the simulated collector.
 import ./amounts
-import ./collector { Collector, Cost, is_schedule, last_after }
+import ./collector { Collector, Cost, is_schedule, last_after, none_costs_more }
 import ./profile { ByteCount, Profile }
 import ./timeline { Timeline }
 
@@ -130,6 +130,10 @@ pub fn Rule.plain_simulate(self, collector: Collector, run: Profile) -> Outcome 
 
 // Goes straight from each collection to the next.
 pub fn Rule.simulate(self, collector: Collector, run: Timeline) -> Outcome {
+  proved require collector.totals_fit(run.whole)
+  claim never panics
+  claim terminates
+
   // No rule overflows the heap, unless every schedule does.
   claim if every last in 0..run.whole.end() { collector.reaches(run.whole, last, last + 1) } {
     collector.fits(run.whole, result.schedule, run.whole.end())
@@ -146,6 +150,7 @@ pub fn Rule.simulate(self, collector: Collector, run: Timeline) -> Outcome {
     spec last = last_after(outcome.schedule, outcome.schedule.size)
 
     invariant 0 <= last < next.at <= run.whole.end()
+    decreases run.whole.end() - next.at
     invariant outcome.schedule == @schedule_until(collector.heap, run.whole, next.at)
     invariant outcome.forced == @forced_in(collector.heap, run.whole, outcome.schedule)
     invariant outcome.total == collector.stated_total(run.whole, outcome.schedule)
@@ -156,9 +161,11 @@ pub fn Rule.simulate(self, collector: Collector, run: Timeline) -> Outcome {
 
     outcome.schedule.push(next.at)
     outcome.forced += Int(next.is_forced)
+    prove outcome.schedule == @schedule_until(collector.heap, run.whole, next.at + 1)
+    proof schedule_fits(self, collector, run.whole, next.at + 1)
+    proof none_costs_more(collector, run.whole, outcome.schedule, run.whole.totals.size)
     outcome.total += collector.cost_of(run.live(next.at))
     spec made = next.at
-    prove outcome.schedule == @schedule_until(collector.heap, run.whole, made + 1)
     next = @next_collection(collector.heap, run, next.at)
     proof quiet_adds_nothing(self, collector.heap, run.whole, made, next.at)
   }
@@ -171,6 +178,7 @@ pub data Collection { at: Int, is_forced: Bool }
 // Returns the collection after the one at `last`. If there's none, it's at the end of the run.
 pub fn Rule.next_collection(self, heap: ByteCount, run: Timeline, last: Int) -> Collection {
   require 0 <= last < run.end()
+  claim never panics
   claim @is_next(heap, run.whole, last, result.at)
   claim if result.at < run.whole.end() {
     result.is_forced != @fires(heap, run.whole, last, result.at)

@@ -203,3 +203,37 @@ spec fn need_in(run: Timeline, era: Int) -> Int {
   end = if era + 1 < run.eras.size { run.eras[era + 1].first } else { run.whole.end() }
   run.whole.totals[end].allocated - run.eras[era].dead
 }
+
+proof fn fewer_points_cost_less(
+  collector: Collector,
+  whole: Profile,
+  points: [Int],
+  thinned: Profile,
+  number: Int,
+) {
+  require is_schedule(points, whole.end()),
+    whole.thins_to(points, thinned),
+    0 <= number <= thinned.end()
+  claim collector.total_until(thinned, number + 1)
+    <= collector.total_until(whole, whole.whole_position(points, number) + 1)
+  decreases number
+
+  at = whole.whole_position(points, number)
+  prove thinned.totals[number] == whole.totals[at]
+  if number > 0 {
+    fewer_points_cost_less(collector, whole, points, thinned, number - 1)
+    total_grows(collector, whole, whole.whole_position(points, number - 1) + 1, at)
+  }
+}
+
+proof fn at_most_all_survive(collector: Collector, run: Profile, end: Int) {
+  require end >= 0
+
+  spec most = collector.fixed_price + collector.byte_price * run.totals[run.end()].allocated
+  claim collector.total_until(run, end) <= end * most
+
+  decreases end
+
+  prove collector.stated_cost(run, end - 1) <= most
+  if end > 0 { at_most_all_survive(collector, run, end - 1) }
+}

@@ -1,6 +1,5 @@
-// The commands work on a Timeline, and the rules are proved of a Profile. These claims tie the two
-// together: whatever the run, packing it into a timeline and taking the quick way changes no
-// answer.
+// The commands work on a Timeline, and the plain versions look at every point of a Profile.
+// Whatever the run, packing it into a timeline and taking the quick way changes no answer.
 import ./collector { Collector, Cost, Overflow, is_schedule }
 import ./planner { Plan }
 import ./profile { Profile }
@@ -10,9 +9,14 @@ import ./triggers { Outcome, Rule }
 
 pub fn cheapest(collector: Collector, run: Profile) -> Plan fails Overflow {
   proved require collector.totals_fit(run)
-  tested claim same as planner.cheapest
+  claim same as planner.cheapest
 
-  thinning.cheapest(collector, Timeline.of(run))
+  plan = thinning.cheapest(collector, Timeline.of(run))
+  proof if planner.cheapest(collector, run) returns plain {
+    planner.preference_has_no_ties(plan.schedule, plain.schedule)
+  }
+
+  plan
 }
 
 pub fn replay(collector: Collector, run: Profile, schedule: [Int]) -> Cost fails Overflow {

@@ -10,6 +10,26 @@ part proofs/planner
 
 pub data Plan { schedule: List<Int>, total: Cost }
 
+// Decides between schedules that cost the same. Fewer collections are preferred, and then later
+// ones.
+pub spec fn is_preferred(schedule: [Int], other: [Int]) -> Bool {
+  decreases schedule.size
+
+  if schedule.size != other.size or schedule.is_empty() { return schedule.size <= other.size }
+  last = schedule.size - 1
+  if schedule[last] != other[last] { return schedule[last] > other[last] }
+  is_preferred(schedule[..last], other[..last])
+}
+
+pub proof fn preference_has_no_ties(schedule: [Int], other: [Int]) {
+  claim if is_preferred(schedule, other) and is_preferred(other, schedule) { schedule == other }
+  decreases schedule.size
+
+  if schedule.size > 0 and other.size > 0 {
+    preference_has_no_ties(schedule[..schedule.size - 1], other[..other.size - 1])
+  }
+}
+
 // The best way to get to a position and collect there. `previous` is the collection before.
 data Route { cost: Cost, collections: Int, previous: Int }
 
@@ -28,6 +48,14 @@ pub fn cheapest(collector: Collector, run: Profile) -> Plan fails Overflow {
   claim every other: List<Int> {
     if collector.fits(run, other, run.end()) {
       succeeds and result.total <= collector.stated_total(run, other)
+    }
+  }
+
+  claim every other: List<Int> {
+    if succeeds
+        and collector.fits(run, other, run.end())
+        and collector.stated_total(run, other) == result.total {
+      is_preferred(result.schedule, other)
     }
   }
 
@@ -50,6 +78,14 @@ pub fn cheapest(collector: Collector, run: Profile) -> Plan fails Overflow {
     if collector.fits(run, other, run.end()) { total <= collector.stated_total(run, other) }
   } by {
     none_is_cheaper(collector, run, routes, other, run.end())
+  }
+
+  prove every other: List<Int> {
+    if collector.fits(run, other, run.end()) and collector.stated_total(run, other) == total {
+      is_preferred(path_to(routes, run.end()), other)
+    }
+  } by {
+    wins_its_ties(collector, run, routes, other, run.end())
   }
 
   proof path_fits(collector, run, routes, run.end())
@@ -84,6 +120,7 @@ fn best_routes(collector: Collector, run: Profile) -> List<Route> {
   proved require collector.totals_fit(run)
   proved require every last in 0..run.end() { collector.reaches(run, last, last + 1) }
   claim result.size == run.totals.size and are_best(collector, run, result)
+  claim extend_winners(collector, run, result)
   claim never panics
 
   var routes: List<Route> = [Route { cost: 0, collections: 0, previous: 0 }]
@@ -94,6 +131,7 @@ fn best_routes(collector: Collector, run: Profile) -> List<Route> {
   var head = 0
   for at in 1..run.totals.size {
     invariant routes.size == at and are_best(collector, run, routes)
+    invariant extend_winners(collector, run, routes)
     invariant every done, route in routes {
       0 <= route.cost <= collector.total_until(run, done + 1) and route.collections <= done
     }
@@ -111,6 +149,10 @@ fn best_routes(collector: Collector, run: Profile) -> List<Route> {
     }
 
     previous = queue[head]
+    prove every last in 0..at {
+      if collector.reaches(run, last, at) { wins(routes, previous, last) }
+    }
+
     proof total_grows(collector, run, previous + 1, at)
     proof total_grows(collector, run, at + 1, run.totals.size)
     route = Route {
@@ -123,7 +165,7 @@ fn best_routes(collector: Collector, run: Profile) -> List<Route> {
       invariant head <= queue.size and holds_minimums(routes, queue, head)
       invariant every entry in queue { 0 <= entry < at }
       invariant every later in covered_from(queue, queue.size)..at {
-        route.cost <= routes[later].cost
+        not routes[later].beats(route)
       }
 
       _ = queue.pop()

@@ -3,7 +3,7 @@
 import parallel
 import ./collector { Collector, Cost, Overflow, is_schedule, last_after, total_grows }
 import ./columns { never_falls }
-import ./planner { Plan }
+import ./planner { Plan, is_preferred }
 import ./profile { Profile }
 import ./timeline { Timeline, era_of, is_in_era }
 
@@ -25,6 +25,15 @@ pub fn cheapest(collector: Collector, run: Timeline) -> Plan fails Overflow {
   claim every other: List<Int> {
     if collector.fits(run.whole, other, run.whole.end()) {
       succeeds and result.total <= collector.stated_total(run.whole, other)
+    }
+  }
+
+  // Of those that cost the same, it has the fewest collections.
+  claim every other: List<Int> {
+    if succeeds
+        and collector.fits(run.whole, other, run.whole.end())
+        and collector.stated_total(run.whole, other) == result.total {
+      is_preferred(result.schedule, other)
     }
   }
 
@@ -58,6 +67,16 @@ pub fn cheapest(collector: Collector, run: Timeline) -> Plan fails Overflow {
 
   schedule = plan.schedule.map(number => position_of(points, number))
   proof alike_in_both(collector, run.whole, points, thinned, plan.schedule, schedule)
+  proof candidates_end_ties(collector, run, points, thinned)
+  prove every other: List<Int> {
+    if collector.fits(run.whole, other, run.whole.end())
+        and collector.stated_total(run.whole, other) == plan.total {
+      is_preferred(schedule, other)
+    }
+  } by {
+    wins_in_both(collector, run.whole, points, thinned, stand_ins, plan, schedule, other)
+  }
+
   Plan { schedule, total: plan.total }
 }
 
@@ -84,6 +103,8 @@ fn candidates(collector: Collector, run: Timeline) -> List<Int> {
 inline fn best_point_in(run: Timeline, era: Int) -> Int {
   proved require 0 <= era < run.eras.size and run.eras[era].first < run.whole.end()
   claim run.eras[era].first <= result < run.era_end(era)
+  claim result + 1 == run.era_end(era)
+    or run.whole.totals[result + 1].allocated > run.whole.totals[result].allocated
   claim run.whole.totals[result].allocated == run.whole.totals[run.eras[era].first].allocated
 
   var point = run.eras[era].first

@@ -18,6 +18,27 @@ spec fn are_best(collector: Collector, run: Profile, routes: [Route]) -> Bool {
     }
 }
 
+// Whether the route to `at` is as good as the one to `other`. If they tie, the later one wins.
+spec fn wins(routes: [Route], at: Int, other: Int) -> Bool {
+  0 <= at < routes.size
+    and 0 <= other < routes.size
+    and if at >= other {
+      not routes[other].beats(routes[at])
+    } else {
+      routes[at].beats(routes[other])
+    }
+}
+
+spec fn extend_winners(collector: Collector, run: Profile, routes: [Route]) -> Bool {
+  routes.size > 0 and routes[0].collections == 0 and every at in 1..routes.size {
+    0 <= routes[at].previous < at
+      and routes[at].collections == routes[routes[at].previous].collections + 1
+      and every last in 0..at {
+        if collector.reaches(run, last, at) { wins(routes, routes[at].previous, last) }
+      }
+  }
+}
+
 // The first position after the queue's entry before `slot`.
 spec fn covered_from(queue: [Int], slot: Int) -> Int {
   if 0 < slot <= queue.size { max(queue[slot - 1] + 1, 0) } else { 0 }
@@ -27,9 +48,7 @@ spec fn holds_minimums(routes: [Route], queue: [Int], head: Int) -> Bool {
   every slot in max(head, 0)..queue.size {
     0 <= queue[slot] < routes.size
       and (every before in 0..slot { queue[before] < queue[slot] })
-      and every later in covered_from(queue, slot)..routes.size {
-        routes[queue[slot]].cost <= routes[later].cost
-      }
+      and every later in covered_from(queue, slot)..routes.size { wins(routes, queue[slot], later) }
   }
 }
 
@@ -70,6 +89,36 @@ proof fn none_is_cheaper(
   if other.last() is some(point) {
     before = other[..other.size - 1]
     none_is_cheaper(collector, run, routes, before, point)
+  }
+}
+
+proof fn collections_are_counted(collector: Collector, run: Profile, routes: [Route], at: Int) {
+  require extend_winners(collector, run, routes), 0 < at < routes.size
+  claim routes[at].collections == path_to(routes, at).size + 1
+  decreases at
+
+  previous = routes[at].previous
+  if previous > 0 { collections_are_counted(collector, run, routes, previous) }
+}
+
+proof fn wins_its_ties(collector: Collector, run: Profile, routes: [Route], other: [Int], at: Int) {
+  require are_best(collector, run, routes), extend_winners(collector, run, routes)
+  require routes.size == run.totals.size, collector.fits(run, other, at)
+  require routes[at].cost == collector.stated_total(run, other) + collector.stated_cost(run, at)
+  claim is_preferred(path_to(routes, at), other)
+  decreases other.size
+
+  (previous, point) = (routes[at].previous, last_after(other, other.size))
+  prove wins(routes, previous, point)
+  collections_are_counted(collector, run, routes, at)
+  if other.size > 0 {
+    before = other[..other.size - 1]
+    prove collector.fits(run, before, point)
+    none_is_cheaper(collector, run, routes, before, point)
+    prove routes[point].cost == routes[previous].cost
+    wins_its_ties(collector, run, routes, before, point)
+    collections_are_counted(collector, run, routes, point)
+    prove routes[point].collections <= other.size
   }
 }
 

@@ -11,6 +11,9 @@ spec fn are_candidates(collector: Collector, run: Timeline, points: [Int]) -> Bo
   is_in_era(run.eras, points.size, run.whole.end() - 1) and every index, point in points {
     is_in_era(run.eras, index + 1, point)
       and point < run.whole.end()
+      and (point + 1 == run.whole.end()
+        or not is_in_era(run.eras, index + 1, point + 1)
+        or run.whole.totals[point + 1].allocated > run.whole.totals[point].allocated)
       and run.whole.totals[point].allocated == run.whole.totals[run.eras[index + 1].first].allocated
   }
 }
@@ -158,6 +161,155 @@ proof fn alike_in_both(
   prove every count in 0..=schedule.size {
     collector.stated_total(whole, schedule[..count])
       == collector.stated_total(thinned, numbers[..count])
+  }
+}
+
+// Whether each point that costs no more than its stand-in is also no later.
+spec fn end_ties(
+  collector: Collector,
+  whole: Profile,
+  points: [Int],
+  thinned: Profile,
+  stand_ins: [Int],
+) -> Bool {
+  opaque
+
+  every at, number in stand_ins {
+    if number > 0 and collector.stated_cost(whole, at) <= collector.stated_cost(thinned, number) {
+      at <= whole.whole_position(points, number)
+    }
+  }
+}
+
+proof fn candidates_end_ties(collector: Collector, run: Timeline, points: [Int], thinned: Profile) {
+  require are_candidates(collector, run, points), run.whole.thins_to(points, thinned)
+  claim end_ties(collector, run.whole, points, thinned, stand_ins_of(collector, run))
+
+  stand_ins = stand_ins_of(collector, run)
+  candidates_stand_in(collector, run, points, thinned)
+  unfold are_stand_ins(run.whole, thinned, stand_ins)
+  unfold are_candidates(collector, run, points)
+  prove every at in 0..stand_ins.size {
+    if stand_ins[at] > 0 and at > run.whole.whole_position(points, stand_ins[at]) {
+      collector.stated_cost(run.whole, at) > collector.stated_cost(thinned, stand_ins[at])
+    }
+  } by {
+    number = stand_ins[at]
+    prove stands_in(run.whole, at, thinned, number) and collector.byte_price > 0
+    prove thinned.totals[number] == run.whole.totals[points[number - 1]]
+    prove run.whole.totals[points[number - 1] + 1].allocated > thinned.totals[number].allocated
+    prove run.whole.live(at) > thinned.live(number)
+  }
+
+  unfold end_ties(collector, run.whole, points, thinned, stand_ins)
+}
+
+// If moving a schedule saves neither a collection nor any cost, none of its points moves back.
+proof fn moved_is_no_earlier(
+  collector: Collector,
+  whole: Profile,
+  points: [Int],
+  thinned: Profile,
+  stand_ins: [Int],
+  other: [Int],
+  at: Int,
+) {
+  spec numbers = moved(stand_ins, other)
+
+  require are_stand_ins(whole, thinned, stand_ins),
+    end_ties(collector, whole, points, thinned, stand_ins)
+  require collector.fits(whole, other, at), numbers.size == other.size
+  require collector.stated_total(thinned, numbers) >= collector.stated_total(whole, other)
+
+  claim every i in 0..other.size {
+    0 < numbers[i] < thinned.end() and other[i] <= whole.whole_position(points, numbers[i])
+  }
+
+  decreases other.size
+
+  unfold are_stand_ins(whole, thinned, stand_ins)
+  unfold end_ties(collector, whole, points, thinned, stand_ins)
+  if other.last() is some(point) {
+    (before, number) = (other[..other.size - 1], stand_ins[point])
+    moved_fits(collector, whole, thinned, stand_ins, before, point, 0)
+    prove numbers == moved(stand_ins, before) + [number] and number > 0
+    prove collector.stated_cost(thinned, number) <= collector.stated_cost(whole, point)
+    moved_is_no_earlier(collector, whole, points, thinned, stand_ins, before, point)
+    prove point <= whole.whole_position(points, number)
+  }
+}
+
+proof fn stays_preferred(
+  whole: Profile,
+  points: [Int],
+  numbers: [Int],
+  schedule: [Int],
+  other_numbers: [Int],
+  other: [Int],
+) {
+  require is_schedule(points, whole.end()), is_preferred(numbers, other_numbers)
+  require numbers.size == other.size, schedule.size == other.size, other_numbers.size == other.size
+  require every i in 0..other.size {
+    0 < numbers[i] <= points.size
+      and schedule[i] == points[numbers[i] - 1]
+      and 0 < other_numbers[i] <= points.size
+      and other[i] <= points[other_numbers[i] - 1]
+  }
+
+  claim is_preferred(schedule, other)
+  decreases other.size
+
+  last = other.size - 1
+  if last >= 0 and numbers[last] == other_numbers[last] {
+    stays_preferred(
+      whole,
+      points,
+      numbers[..last],
+      schedule[..last],
+      other_numbers[..last],
+      other[..last],
+    )
+  }
+}
+
+// `plan` is the thinned run's, and `schedule` is the same one in the whole run.
+proof fn wins_in_both(
+  collector: Collector,
+  whole: Profile,
+  points: [Int],
+  thinned: Profile,
+  stand_ins: [Int],
+  plan: Plan,
+  schedule: [Int],
+  other: [Int],
+) {
+  require is_schedule(points, whole.end()), thinned.end() == points.size + 1
+  require are_stand_ins(whole, thinned, stand_ins),
+    end_ties(collector, whole, points, thinned, stand_ins)
+  require is_schedule(plan.schedule, thinned.end()), schedule.size == plan.schedule.size
+  require every i in 0..schedule.size {
+    schedule[i] == whole.whole_position(points, plan.schedule[i])
+  }
+
+  require every rival: List<Int> {
+    if collector.fits(thinned, rival, thinned.end())
+        and collector.stated_total(thinned, rival) <= plan.total {
+      collector.stated_total(thinned, rival) == plan.total and is_preferred(plan.schedule, rival)
+    }
+  }
+
+  require collector.fits(whole, other, whole.end()), other.size <= profile.most_positions
+  require collector.stated_total(whole, other) == plan.total
+  claim is_preferred(schedule, other)
+
+  numbers = moved(stand_ins, other)
+  unfold are_stand_ins(whole, thinned, stand_ins)
+  moved_fits(collector, whole, thinned, stand_ins, other, whole.end(), thinned.end())
+  prove collector.fits(thinned, numbers, thinned.end())
+  prove is_preferred(plan.schedule, numbers)
+  if schedule.size == other.size {
+    moved_is_no_earlier(collector, whole, points, thinned, stand_ins, other, whole.end())
+    stays_preferred(whole, points, plan.schedule, schedule, numbers, other)
   }
 }
 

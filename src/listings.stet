@@ -56,6 +56,8 @@ inline fn add_cell(edit text: List<u8>, number: Int) {
 
 pub fn write_schedule<E>(recorded: Trace, collector: Collector, plan: Plan, add: fn([u8]) fails E)
     fails E {
+  proved require plan.is_best(collector, recorded.run.whole)
+
   add("# point\tline\tlive\tcost\tlocation\n")
   for point in plan.schedule {
     line = recorded.point(point).line

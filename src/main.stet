@@ -116,6 +116,7 @@ fn collector_for(recorded: Trace, options: CollectorOptions) -> Collector fails 
 
 fn best_plan(recorded: Trace, collector: Collector) -> Plan fails Failure {
   proved require collector.totals_fit(recorded.run.whole)
+  claim if succeeds { result.is_best(collector, recorded.run.whole) }
 
   thinning.cheapest(collector, recorded.run) catch stretch {
     fail :overflow(reports.nothing_fits(recorded, collector, stretch))

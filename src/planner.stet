@@ -10,6 +10,15 @@ part proofs/planner
 
 pub data Plan { schedule: List<Int>, total: Cost }
 
+// Whether the plan fits, has the right total, and costs no more than any schedule that fits.
+pub spec fn Plan.is_best(self, collector: Collector, run: Profile) -> Bool {
+  collector.fits(run, @schedule, run.end())
+    and @total == collector.stated_total(run, @schedule)
+    and every other: List<Int> {
+      if collector.fits(run, other, run.end()) { @total <= collector.stated_total(run, other) }
+    }
+}
+
 // Decides between schedules that cost the same. Fewer collections are preferred, and then later
 // ones.
 pub spec fn is_preferred(schedule: [Int], other: [Int]) -> Bool {

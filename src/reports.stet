@@ -1,7 +1,7 @@
 // What's printed for people to read.
 import parallel
 import unicode
-import ./advice { Effect }
+import ./advice { Effect, Study }
 import ./amounts { cost_text }
 import ./collector { Collector, Cost, Overflow }
 import ./planner { Plan }
@@ -12,6 +12,21 @@ import ./triggers { Outcome, Rule }
 // With no `chosen` rules, it compares the common ones. `top` limits each table of locations.
 pub fn report(recorded: Trace, collector: Collector, plan: Plan, chosen: [Rule], top: Int) -> Text {
   proved require collector.totals_fit(recorded.run.whole)
+  proved require plan.is_best(collector, recorded.run.whole)
+
+  // The table of advice is given the right saving for each name, and the rule that it's for.
+  claim before recommendations(listed, rule, base, best, _) {
+    whole = recorded.run.whole
+    best == plan.total
+      and base
+        == collector.stated_total(whole, rule.schedule_until(collector.heap, whole, whole.end()))
+      and listed.size == recorded.locations.size
+      and every index, location in listed {
+        schedule = Study.of(recorded, collector, rule).schedule_with(index, whole.end())
+        location.name == recorded.locations[index]
+          and location.saving == base - collector.stated_total(whole, schedule)
+      }
+  }
 
   run = recorded.run
   rules = if chosen.is_empty() { triggers.common_rules(collector.heap, run) } else { copy chosen }
@@ -60,6 +75,10 @@ fn comparison(plan: Plan, rules: [Rule], outcomes: [Outcome]) -> Text {
 data Location { name: Str, saving: Cost, visits: Int, collections: Int = 0 }
 
 fn survey(recorded: Trace, plan: Plan, effects: [Effect]) -> List<Location> {
+  claim result.size == effects.size and every index, location in result {
+    recorded.locations.get(index) == location.name and location.saving == effects[index].saving
+  }
+
   var locations = List<Location>()
   for index, effect in effects {
     locations.push(Location {
@@ -146,6 +165,8 @@ pub fn overflowed(recorded: Trace, collector: Collector, overflow: Overflow) -> 
 }
 
 pub fn nothing_fits(recorded: Trace, collector: Collector, stretch: Overflow) -> Text {
+  proved require collector.is_first_misfit(recorded.run.whole, stretch)
+
   "no schedule fits: {overflow_text(recorded, collector, stretch)}. "
     + "The whole run needs --heap {thinning.smallest_heap(recorded.run)}"
 }

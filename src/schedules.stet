@@ -11,6 +11,14 @@ pub fn Parser.new(end: Int) -> Parser { Parser { end } }
 
 pub fn Parser.add_line(edit self, line: [u8]) fails BadLine {
   claim @end == old @end
+  claim match line.words().first() {
+    some(first) if not first.starts_with("#") => match first.parse_digits(10) {
+      some(number) if is_schedule(old @schedule + [number], @end) =>
+        succeeds and @schedule == old @schedule + [number]
+      else => fails
+    }
+    else => succeeds and @schedule == old @schedule
+  }
 
   @line += 1
   word = line.words().first() else return

@@ -268,37 +268,78 @@ pub type Steps {
   steps: Column = Column(),
   befores: List<Int> = [],  // the number before each block
   last: Int = 0,
+  pub readonly added: ProofOnly<Added> = proof_only(Added { numbers: [] }),
 }
+  claim @steps.numbers.size == @added.numbers.size and every index, step in @steps.numbers {
+    step == @added.numbers[index] - number_before(@added.numbers, index)
+  }
+  claim @befores.size == @added.numbers.size.ceil_div(block_size)
+    and every block, number in @befores {
+      number == number_before(@added.numbers, block * block_size)
+    }
+  claim @last == number_before(@added.numbers, @added.numbers.size)
+
+// The sums that are added are never worked out, so a proof can't take them to fit an Int.
+pub spec data Added { numbers: List<Int> }
 
 pub fn Steps.new() -> Steps { Steps {} }
 
 pub fn Steps.size(self) -> Int { @steps.size() }
 
 pub fn Steps.at(self, index: Size) -> Int {
+  claim @added.numbers.get(index) == result
+
   var steps = [0; block_size]
   count = index % block_size + 1
   @steps.read(index + 1 - count, edit steps[..count])
+  prove every done in 0..=count {
+    @befores[index / block_size] + steps[..done].sum()
+      == number_before(@added.numbers, index + 1 - count + done)
+  }
+
   @befores[index / block_size] + steps[..count].sum()
 }
 
 pub fn Steps.read(self, first: Size, edit into: [Int]) {
+  claim every index, number in into { @added.numbers.get(first + index) == number }
+
   @steps.read(first, edit into)
   var total = if first == 0 { 0 } else { @at(first - 1) }
-  for edit number in into {
-    total += number
-    number = total
+  for index in 0..into.size {
+    invariant total == number_before(@added.numbers, first + index)
+    invariant every done in 0..index { into[done] == @added.numbers[first + done] }
+    invariant every later in index..into.size { into[later] == @steps.numbers[first + later] }
+
+    total += into[index]
+    into[index] = total
   }
 }
 
 // Adds `base` plus each of the offsets.
 pub fn Steps.extend(edit self, base: Int, offsets: [Int]) {
+  claim @added.numbers.size == old @added.numbers.size + offsets.size
+    and (old @added.numbers).is_prefix_of(@added.numbers)
+  claim every index, offset in offsets {
+    @added.numbers[old @added.numbers.size + index] == base + offset
+  }
+
   if offsets.is_empty() { return }
 
-  before = @last - base
-  for index in @size().round_up(block_size) - @size()..offsets.size by block_size {
-    @befores.push(base + (offsets.get(index - 1) else before))
+  (before, size) = (@last - base, @size())
+  spec all = @added.numbers + offsets.map(offset => base + offset)
+  for block in @befores.size..(size + offsets.size).ceil_div(block_size) {
+    invariant @befores.size == block
+    invariant every done, number in @befores { number == number_before(all, done * block_size) }
+
+    @befores.push(base + (offsets.get(block * block_size - size - 1) else before))
   }
 
   @steps.extend_by(offsets.size, index => offsets[index] - (offsets.get(index - 1) else before))
   @last = base + offsets[offsets.size - 1]
+  prove every index in 0..size { @steps.numbers[index] == (old @steps.numbers)[index] }
+  prove every index in size..all.size {
+    @steps.numbers[index] == offsets[index - size] - (offsets.get(index - size - 1) else before)
+  }
+
+  @added = proof_only(Added { numbers: all })
 }

@@ -5,6 +5,7 @@ import ./amounts { cost_text }
 import ./collector { Collector }
 import ./planner { Plan }
 import ./reports
+import ./timeline { is_in_era }
 import ./traces { Trace }
 
 // Points are listed this many at a time, which takes about 200 KB.
@@ -26,7 +27,29 @@ pub fn print_live(recorded: Trace) fails io.Error {
 
 fn print(text: [u8]) fails io.Error { io.with_stdout(add => add(text)) }
 
+// What the listing says of one point.
+spec fn live_line(recorded: Trace, point: Int) -> [u8] {
+  opaque
+
+  totals = recorded.run.whole.totals.get(point) else return []
+  line = recorded.lines.added.numbers.get(point - 1) else return []
+  location = recorded.visited.numbers.get(point - 1) else return []
+  name = recorded.locations.get(location) else return []
+  row_of(point, line, totals.allocated, totals.allocated - totals.dead, name.bytes)
+}
+
+spec fn row_of(point: Int, line: Int, allocated: Int, live: Int, location: [u8]) -> [u8] {
+  opaque
+
+  cell_of(point) + cell_of(line) + cell_of(allocated) + cell_of(live) + location + ['\n']
+}
+
+spec fn cell_of(number: Int) -> [u8] { signed_decimal(number) + ['\t'] }
+
 fn live_lines(recorded: Trace, first: Int) -> List<u8> {
+  claim result == range_list(first, min(first + batch_size, recorded.run.whole.end()))
+    .flat_map(point => live_line(recorded, point))
+
   run = recorded.run
   count = min(batch_size, run.end() - first)
   var lines = [0; batch_size], totals = [0; batch_size], locations = [0; batch_size]
@@ -37,16 +60,41 @@ fn live_lines(recorded: Trace, first: Int) -> List<u8> {
   var text = List<u8>(), era = run.era_at(first)
   text.reserve(64 * count)
   for index in 0..count {
-    if run.era_end(era) <= first + index { era += 1 }
-    add_cell(edit text, first + index)
-    add_cell(edit text, lines[index])
-    add_cell(edit text, totals[index])
-    add_cell(edit text, totals[index] - run.eras[era].dead)
-    text.extend(recorded.locations[locations[index]])
-    text.push('\n')
+    invariant 0 <= era < run.eras.size and run.eras[era].first <= first + index <= run.era_end(era)
+    invariant text == range_list(first, first + index).flat_map(done => live_line(recorded, done))
+
+    point = first + index
+    if run.era_end(era) <= point { era += 1 }
+    prove is_in_era(run.eras, era, point)
+    (live, location) =
+      (totals[index] - run.eras[era].dead, recorded.locations[locations[index]][..])
+    prove live_line(recorded, point)
+        == row_of(point, lines[index], totals[index], live, location.bytes) by {
+      unfold live_line(recorded, point)
+    }
+
+    add_row(edit text, point, lines[index], totals[index], live, location)
   }
 
   text
+}
+
+inline fn add_row(
+  edit text: List<u8>,
+  point: Int,
+  line: Int,
+  allocated: Int,
+  live: Int,
+  location: Str,
+) {
+  claim text == old text + row_of(point, line, allocated, live, location.bytes)
+
+  add_cell(edit text, point)
+  add_cell(edit text, line)
+  add_cell(edit text, allocated)
+  add_cell(edit text, live)
+  text.extend(location)
+  text.push('\n')
 }
 
 inline fn add_cell(edit text: List<u8>, number: Int) {

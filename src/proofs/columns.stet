@@ -141,3 +141,5 @@ proof fn reads_on(page: Page, index: Int, step: Int, number: Int) {
 
   reads_back(page, index + step, number)
 }
+
+spec fn number_before(numbers: [Int], index: Int) -> Int { numbers.get(index - 1) else 0 }

@@ -246,16 +246,54 @@ fn Graph.remove_stale_edges(edit self) {
   @has_stale_edges = false
 }
 
+// The bytes, if an object with this mark has died by position `at`, and otherwise 0.
+spec fn if_dead_by(mark: Mark?, bytes: Int, at: Int) -> Int {
+  if mark is some(known) and known & 1 != 1 and known >> 1 < at { bytes } else { 0 }
+}
+
+// What the `sizes` of the first `count` nodes add to the bytes that are dead by `at`.
+spec fn sizes_dead_by(marks: [Mark], sizes: [u16], count: Int, at: Int) -> Int {
+  range_list(0, count).sum(node => if_dead_by(marks.get(node), sizes.get(node) else 0, at))
+}
+
+spec fn excess_dead_by(marks: [Mark], large_sizes: [(Node, Int)], at: Int) -> Int {
+  large_sizes.sum(((node, bytes)) => if_dead_by(marks.get(node), bytes - pieces.large, at))
+}
+
 fn Graph.remove_dead_nodes(edit self) {
+  // Each object that isn't reached dies once, at its stamp, with all of its bytes. No other dies.
+  claim every at: Int {
+    dead_by(@deaths.list, at)
+      == dead_by(old @deaths.list, at)
+        + excess_dead_by(old @marks, @large_sizes, at)
+        + sizes_dead_by(old @marks, old @sizes, old @marks.size, at)
+  }
+
   // The rest of a large object's bytes are counted below, like any other's.
-  for (node, bytes) in @large_sizes {
+  for index, (node, bytes) in @large_sizes {
+    invariant every at: Int {
+      dead_by(@deaths.list, at)
+        == dead_by(old @deaths.list, at) + excess_dead_by(@marks, @large_sizes[..index], at)
+    }
+
     if is_reached(@marks[node]) { continue }
     @deaths.add(Death { stretch: stamp_of(@marks[node]), bytes: bytes - pieces.large })
   }
 
+  spec recorded = @deaths.list
   @moved.grow_to(@marks.size, no_node)
   var kept = 0, dying = Death { stretch: 0, bytes: 0 }
   for node in 0..@marks.size {
+    invariant 0 <= kept <= node
+      and @marks.size == old @marks.size
+      and @sizes.size == old @sizes.size
+    invariant every later in node..@marks.size { @marks[later] == (old @marks)[later] }
+    invariant every later in node..@sizes.size { @sizes[later] == (old @sizes)[later] }
+    invariant every at: Int {
+      dead_by(@deaths.list, at) + (if dying.stretch < at { Int(dying.bytes) } else { 0 })
+        == dead_by(recorded, at) + sizes_dead_by(old @marks, old @sizes, node, at)
+    }
+
     mark = @marks[node]
     @moved[node] = if is_reached(mark) { u32(kept) } else { no_node }
     if is_reached(mark) {

@@ -43,6 +43,22 @@ fn Scanner.settle(edit self) {
   fates[..newest + 1].fill(kept)
 }
 
+spec fn are_no_sooner(fates: [u16], before: [u16]) -> Bool {
+  fates.size == before.size and every number, fate in fates { fate >= before[number] }
+}
+
+// If the target is kept and the source isn't, that takes a stamp, since the link is dropped.
+spec fn outlives_source(fates: [u16], objects: [Object], link: Link) -> Bool {
+  require fates.size == local_count, objects.size == local_count
+
+  (source, target) = (fates[link.source], fates[link.target])
+  if target == kept {
+    source == kept or objects[link.target].stamp >= source
+  } else {
+    target >= source
+  }
+}
+
 const most_checks = 4
 
 // Sweeps back and forth, as marking.stet does, and returns whether that settled every fate. An
@@ -55,9 +71,17 @@ fn spread_fates(
 ) -> Bool {
   require fates.size == local_count, written.size == local_count, objects.size == local_count
 
+  // No object dies sooner than it was going to, or before one that points to it.
+  claim are_no_sooner(fates, old fates)
+  claim if result {
+    every link in links { outlives_source(fates, objects, link) }
+  }
+
   // An object is kept if it may have had a pointer overwritten, which the graph can deal with. So
   // the pointers of those that die are all final.
   for link in reverse links {
+    invariant are_no_sooner(fates, old fates)
+
     bit = pieces.field_bit(link.field)
     if written[link.source] & bit != 0 or link.field == wide_field { fates[link.source] = kept }
     written[link.source] |= bit
@@ -65,12 +89,23 @@ fn spread_fates(
   }
 
   for link in links {
+    invariant are_no_sooner(fates, old fates)
+
     fates[link.target] = max(fates[link.target], fates[link.source])
   }
 
   for check in 0..most_checks {
+    invariant are_no_sooner(fates, old fates)
+
     var is_settled = true
     for step in 0..links.size {
+      spec first = if check % 2 == 0 { links.size - step } else { 0 }
+
+      invariant are_no_sooner(fates, old fates)
+      invariant if is_settled {
+        every done in first..first + step { outlives_source(fates, objects, links[done]) }
+      }
+
       link = links[if check % 2 == 0 { links.size - 1 - step } else { step }]
       (source, target) = (fates[link.source], fates[link.target])
       if source == target { continue }

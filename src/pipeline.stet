@@ -145,9 +145,39 @@ type Jobs {
   ledger: Ledger? = none,
   graph: Graph? = none,
 }
+  claim every number, waiting in @scanned { waiting.number == number }
 
 // Returns none if the core has to wait.
 fn Jobs.next_job(edit self, roles: Roles) -> Job? {
+  // However the cores take turns, pieces are handed out once each, and in order, for each stage.
+  // Only the core that has the ledger, or the graph, is given work for it.
+  claim match result {
+    some(:read_file(next)) | some(:read_stream(next, _)) =>
+      next == old @read_count and @read_count == next + 1
+    else => @read_count == old @read_count
+  }
+
+  claim if result is some(:enter(next)) {
+    roles.has_ledger and next.number == old @ledger_count and @ledger_count == next.number + 1
+  } else {
+    @ledger_count == old @ledger_count
+  }
+
+  claim if result is some(:add_to_graph(next)) {
+    roles.has_graph
+      and (old @entered).items() == [next] + @entered.items()
+      and @graph_count == old @graph_count + 1
+  } else {
+    @entered.items() == (old @entered).items() and @graph_count == old @graph_count
+  }
+
+  // No core stops while its stage still has a piece to come.
+  claim if result is some(:stop) {
+    @piece_count == @read_count
+      and (not roles.has_ledger or @ledger_count >= @read_count)
+      and (not roles.has_graph or @graph_count >= @read_count)
+  }
+
   if roles.has_graph and @entered.pop_front() is some(entered) {
     if @read_count - @graph_count == @lookahead { board_changed.wake_all() }
     @graph_count += 1

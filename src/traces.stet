@@ -50,9 +50,28 @@ pub fn Ledger.new(seed: u64) -> Ledger {
   Ledger { names: Names(seed), totals }
 }
 
+// Whether `numbers` has the `earlier` ones, and then `base` plus each of a piece's offsets.
+spec fn goes_on(numbers: [Int], earlier: [Int], base: Int, offsets: [Int]) -> Bool {
+  numbers.size == earlier.size + offsets.size
+    and earlier.is_prefix_of(numbers)
+    and every index, offset in offsets { numbers[earlier.size + index] == base + offset }
+}
+
 // Adds the next piece, and returns its changes to the graph. Returns none, and changes nothing, if
 // the piece has a mistake. Each scanner has to read its pieces in order.
 pub fn Ledger.add(edit self, take piece: Piece, scanner: Int) -> Changes? {
+  claim if result is not none {
+    @allocated == old @allocated + piece.allocated
+      and @line_count == old @line_count + piece.line_count
+      and goes_on(@totals.numbers, old @totals.numbers, old @allocated, piece.points.totals)
+      and goes_on(
+        @lines.added.numbers,
+        old @lines.added.numbers,
+        old @line_count,
+        piece.points.lines,
+      )
+  }
+
   allocated = try @allocated.checked_add(piece.allocated)
   names = @names.admit(piece.uses) catch _ { return none }
   before = replace(edit @allocated, allocated)
@@ -72,6 +91,8 @@ fn Ledger.add_points(edit self, points: Points, allocated: Int, scanner: Int) {
   proved require every total in @totals.numbers { total <= allocated }
   proved require never_falls(points.totals)
   proved require every total in points.totals { 0 <= total <= @allocated - allocated }
+  claim goes_on(@totals.numbers, old @totals.numbers, allocated, points.totals)
+  claim goes_on(@lines.added.numbers, old @lines.added.numbers, @line_count, points.lines)
 
   @translations.grow_to(scanner + 1, [])
   edit translation = @translations[scanner]
@@ -80,7 +101,7 @@ fn Ledger.add_points(edit self, points: Points, allocated: Int, scanner: Int) {
     translation.push(@locations.position(name) else panic("it was just added"))
   }
 
-  count = points.lines.size
+  count = points.totals.size
   spec known = @totals.numbers.size
   @totals.extend_by(count, index => allocated + points.totals[index])
   prove every at in 0..known { @totals.numbers[at] == (old @totals.numbers)[at] }
@@ -105,6 +126,8 @@ pub fn Ledger.first_mistake(self, text: [u8]) -> BadLine? {
 }
 
 pub fn Ledger.finish(take self, take graph: Graph) -> Trace {
+  claim result.run.allocated.numbers == @totals.numbers + [@allocated]
+
   Ledger { names, allocated, totals, lines, visited, locations, .. } = take self
   deaths = graph.finish(names.held())
   var all_totals = totals

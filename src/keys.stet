@@ -45,15 +45,51 @@ pub inline fn Key.of(id: Id) -> Key {
   }
 }
 
+// No two objects are taken for one.
+pub proof fn keys_differ(id: Id, other: Id) {
+  claim if Key.of(id) == Key.of(other) { id == other } by bits
+}
+
+spec fn is_key_of(high: u64, low: u64, id: Id) -> Bool {
+  opaque
+
+  Key.of(id) == Key { high, low }
+}
+
+proof fn spells_its_id(high: u64, low: u64, id: Id) {
+  require id == (gather_nibbles(nibbles_of(high)) <<% 32) | gather_nibbles(nibbles_of(low))
+  claim if digits_of(nibbles_of(high)) == high and digits_of(nibbles_of(low)) == low {
+    is_key_of(high, low, id)
+  } by {
+    prove Key.of(id).high == high by bits
+    prove Key.of(id).low == low by bits
+    unfold is_key_of(high, low, id)
+  }
+}
+
 // Returns the ids, or none if any key has a byte that isn't a lowercase hex digit.
 pub simd fn decode(highs: [u64], lows: [u64]) -> List<Id>? {
   require highs.size == lows.size
+  claim if result is some(decoded) {
+    decoded.size == lows.size
+      and every index, id in decoded { is_key_of(highs[index], lows[index], id) }
+  }
 
   var ids = List<Id>.filled(lows.size, 0), wrong_bits: u64 = 0
   for index in 0..lows.size {
+    invariant if wrong_bits == 0 {
+      every done in 0..index { is_key_of(highs[done], lows[done], ids[done]) }
+    }
+
+    spec before = wrong_bits
     (high, low) = (nibbles_of(highs[index]), nibbles_of(lows[index]))
     wrong_bits |= (digits_of(high) ^ highs[index]) | (digits_of(low) ^ lows[index])
     ids[index] = (gather_nibbles(high) <<% 32) | gather_nibbles(low)
+    prove if wrong_bits == 0 {
+      before == 0 and digits_of(high) == highs[index] and digits_of(low) == lows[index]
+    } by bits
+
+    proof spells_its_id(highs[index], lows[index], ids[index])
   }
 
   if wrong_bits == 0 { ids } else { none }

@@ -154,15 +154,60 @@ inline fn last_key(window: [u8], end: Int, start: Int) -> Key? {
   Key.before(window, margin + end, end - start)
 }
 
+// The value of the word's byte `at` as a digit. Those before the last `count` are leading zeros.
+spec fn digit_in(word: u64, count: Int, at: Int) -> Int {
+  require 0 <= at < 8
+
+  if at < 8 - count { 0 } else { Int(byte_of(word, at)) - '0' }
+}
+
 // The decimal number in the word's last bytes.
 inline fn last_digits(word: u64, count: Int) -> Int? {
   require 1 <= count <= 8
+  claim (result is not none) == every at in 0..8 { 0 <= digit_in(word, count, at) <= 9 }
+  claim if result is some(number) {
+    number
+      == 10_000_000 * digit_in(word, count, 0)
+        + 1_000_000 * digit_in(word, count, 1)
+        + 100_000 * digit_in(word, count, 2)
+        + 10_000 * digit_in(word, count, 3)
+        + 1000 * digit_in(word, count, 4)
+        + 100 * digit_in(word, count, 5)
+        + 10 * digit_in(word, count, 6)
+        + digit_in(word, count, 7)
+  }
 
   digits = (word ^ 0x3030_3030_3030_3030) & (u64.max_value() <<% (64 - 8 * count))
   if ((digits +% 0x7676_7676_7676_7676) | digits) & 0x8080_8080_8080_8080 != 0 { return none }
 
-  // Each product joins neighboring groups, and what it loses off the top isn't wanted.
-  pairs = ((digits *% (10 * 0x100 + 1)) >> 8) & 0x00ff_00ff_00ff_00ff
-  fours = ((pairs *% (100 * 0x1_0000 + 1)) >> 16) & 0x0000_ffff_0000_ffff
+  prove every at in 0..8 { byte_of(digits, at) <= 9 } by bits
+  prove every at in 0..8 { byte_of(digits, at) == digit_in(word, count, at) } by bits
+  join_fours(join_pairs(join_digits(digits)))
+}
+
+// In these three, a product joins neighboring groups, and what it loses off the top isn't wanted.
+
+inline fn join_digits(digits: u64) -> u64 {
+  proved require every at in 0..8 { byte_of(digits, at) <= 9 }
+  claim every at in 0..4 {
+    (result >> (16 * at)) & 0xffff
+      == 10 * Int(byte_of(digits, 2 * at)) + byte_of(digits, 2 * at + 1)
+  } by bits
+
+  ((digits *% (10 * 0x100 + 1)) >> 8) & 0x00ff_00ff_00ff_00ff
+}
+
+inline fn join_pairs(pairs: u64) -> u64 {
+  proved require every at in 0..4 { (pairs >> (16 * at)) & 0xffff <= 99 }
+  claim result & 0xffff_ffff == 100 * (pairs & 0xffff) + ((pairs >> 16) & 0xffff) by bits
+  claim result >> 32 == 100 * ((pairs >> 32) & 0xffff) + (pairs >> 48) by bits
+
+  ((pairs *% (100 * 0x1_0000 + 1)) >> 16) & 0x0000_ffff_0000_ffff
+}
+
+inline fn join_fours(fours: u64) -> Int {
+  proved require fours & 0xffff_ffff <= 9999 and fours >> 32 <= 9999
+  claim result == 10_000 * (fours & 0xffff_ffff) + (fours >> 32)
+
   Int((fours *% (10_000 * 0x1_0000_0000 + 1)) >> 32)
 }

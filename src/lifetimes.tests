@@ -166,3 +166,43 @@ test "it agrees with marking the heap at every point" (seed: u64) {
   events = random_events(seed)
   expect live_at_points(events) == plain_live_at_points(events)
 }
+
+// Gives each new object the id of one that has no holds and is never used again, if there is one.
+// That changes nothing but the ids.
+fn with_ids_reused(events: [Event?]) -> List<Event?> {
+  var renamed = List<Event?>(), ids = List<Id>(), holds = List<Int>(), owners = List<Int>()
+  for at, event in events {
+    match event {
+      some(:alloc(_, bytes)) => {
+        id = owners.find_where(owner => {
+          holds[owner] == 0 and not events[at..].any(later => uses_object(later, u64(owner)))
+        }) else owners.size
+
+        owners.grow_to(id + 1, 0)
+        owners[id] = ids.size
+        ids.push(u64(id))
+        holds.push(1)
+        renamed.push(:alloc(u64(id), bytes))
+      }
+      some(:hold(object)) => {
+        holds[Int(object)] += 1
+        renamed.push(:hold(ids[Int(object)]))
+      }
+      some(:drop(object)) => {
+        holds[Int(object)] -= 1
+        renamed.push(:drop(ids[Int(object)]))
+      }
+      some(:link(source, field, target)) =>
+        renamed.push(:link(ids[Int(source)], field, target.map(object => ids[Int(object)])))
+      none => renamed.push(none)
+    }
+  }
+
+  renamed
+}
+
+// A death is only settled before the end of the run if the object's id is used again.
+test "it still agrees with marking when objects are forgotten along the way" (seed: u64) {
+  events = random_events(seed)
+  expect live_at_points(with_ids_reused(events)) == plain_live_at_points(events)
+}

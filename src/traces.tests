@@ -91,3 +91,22 @@ test "a wide field of an object that dies young isn't taken for another's" {
     + "point a\nlink 1 80000 -\npoint b"
   expect_plain_answer(text, () => trace_of(text, 7))
 }
+
+test "a usual line with any one byte wrong is read as the plain version reads it" {
+  line = each("alloc 0xc 12345678", "link 0xa 1 0xb", "link 0xa 4321 -", "hold 0xa", "drop 0xb")
+  before = "alloc 0xa 1\nalloc 0xb 20\nlink 0xa 4321 0xb\n"
+  after = "\ndrop 0xb\npoint a\ndrop 0xa\npoint b\n{"#".repeat(128)}"
+  for at in 0..line.size {
+    for byte in " -/7:g".bytes {
+      var text = concat([before, line, after])
+      text[before.size + at] = byte
+      expect_plain_answer(text, () => trace_of(text))
+    }
+  }
+}
+
+test "a size of any length is read as the plain version reads it" {
+  size = each("1234567", "12345678", "123456789", "{"0".repeat(60)}5", "9".repeat(60))
+  text = "point before the line\nalloc 0xa {size}\npoint a\n{"#".repeat(128)}"
+  expect_plain_answer(text, () => trace_of(text))
+}

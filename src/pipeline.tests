@@ -48,3 +48,21 @@ test "a file that gets shorter isn't taken for a whole trace" {
   var buffer = List<u8>()
   expect file.read(5, edit buffer) fails io.Error { reason: :busy, .. }
 }
+
+test "the first mistake is the one that's reported, though a later piece's is found sooner" {
+  (first, second) = each(("drop 9", "free 9"), ("free 9", "drop 9"))
+  text = "point a\npoint b\n{first}\npoint c\npoint d\n{second}\n"
+  tuning = Tuning { seed: 1, most_cores: 3, piece_size: 12 }
+  expect_plain_answer(text, () => read_text(text, each(false, true), tuning))
+}
+
+test "a read that fails is reported, and no piece is skipped" {
+  Fs.files["trace"] = copy "point a\n".repeat(6).bytes
+  tuning = Tuning { seed: 1, most_cores: 2, piece_size: 16 }
+  recorded = simulate(() => read("trace", tuning)) catch unreadable {
+    expect unreadable is :failed(_)
+    return
+  }
+
+  expect recorded.run.point_count() == 6
+}

@@ -28,3 +28,14 @@ expect_text err 'no such file or folder'
 
 expect_exit 0 "$PROGRAM" --help
 expect_text out usage
+
+expect_exit 2 "$PROGRAM" replay in missing --heap 8
+expect_text err 'no such file or folder'
+
+if [ -w /dev/full ]; then
+  to_full_disk() { "$@" > /dev/full; }
+  expect_exit 3 to_full_disk "$PROGRAM" live in
+  expect_text err 'the output is incomplete'
+  expect_exit 3 to_full_disk "$PROGRAM" schedule in --heap 8
+  expect_text err 'the output is incomplete'
+fi

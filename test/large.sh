@@ -2,7 +2,7 @@
 # Runs each command on a million points. Anything quadratic would run far past the time limit.
 set -eu
 
-moments() { timeout 60 "$PROGRAM" "$@"; }
+moments() { timeout 20 "$PROGRAM" "$@"; }
 
 expect_line() {
   grep -qE -- "$2" "$1" || { echo "expected '$2' in $1, but got: $(tail -n 30 "$1")"; exit 1; }
@@ -48,6 +48,33 @@ expect_total scattered 9 '999999 for 999,999 collections'
 moments report scattered --heap 17 > report
 expect_line report '^when the heap is full +499,999 +499,999 +499,999 +0%$'
 expect_line report '^No location is worth'
+
+# With no cost for each byte, no point can be left out. With the largest heap, the gaps are longest.
+moments report scattered --heap 17 --byte-cost 0 --fixed-cost 1 > report
+expect_line report '^best schedule +499,999 +499,999$'
+moments report scattered --heap 1G --rule points:1 > report
+expect_line report '^every 1 point +1,000,000 +0 +1,000,000 +n/a$'
+
+# Each of 10,000 locations is visited once. That's too few gaps for every jump to be worked out in
+# advance, and each has about 70,000 collections.
+awk '$1 == "point" { $2 = ++count % 100 ? "common" : "rare:" count } { print }' scattered > rare
+moments report rare --heap 1G --rule points:7 > report
+expect_line report '^every 7 points +142,857 +0 +142,857 +n/a$'
+
+# A list that's linked in a scrambled order, which no number of sweeps would settle quickly.
+awk 'BEGIN {
+  for (i = 0; i <= 1000000; i++) print "alloc", i, 8
+  for (i = 0; i < 1000000; i++) {
+    node = i * 618033 % 1000000
+    print "link", node, 0, node + 1; print "point link.c:1"
+  }
+  for (i = 1; i <= 1000000; i++) print "drop", i
+  print "point held"; print "drop 0"; print "point dropped"
+}' > scrambled
+
+moments live scrambled > live
+expect_line live '.8000008.8000008.held$'
+expect_line live '.8000008.0.dropped$'
 
 # One list of a million objects, which all stay live through its head.
 awk 'BEGIN {

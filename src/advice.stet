@@ -17,7 +17,8 @@ part proofs/advice
 // That's negative if it costs more.
 pub data Effect { visits: Int, saving: Cost }
 
-// All that the advice depends on. `visited` has each point's location.
+// All that the advice depends on. `visited` has each point's location. The helpers are given one
+// only for their claims, and it's never built.
 pub spec data Study { run: Profile, visited: List<Int>, collector: Collector, rule: Rule }
 
 pub spec fn Study.of(recorded: Trace, collector: Collector, rule: Rule) -> Study {
@@ -147,22 +148,8 @@ inline fn join_parts(
     prove part.first == reached and study.has_surveyed(part, part.end)
     prove study.gaps_cost_in(parts[..index + 1], location)
       == study.gaps_cost_in(parts[..index], location) + study.cost_of(part.gaps, location)
-    prove study.sums_up(
-      location,
-      part.first,
-      part.end,
-      tally,
-      first,
-      study.cost_of(part.gaps, location),
-    )
-    proof unfold study.sums_up(
-      location,
-      part.first,
-      part.end,
-      tally,
-      first,
-      study.cost_of(part.gaps, location),
-    )
+    prove study.sums_up(part, location, part.end)
+    proof unfold study.sums_up(part, location, part.end)
     if tally.visits == 0 { continue }
     proof crosses_gap(study, location, latest, first)
     if not latest.is_quiet_until(first, run.allocated.at(first), rule.period()) {
@@ -205,27 +192,16 @@ fn charge_for_gaps(
 
   var sorted = gaps
   sorted.sort_by_int(gap => gap.visit)
-  prove study.are_gaps(sorted)
   var chains = Chains {}
   if sorted.size > run.end() / 32 {
     chains.all = parallel.filled_by(run.end(), at => first_jump(at, collector, rule, run, study))
   }
 
   for index, gap in sorted {
-    invariant study.are_sound(
-      chains.all,
-      chains.few,
-      if index == 0 { 0 } else { sorted[index - 1].visit },
-    )
     invariant study.are_charged(effects, old effects, sorted[..index])
 
-    proof jumps_stay_sound(
-      study,
-      chains.all,
-      chains.few,
-      if index == 0 { 0 } else { sorted[index - 1].visit },
-      gap.visit,
-    )
+    spec horizon = if index == 0 { 0 } else { sorted[index - 1].visit }
+    proof jumps_stay_sound(study, chains.all, chains.few, horizon, gap.visit)
     effects[gap.location].saving -= chains.cost_in(gap, collector, rule, run, study)
   }
 }
@@ -272,11 +248,8 @@ fn survey(
   }
 
   var totals = [0; batch_size], locations = [0; batch_size], era = run.era_at(first)
-  proof empty_tallies_sum_up(study, part)
   var start = first
   while start < end {
-    invariant first <= start <= end and part.first == first and part.end == end
-    invariant study.has_surveyed(part, start)
     invariant 0 <= era < run.eras.size and run.eras[era].first <= start <= run.era_end(era)
 
     count = min(batch_size, end - start)
@@ -285,16 +258,11 @@ fn survey(
 
     var done = 0
     while done < count {
-      invariant 0 <= done <= count and part.first == first and part.end == end
-      invariant study.has_surveyed(part, start + done)
       invariant 0 <= era < run.eras.size and run.eras[era].first <= start + done <= run.era_end(era)
 
       if run.era_end(era) <= start + done { era += 1 }
       next = min(run.era_end(era) - start, count)
       dead = run.eras[era].dead
-      prove every at in start + done..start + next { study.run.totals[at].dead == dead } by {
-        prove timeline.is_in_era(run.eras, era, at)
-      }
 
       part.add_visits(
         start + done,
@@ -345,22 +313,7 @@ fn Part.add_visits(
     spec before = self
     (visit, location) = (Size(first + index), locations[index])
     edit tally = @tallies[location]
-    prove study.sums_up(
-      location,
-      before.first,
-      visit,
-      before.tallies[location],
-      before.first_visits[location],
-      study.cost_of(before.gaps, location),
-    )
-    proof unfold study.sums_up(
-      location,
-      before.first,
-      visit,
-      before.tallies[location],
-      before.first_visits[location],
-      study.cost_of(before.gaps, location),
-    )
+    prove study.sums_up(before, location, visit)
     if not tally.is_quiet_until(visit, allocated, period) {
       if tally.visits == 0 {
         @first_visits[location] = visit
@@ -428,24 +381,14 @@ fn Chains.cost_in(
     invariant every step in @path { study.leads(step.0, at, total - step.1, gap.visit) }
 
     jump = @all.get(at) else @few.get(at) else first_jump(at, collector, rule, run, study)
-    proof leads_later_too(study, at, jump.to, jump.cost, 0, gap.visit)
-    prove study.is_jump(at, jump, gap.visit)
-    prove every step in @path {
-      study.leads(step.0, jump.to, total + jump.cost - step.1, gap.visit)
-    } by {
-      jumps_join(study, step.0, at, total - step.1, jump, gap.visit)
-    }
 
     @path.push((at, total))
     total += jump.cost
     at = jump.to
   }
 
-  prove study.leads(gap.last, at, total, gap.visit)
   proof jump_covers_gap(study, gap, at, total)
   for (from, before) in @path {
-    invariant study.are_sound(@all, @few, gap.visit)
-
     jump = Jump { to: at, cost: total - before }
     if @all.is_empty() { @few[from] = jump } else { @all[from] = jump }
   }

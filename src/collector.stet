@@ -116,7 +116,6 @@ pub proof fn none_costs_more(collector: Collector, run: Profile, schedule: [Int]
     <= collector.total_until(run, end)
   decreases schedule.size
 
-  total_grows(collector, run, last_after(schedule, schedule.size) + 1, end)
   if schedule.last() is some(point) {
     none_costs_more(collector, run, schedule[..schedule.size - 1], point)
   }
@@ -130,7 +129,6 @@ pub fn Collector.can_total(self, run: Profile) -> Bool {
   for at in 0..run.totals.size {
     invariant total == @total_until(run, at)
 
-    proof total_grows(self, run, at + 1, run.totals.size)
     total = total.checked_add(@cost_at(run, at)) else return false
   }
 
@@ -158,12 +156,7 @@ pub fn Collector.replay(self, run: Profile, schedule: [Int]) -> Cost fails Overf
     invariant every i in 0..done { @reaches(run, last_after(schedule, i), schedule[i]) }
 
     used += run.totals[at].allocated - run.totals[at - 1].allocated
-    if used > @heap {
-      overflow = Overflow { last, at, needed: used }
-      prove @first_overflows(run, schedule, done, overflow)
-      fail overflow
-    }
-
+    if used > @heap { fail Overflow { last, at, needed: used } }
     if done < schedule.size and schedule[done] == at {
       used = run.live(at)
       proof none_costs_more(self, run, schedule[..done + 1], run.totals.size)

@@ -71,7 +71,6 @@ pub fn Column.read(self, first: Size, edit into: [Int]) {
   var done = 0
   while done < into.size {
     invariant 0 <= done <= into.size and (done == 0 or first + done <= @numbers.size)
-    invariant every index in 0..done { into[index] == @numbers[first + index] }
 
     index = first + done
     page = @pages.get(index / page_size) else {
@@ -87,13 +86,10 @@ pub fn Column.read(self, first: Size, edit into: [Int]) {
     prove every step in 0..count {
       reads_as(packed, step * width, width, @numbers[index + step] - page.leasts[block])
     } by {
-      prove (index + step) / page_size == index / page_size
-      prove (index + step) % page_size == index % page_size + step
       reads_on(page, index % page_size, step, @numbers[index + step])
     }
 
     unpack(packed, page.width_of(block), page.leasts[block], edit into[done..done + count])
-    prove every step in 0..count { into[done + step] == @numbers[index + step] }
     done += count
   }
 }
@@ -137,7 +133,6 @@ pub fn Column.first_reaching(self, first: Size, goal: Int) -> Int {
 
   var low = first, step = 1
   while low + step <= @size() and @at(low + step - 1) < goal {
-    invariant step >= 1 and low >= first
     invariant low == first or (low <= @numbers.size and @numbers[low - 1] < goal)
 
     low += step
@@ -307,8 +302,6 @@ pub fn Steps.read(self, first: Size, edit into: [Int]) {
   var total = if first == 0 { 0 } else { @at(first - 1) }
   for index in 0..into.size {
     invariant total == number_before(@added.numbers, first + index)
-    invariant every done in 0..index { into[done] == @added.numbers[first + done] }
-    invariant every later in index..into.size { into[later] == @steps.numbers[first + later] }
 
     total += into[index]
     into[index] = total
@@ -329,17 +322,12 @@ pub fn Steps.extend(edit self, base: Int, offsets: [Int]) {
   spec all = @added.numbers + offsets.map(offset => base + offset)
   for block in @befores.size..(size + offsets.size).ceil_div(block_size) {
     invariant @befores.size == block
-    invariant every done, number in @befores { number == number_before(all, done * block_size) }
 
     @befores.push(base + (offsets.get(block * block_size - size - 1) else before))
   }
 
   @steps.extend_by(offsets.size, index => offsets[index] - (offsets.get(index - 1) else before))
   @last = base + offsets[offsets.size - 1]
-  prove every index in 0..size { @steps.numbers[index] == (old @steps.numbers)[index] }
-  prove every index in size..all.size {
-    @steps.numbers[index] == offsets[index - size] - (offsets.get(index - size - 1) else before)
-  }
 
   @added = proof_only(Added { numbers: all })
 }

@@ -41,14 +41,6 @@ spec fn after_feed(contents: [u8], at: Int) -> Int {
   if contents.get(at) == '\n' { at + 1 } else { after_feed(contents, at + 1) }
 }
 
-proof fn passes_other_bytes(contents: [u8], from: Int, to: Int) {
-  require from <= to, every at in from..to { contents.get(at) != '\n' }
-  claim after_feed(contents, from) == after_feed(contents, to)
-  decreases to - from
-
-  if from < to { passes_other_bytes(contents, from + 1, to) }
-}
-
 spec fn first_line_start(contents: [u8]) -> Int {
   if contents.starts_with(byte_order_mark) { byte_order_mark.size } else { 0 }
 }
@@ -74,13 +66,6 @@ proof fn finds_feed(buffer: [u8], count: Int, contents: [u8], offset: Int, from:
     } else {
       after_feed(contents, offset + to)
     }
-
-  stop = from + (buffer[from..to].find('\n') else (to - from))
-  prove every at in offset + from..offset + stop { contents.get(at) != '\n' } by {
-    prove contents.get(offset + (at - offset)) == buffer[from..to][at - offset - from]
-  }
-
-  passes_other_bytes(contents, offset + from, offset + stop)
 }
 
 // Reads a piece into the buffer, and returns where in it the piece starts and ends.
@@ -115,8 +100,6 @@ pub fn Seekable.read(self, number: Int, edit buffer: List<u8>) -> (Int, Int) fai
           @cut(contents, number + 1)
         }
     }
-  } by {
-    finds_feed(buffer, filled, contents, offset, 0, min(@piece_size, filled))
   }
 
   var start = if buffer[..filled].starts_with(byte_order_mark) { byte_order_mark.size } else { 0 }

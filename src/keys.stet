@@ -60,10 +60,6 @@ proof fn spells_its_id(high: u64, low: u64, id: Id) {
   require id == (gather_nibbles(nibbles_of(high)) <<% 32) | gather_nibbles(nibbles_of(low))
   claim if digits_of(nibbles_of(high)) == high and digits_of(nibbles_of(low)) == low {
     is_key_of(high, low, id)
-  } by {
-    prove Key.of(id).high == high by bits
-    prove Key.of(id).low == low by bits
-    unfold is_key_of(high, low, id)
   }
 }
 

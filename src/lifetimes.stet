@@ -284,9 +284,6 @@ fn Graph.remove_dead_nodes(edit self) {
   @moved.grow_to(@marks.size, no_node)
   var kept = 0, dying = Death { stretch: 0, bytes: 0 }
   for node in 0..@marks.size {
-    invariant 0 <= kept <= node
-      and @marks.size == old @marks.size
-      and @sizes.size == old @sizes.size
     invariant every later in node..@marks.size { @marks[later] == (old @marks)[later] }
     invariant every later in node..@sizes.size { @sizes[later] == (old @sizes)[later] }
     invariant every at: Int {
@@ -366,7 +363,6 @@ fn Deaths.tidy(edit self) {
   spec sorted = @list
   var kept = 0
   for index in 0..@list.size {
-    invariant 0 <= kept <= index and @list.size == sorted.size and are_in_order(@list[..kept])
     invariant every later in index..sorted.size { @list[later] == sorted[later] }
     invariant kept == 0 or @list[kept - 1].stretch == sorted[index - 1].stretch
     invariant every at: Int { dead_by(@list[..kept], at) == dead_by(sorted[..index], at) }

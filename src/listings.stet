@@ -65,13 +65,10 @@ fn live_lines(recorded: Trace, first: Int) -> List<u8> {
 
     point = first + index
     if run.era_end(era) <= point { era += 1 }
-    prove is_in_era(run.eras, era, point)
     (live, location) =
       (totals[index] - run.eras[era].dead, recorded.locations[locations[index]][..])
     prove live_line(recorded, point)
-        == row_of(point, lines[index], totals[index], live, location.bytes) by {
-      unfold live_line(recorded, point)
-    }
+      == row_of(point, lines[index], totals[index], live, location.bytes)
 
     add_row(edit text, point, lines[index], totals[index], live, location)
   }

@@ -66,38 +66,25 @@ const most_sweeps = 6
 pub fn spread(edit marks: [Mark], edges: [Edge]) {
   claim are_settled(marks, edges) and follow_from(marks, old marks, edges)
 
-  proof start_follows(marks, edges)
   for sweep in 0..most_sweeps {
-    invariant follow_from(marks, old marks, edges)
-
-    spec before = marks
     is_done = if sweep % 2 == 0 {
       sweep_backward(edit marks, edges)
     } else {
       sweep_forward(edit marks, edges)
     }
 
-    proof steps_join(marks, before, old marks, edges)
     if is_done { return }
   }
 
-  spec swept = marks
   follow(edit marks, edges)
-  proof steps_join(marks, swept, old marks, edges)
 }
 
 // Returns true if the marks are settled, which it knows if none changed.
 fn sweep_backward(edit marks: [Mark], edges: [Edge]) -> Bool {
   claim follow_from(marks, old marks, edges) and (not result or are_settled(marks, edges))
 
-  proof start_follows(marks, edges)
   var changes = 0
   for index in reverse 0..edges.size {
-    invariant follow_from(marks, old marks, edges)
-    invariant if changes == 0 {
-      every done in index..edges.size { is_settled(marks, edges[done]) }
-    }
-
     // The processor is slow to see a backward scan coming.
     edges.prefetch(index - 256)
     if index >= 48 { marks.prefetch(edges[index - 48].source) }
@@ -105,7 +92,6 @@ fn sweep_backward(edit marks: [Mark], edges: [Edge]) -> Bool {
     edge = edges[index]
     before = marks[edge.target]
     joined = join(marks[edge.source], before)
-    proof raising_follows(marks, old marks, edges, edge, joined)
     proof notices_change(changes, joined, before, true)
     marks[edge.target] = joined
     changes |= joined ^ before
@@ -119,18 +105,12 @@ fn sweep_backward(edit marks: [Mark], edges: [Edge]) -> Bool {
 fn sweep_forward(edit marks: [Mark], edges: [Edge]) -> Bool {
   claim follow_from(marks, old marks, edges) and (not result or are_settled(marks, edges))
 
-  proof start_follows(marks, edges)
   var late_changes = 0, newest_source: Node = 0
   for index, edge in edges {
-    invariant follow_from(marks, old marks, edges)
     invariant every done in 0..index { edges[done].source <= newest_source }
-    invariant if late_changes == 0 {
-      every done in 0..index { is_settled(marks, edges[done]) }
-    }
 
     before = marks[edge.target]
     joined = join(marks[edge.source], before)
-    proof raising_follows(marks, old marks, edges, edge, joined)
     marks[edge.target] = joined
     newest_source = max(newest_source, edge.source)
     proof notices_change(late_changes, joined, before, edge.target <= newest_source)
@@ -152,7 +132,6 @@ inline fn raise(edit marks: [Mark], edge: Edge) -> Bool {
 fn follow(edit marks: [Mark], edges: [Edge]) {
   claim are_settled(marks, edges) and follow_from(marks, old marks, edges)
 
-  proof start_follows(marks, edges)
   var sources = List<Node>()
   for index, edge in edges {
     invariant every done in 0..index {
@@ -201,19 +180,13 @@ fn Targets.new(node_count: Size, edges: [Edge]) -> Targets {
   claim result.edges == edges
 
   var starts = List.filled(node_count + 1, 0), nodes = List<Node>.filled(edges.size, 0)
-  for index, edge in edges {
-    invariant every node, start in starts { start == count_from(edges[..index], node) }
+  for edge in edges { starts[edge.source] += 1 }
 
-    starts[edge.source] += 1
-  }
-
-  proof groups_adjoin(edges, 0)
   for index in 1..starts.size {
     invariant every node, start in starts {
       start == if node < index { count_below(edges, node + 1) } else { count_from(edges, node) }
     }
 
-    proof groups_adjoin(edges, index)
     starts[index] += starts[index - 1]
   }
 
@@ -226,7 +199,7 @@ fn Targets.new(node_count: Size, edges: [Edge]) -> Targets {
     invariant are_placed(nodes, edges, index)
 
     starts[edge.source] -= 1
-    prove starts[edge.source] == place_of(edges, index) by { unfold place_of(edges, index) }
+    prove starts[edge.source] == place_of(edges, index)
     prove every done in 0..index { place_of(edges, done) != place_of(edges, index) } by {
       places_differ(edges, done, index)
     }

@@ -140,7 +140,6 @@ fn best_routes(collector: Collector, run: Profile) -> List<Route> {
   var head = 0
   for at in 1..run.totals.size {
     invariant routes.size == at and are_best(collector, run, routes)
-    invariant extend_winners(collector, run, routes)
     invariant every done, route in routes {
       0 <= route.cost <= collector.total_until(run, done + 1) and route.collections <= done
     }

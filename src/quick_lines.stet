@@ -180,7 +180,6 @@ inline fn last_digits(word: u64, count: Int) -> Int? {
   digits = (word ^ 0x3030_3030_3030_3030) & (u64.max_value() <<% (64 - 8 * count))
   if ((digits +% 0x7676_7676_7676_7676) | digits) & 0x8080_8080_8080_8080 != 0 { return none }
 
-  prove every at in 0..8 { byte_of(digits, at) <= 9 } by bits
   prove every at in 0..8 { byte_of(digits, at) == digit_in(word, count, at) } by bits
   join_fours(join_pairs(join_digits(digits)))
 }

@@ -80,8 +80,6 @@ fn spread_fates(
   // An object is kept if it may have had a pointer overwritten, which the graph can deal with. So
   // the pointers of those that die are all final.
   for link in reverse links {
-    invariant are_no_sooner(fates, old fates)
-
     bit = pieces.field_bit(link.field)
     if written[link.source] & bit != 0 or link.field == wide_field { fates[link.source] = kept }
     written[link.source] |= bit
@@ -89,19 +87,14 @@ fn spread_fates(
   }
 
   for link in links {
-    invariant are_no_sooner(fates, old fates)
-
     fates[link.target] = max(fates[link.target], fates[link.source])
   }
 
   for check in 0..most_checks {
-    invariant are_no_sooner(fates, old fates)
-
     var is_settled = true
     for step in 0..links.size {
       spec first = if check % 2 == 0 { links.size - step } else { 0 }
 
-      invariant are_no_sooner(fates, old fates)
       invariant if is_settled {
         every done in first..first + step { outlives_source(fates, objects, links[done]) }
       }

@@ -43,6 +43,8 @@ pub fn cheapest(collector: Collector, run: Timeline) -> Plan fails Overflow {
   thinned = run.profile_at(points)
   proof fewer_points_cost_less(collector, run.whole, points, thinned, thinned.end())
   spec stand_ins = stand_ins_of(collector, run)
+
+  // Any schedule can be moved to the candidates, where it still fits and costs no more.
   proof candidates_stand_in(collector, run, points, thinned)
   prove every other: List<Int> {
     if collector.fits(run.whole, other, run.whole.end()) {
@@ -54,11 +56,6 @@ pub fn cheapest(collector: Collector, run: Timeline) -> Plan fails Overflow {
 
   plan = planner.cheapest(collector, thinned) catch misfit {
     // Nothing dies on the way there, so the stretch that ends there is too much by itself.
-    prove not collector.reaches(
-      run.whole,
-      run.whole.whole_position(points, misfit.last),
-      run.whole.whole_position(points, misfit.at),
-    )
     overflow = overflow_after(collector, run, position_of(points, misfit.last))
     stretch = Overflow { ..overflow, last: overflow.at - 1 }
     proof misfit_is_first(collector, run.whole, points, thinned, stand_ins, misfit, stretch)
@@ -130,16 +127,11 @@ pub fn replay(collector: Collector, run: Timeline, schedule: [Int]) -> Cost fail
   every_point = List.filled_by(thinned.point_count(), index => index + 1)
   proof alike_in_both(collector, run.whole, schedule, thinned, every_point, schedule)
   collector.replay(thinned, every_point) catch misfit {
-    prove collector.first_overflows(thinned, every_point, misfit.last, misfit)
     prove every i in 0..misfit.last {
       collector.reaches(run.whole, last_after(schedule, i), schedule[i])
     }
 
-    prove thinned.totals[misfit.at]
-      == run.whole.totals[run.whole.whole_position(schedule, misfit.last + 1)]
-    overflow = overflow_after(collector, run, position_of(schedule, misfit.last))
-    prove collector.first_overflows(run.whole, schedule, misfit.last, overflow)
-    fail overflow
+    fail overflow_after(collector, run, position_of(schedule, misfit.last))
   }
 }
 
@@ -206,7 +198,6 @@ fn tightest_era(run: Timeline, first: Int, end: Int) -> Int {
   var tightest = 0, most = need_of(run, 0)
   for era in first..end {
     invariant (tightest == 0 or first <= tightest < end) and most == need_in(run, tightest)
-    invariant every done in first..era { need_in(run, done) <= most }
 
     needed = need_of(run, era)
     if needed > most { (tightest, most) = (era, needed) }

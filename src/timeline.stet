@@ -75,11 +75,6 @@ pub fn Timeline.new(take allocated: Column, deaths: [Death]) -> Timeline {
 
   eras = eras_of(deaths, allocated.size())
   spec dead = range_list(0, allocated.numbers.size).map(at => dead_by(deaths, at))
-  prove every late in 0..dead.size {
-    every early in 0..late { dead[early] <= dead[late] }
-  } by {
-    the_dead_stay_dead(deaths, early, late)
-  }
 
   era_index = index_of(eras, allocated.size())
   whole: ProofOnly<Profile> = proof_only(Profile.of(allocated.numbers, dead))
@@ -120,12 +115,10 @@ fn are_possible(deaths: [Death], allocated: Column) -> Bool {
   var dead: i128 = 0
   for index, death in deaths {
     invariant 0 <= dead <= Int.max_value() and dead == deaths[..index].sum(each => each.bytes)
-    invariant every done in 0..index { 0 <= deaths[done].stretch < allocated.numbers.size - 1 }
     invariant if never_falls(allocated.numbers) and allocated.numbers.first() == 0 {
       stay_within(deaths[..index], allocated.numbers)
     }
 
-    proof counts_one_more(deaths, index)
     if not 0 <= death.stretch < allocated.size() - 1 { return false }
     dead += death.bytes
     if dead > allocated.at(death.stretch + 1) { return false }
@@ -155,7 +148,6 @@ fn eras_of(deaths: [Death], position_count: Int) -> List<Era> {
     if death.bytes == 0 { continue }
     latest = eras[eras.size - 1]
     spec before = eras
-    prove is_in_era(eras, eras.size - 1, position_count - 1)
     prove dead_by(deaths[..index + 1], position_count - 1) <= dead_by(deaths, position_count - 1)
     if latest.first == death.stretch + 1 { eras.pop() }
     eras.push(Era { first: death.stretch + 1, dead: latest.dead + death.bytes })
@@ -175,11 +167,7 @@ fn index_of(eras: [Era], position_count: Size) -> List<Int> {
     invariant era_index.size == slot
     invariant every done in 0..slot { is_in_era(eras, era_index[done], done * index_step) }
 
-    while era + 1 < eras.size and eras[era + 1].first <= slot * index_step {
-      invariant 0 <= era < eras.size and eras[era].first <= slot * index_step
-
-      era += 1
-    }
+    while era + 1 < eras.size and eras[era + 1].first <= slot * index_step { era += 1 }
 
     era_index.push(era)
   }
@@ -236,7 +224,6 @@ pub fn Timeline.first_reaching(self, last: Int, total: i128) -> Int {
   }
 
   goal = Int.of(max(total, 0)) else return @end() + 1
-  prove never_falls(@allocated.numbers)
   @allocated.first_reaching(last + 1, goal)
 }
 

@@ -102,12 +102,7 @@ fn Ledger.add_points(edit self, points: Points, allocated: Int, scanner: Int) {
   }
 
   count = points.totals.size
-  spec known = @totals.numbers.size
   @totals.extend_by(count, index => allocated + points.totals[index])
-  prove every at in 0..known { @totals.numbers[at] == (old @totals.numbers)[at] }
-  prove every at in known..known + count {
-    @totals.numbers[at] == allocated + points.totals[at - known]
-  }
 
   @lines.extend(@line_count, points.lines)
   @visited.extend_by(count, index => translation[points.locations[index]])

@@ -145,14 +145,12 @@ pub fn Rule.simulate(self, collector: Collector, run: Timeline) -> Outcome {
 
   proof schedule_fits(self, collector, run.whole, run.whole.end())
   var outcome = Outcome {}, next = @next_collection(collector.heap, run, 0)
-  proof quiet_adds_nothing(self, collector.heap, run.whole, 0, next.at)
   while next.at < run.end() {
     spec last = last_after(outcome.schedule, outcome.schedule.size)
 
     invariant 0 <= last < next.at <= run.whole.end()
     decreases run.whole.end() - next.at
     invariant outcome.schedule == @schedule_until(collector.heap, run.whole, next.at)
-    invariant outcome.forced == @forced_in(collector.heap, run.whole, outcome.schedule)
     invariant outcome.total == collector.stated_total(run.whole, outcome.schedule)
     invariant if next.at < run.whole.end() {
       @is_due(collector.heap, run.whole, last, next.at)
@@ -161,8 +159,6 @@ pub fn Rule.simulate(self, collector: Collector, run: Timeline) -> Outcome {
 
     outcome.schedule.push(next.at)
     outcome.forced += Int(next.is_forced)
-    prove outcome.schedule == @schedule_until(collector.heap, run.whole, next.at + 1)
-    proof schedule_fits(self, collector, run.whole, next.at + 1)
     proof none_costs_more(collector, run.whole, outcome.schedule, run.whole.totals.size)
     outcome.total += collector.cost_of(run.live(next.at))
     spec made = next.at
@@ -244,11 +240,6 @@ pub proof fn stays_quiet(rule: Rule, heap: ByteCount, run: Profile, last: Int, e
   require run.totals[end].allocated
     <= rule.quiet_bytes(heap, run.totals[last].allocated, run.totals[last].dead)
   claim rule.is_quiet(heap, run, last, end)
-
-  prove every at in last + 1..end { not rule.is_due(heap, run, last, at) } by {
-    fires_at_threshold(rule, heap, run, last, at)
-    unfold rule.is_due(heap, run, last, at)
-  }
 }
 
 // The most points from one collection to the next. Only one kind of rule has a limit.

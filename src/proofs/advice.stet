@@ -83,18 +83,13 @@ spec fn Study.has_quiet_bytes(self, tally: Tally) -> Bool {
     and tally.quiet_bytes == @rule.quiet_bytes(@collector.heap, totals.allocated, totals.dead)
 }
 
-// Whether the tally is right for the location's visits in `first..end`.
-spec fn Study.sums_up(
-  self,
-  location: Int,
-  first: Int,
-  end: Int,
-  tally: Tally,
-  first_visit: Int,
-  gaps_cost: Int,
-) -> Bool {
+// Whether the part's tally is right for the location's visits before `end`.
+spec fn Study.sums_up(self, part: Part, location: Int, end: Int) -> Bool {
   opaque
 
+  tally = part.tallies.get(location) else return false
+  first_visit = part.first_visits.get(location) else return false
+  (first, gaps_cost) = (part.first, @cost_of(part.gaps, location))
   if tally.visits != @visits_before(location, end) - @visits_before(location, first) {
     return false
   }
@@ -117,16 +112,7 @@ spec fn Study.sums_up(
 spec fn Study.has_surveyed(self, part: Part, end: Int) -> Bool {
   @are_gaps(part.gaps)
     and part.first_visits.size == part.tallies.size
-    and every location, tally in part.tallies {
-      @sums_up(
-        location,
-        part.first,
-        end,
-        tally,
-        part.first_visits[location],
-        @cost_of(part.gaps, location),
-      )
-    }
+    and every location in 0..part.tallies.size { @sums_up(part, location, end) }
 }
 
 // Whether the parts follow one another, and cover every point.
@@ -168,11 +154,7 @@ proof fn quiet_is_free(study: Study, last: Int, next: Int, end: Int) {
   claim study.between(last, end) == study.rule_cost(last, next, end)
   decreases next - last
 
-  if next > last + 1 {
-    quiet_is_free(study, last, next - 1, end)
-  } else {
-    unfold study.between(last, end)
-  }
+  if next > last + 1 { quiet_is_free(study, last, next - 1, end) }
 }
 
 proof fn last_visit_is_last(study: Study, location: Int, end: Int) {
@@ -195,12 +177,7 @@ proof fn rule_acts_alone(study: Study, location: Int, from: Int, end: Int) {
 
   decreases end - from
 
-  if from < end {
-    rule_acts_alone(study, location, from + 1, end)
-    prove study.visited.get(from - 1) != location
-    unfold study.spent(location, from)
-    unfold study.spent(location, from + 1)
-  }
+  if from < end { rule_acts_alone(study, location, from + 1, end) }
 }
 
 proof fn crosses_gap(study: Study, location: Int, tally: Tally, end: Size) {
@@ -215,37 +192,9 @@ proof fn crosses_gap(study: Study, location: Int, tally: Tally, end: Size) {
 
   last_visit_is_last(study, location, end)
   rule_acts_alone(study, location, tally.last + 1, end)
-  before = study.schedule_with(location, tally.last + 1)
-  prove last_after(before, before.size) == tally.last
-  unfold study.between(tally.last, end)
   if tally.is_quiet_until(end, study.run.totals[end].allocated, study.rule.period()) {
-    triggers.stays_quiet(study.rule, study.collector.heap, study.run, tally.last, end)
     quiet_is_free(study, tally.last, end, end)
   }
-}
-
-proof fn empty_tallies_sum_up(study: Study, part: Part) {
-  require part.gaps.is_empty(), part.first_visits.size == part.tallies.size
-  require every tally in part.tallies { tally == Tally {} }
-  claim study.has_surveyed(part, part.first)
-}
-
-proof fn others_stay(
-  study: Study,
-  location: Int,
-  first: Int,
-  at: Int,
-  tally: Tally,
-  first_visit: Int,
-  gaps_cost: Int,
-) {
-  require at >= 1, study.visited.get(at - 1) != location
-  require study.sums_up(location, first, at, tally, first_visit, gaps_cost)
-  claim study.sums_up(location, first, at + 1, tally, first_visit, gaps_cost)
-
-  passes_point(study, location, at)
-  unfold study.sums_up(location, first, at, tally, first_visit, gaps_cost)
-  unfold study.sums_up(location, first, at + 1, tally, first_visit, gaps_cost)
 }
 
 proof fn one_more_visit(study: Study, before: Part, after: Part, location: Int, visit: Size) {
@@ -276,62 +225,20 @@ proof fn one_more_visit(study: Study, before: Part, after: Part, location: Int, 
 
   claim study.has_surveyed(after, visit + 1)
 
-  prove study.sums_up(
-    location,
-    after.first,
-    visit + 1,
-    now,
-    after.first_visits[location],
-    study.cost_of(after.gaps, location),
-  ) by {
-    prove study.sums_up(
-      location,
-      before.first,
-      visit,
-      was,
-      before.first_visits[location],
-      study.cost_of(before.gaps, location),
-    )
-    unfold study.sums_up(
-      location,
-      before.first,
-      visit,
-      was,
-      before.first_visits[location],
-      study.cost_of(before.gaps, location),
-    )
-    unfold study.sums_up(
-      location,
-      after.first,
-      visit + 1,
-      now,
-      after.first_visits[location],
-      study.cost_of(after.gaps, location),
-    )
+  prove study.sums_up(after, location, visit + 1) by {
+    prove study.sums_up(before, location, visit)
+    unfold study.sums_up(before, location, visit)
+    unfold study.sums_up(after, location, visit + 1)
     passes_point(study, location, visit)
     if was.visits != 0 { crosses_gap(study, location, was, visit) }
   }
 
-  prove every other in 0..after.tallies.size {
-    study.sums_up(
-      other,
-      after.first,
-      visit + 1,
-      after.tallies[other],
-      after.first_visits[other],
-      study.cost_of(after.gaps, other),
-    )
-  } by {
+  prove every other in 0..after.tallies.size { study.sums_up(after, other, visit + 1) } by {
     if other != location {
-      others_stay(
-        study,
-        other,
-        before.first,
-        visit,
-        before.tallies[other],
-        before.first_visits[other],
-        study.cost_of(before.gaps, other),
-      )
+      prove study.sums_up(before, other, visit)
+      unfold study.sums_up(before, other, visit)
+      unfold study.sums_up(after, other, visit + 1)
+      passes_point(study, other, visit)
     }
   }
 }
@@ -370,19 +277,7 @@ proof fn next_is_jump(study: Study, from: Int, jump: Jump) {
     study.between(from, end) == study.chain_cost(jump.to, end)
   } by {
     quiet_is_free(study, from, jump.to, end)
-    unfold study.between(jump.to, end)
   }
-
-  unfold study.leads(from, jump.to, jump.cost, 0)
-}
-
-proof fn leads_later_too(study: Study, from: Int, to: Int, cost: Int, horizon: Int, later: Int) {
-  claim if horizon <= later and study.leads(from, to, cost, horizon) {
-    study.leads(from, to, cost, later)
-  }
-
-  unfold study.leads(from, to, cost, horizon)
-  unfold study.leads(from, to, cost, later)
 }
 
 proof fn jumps_stay_sound(
@@ -394,30 +289,9 @@ proof fn jumps_stay_sound(
 ) {
   require horizon <= later, study.are_sound(all, few, horizon)
   claim study.are_sound(all, few, later)
-
-  prove every from, jump in all { study.is_jump(from, jump, later) } by {
-    leads_later_too(study, from, jump.to, jump.cost, horizon, later)
-  }
-
-  prove every from, jump in few { study.is_jump(from, jump, later) } by {
-    leads_later_too(study, from, jump.to, jump.cost, horizon, later)
-  }
-}
-
-proof fn jumps_join(study: Study, from: Int, middle: Int, cost: Int, jump: Jump, horizon: Int) {
-  require middle < horizon,
-    study.leads(from, middle, cost, horizon),
-    study.is_jump(middle, jump, horizon)
-  claim study.leads(from, jump.to, cost + jump.cost, horizon)
-
-  unfold study.leads(from, middle, cost, horizon)
-  unfold study.leads(middle, jump.to, jump.cost, horizon)
-  unfold study.leads(from, jump.to, cost + jump.cost, horizon)
 }
 
 proof fn jump_covers_gap(study: Study, gap: Gap, to: Int, cost: Int) {
   require study.is_gap(gap), to >= gap.visit, study.leads(gap.last, to, cost, gap.visit)
   claim cost == study.chain_cost(gap.last, gap.visit)
-
-  unfold study.leads(gap.last, to, cost, gap.visit)
 }

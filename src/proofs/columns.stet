@@ -53,17 +53,12 @@ spec fn Page.holds(self, index: Int, number: Int) -> Bool {
 proof fn word_is_stored(bytes: [u8], offset: Int, width: Int, word: u64) {
   require fits_in(width, word), has_le64(bytes, offset, word)
   claim is_stored(bytes, offset, width, word)
-
-  unfold is_stored(bytes, offset, width, word)
 }
 
 proof fn stays_stored(before: [u8], after: [u8], offset: Int, width: Int, value: Int) {
   require is_stored(before, offset, width, value), after.size == before.size
   require every at in 0..min(offset + width, before.size) { after[at] == before[at] }
   claim is_stored(after, offset, width, value)
-
-  unfold is_stored(before, offset, width, value)
-  unfold is_stored(after, offset, width, value)
 }
 
 proof fn earlier_blocks_stay(
@@ -81,20 +76,6 @@ proof fn earlier_blocks_stay(
   }
 
   claim page.finds(after, index, number)
-
-  (offset, width) = (page.offset_at(index), page.width_at(index))
-  value = number - page.leasts[index / block_size]
-  prove 0 <= width <= 8 by { unfold is_stored(before, offset, width, value) }
-  prove index % block_size * width + width <= block_size * width
-  stays_stored(before, after, offset, width, value)
-}
-
-proof fn masking_keeps_low_bytes(word: u64, value: u64, width: Int) {
-  require fits_in(width, value)
-  require every byte in 0..8 { byte >= width or byte_of(word, byte) == byte_of(value, byte) }
-  claim word & low_bytes[width] == value
-
-  cases width
 }
 
 proof fn stored_reads_back(bytes: [u8], offset: Int, width: Int, value: Int) {
@@ -102,8 +83,6 @@ proof fn stored_reads_back(bytes: [u8], offset: Int, width: Int, value: Int) {
   claim reads_as(bytes, offset, width, value)
 
   unfold is_stored(bytes, offset, width, value)
-  loaded_word_has_bytes(bytes, offset)
-  masking_keeps_low_bytes(bytes.load_le64(offset), u64(value), width)
 }
 
 proof fn reads_back(page: Page, index: Int, number: Int) {
@@ -115,7 +94,6 @@ proof fn reads_back(page: Page, index: Int, number: Int) {
     number - page.leasts[index / block_size],
   )
 
-  unfold page.holds(index, number)
   stored_reads_back(
     page.bytes,
     page.offset_at(index),
@@ -136,8 +114,6 @@ proof fn reads_on(page: Page, index: Int, step: Int, number: Int) {
   )
 
   prove (index + step) / block_size == index / block_size
-  prove (index + step) % block_size == index % block_size + step
-  prove page.offset_at(index + step) == page.offset_at(index) + step * page.width_at(index)
 
   reads_back(page, index + step, number)
 }

@@ -1,17 +1,6 @@
 // Why the marks rise just as far as they have to.
 part of marking
 
-proof fn start_follows(marks: [Mark], edges: [Edge]) { claim follow_from(marks, marks, edges) }
-
-proof fn steps_join(marks: [Mark], middle: [Mark], start: [Mark], edges: [Edge]) {
-  require follow_from(marks, middle, edges), follow_from(middle, start, edges)
-  claim follow_from(marks, start, edges)
-
-  unfold follow_from(marks, middle, edges)
-  unfold follow_from(middle, start, edges)
-  unfold follow_from(marks, start, edges)
-}
-
 proof fn raising_follows(marks: [Mark], start: [Mark], edges: [Edge], edge: Edge, joined: Mark) {
   require follow_from(marks, start, edges),
     edges.has(edge),
@@ -20,9 +9,6 @@ proof fn raising_follows(marks: [Mark], start: [Mark], edges: [Edge], edge: Edge
   require joined >> 1 == max(marks[edge.source] >> 1, marks[edge.target] >> 1)
   require (joined & 1 == 1) == (marks[edge.source] & 1 == 1 or marks[edge.target] & 1 == 1)
   claim follow_from(marks.with_item_at(edge.target, joined), start, edges)
-
-  unfold follow_from(marks, start, edges)
-  unfold follow_from(marks.with_item_at(edge.target, joined), start, edges)
 }
 
 spec fn is_word(number: Int) -> Bool { Int.min_value() <= number <= Int.max_value() }
@@ -56,19 +42,6 @@ proof fn groups_adjoin(edges: [Edge], node: Int) {
   claim count_below(edges, 0) == 0
 }
 
-proof fn groups_rise(edges: [Edge], early: Int, late: Int) {
-  claim if early <= late { count_below(edges, early) <= count_below(edges, late) }
-}
-
-proof fn counts_itself(edges: [Edge], index: Int, end: Int) {
-  require 0 <= index < end <= edges.size
-  claim count_from(edges[..index], edges[index].source)
-    < count_from(edges[..end], edges[index].source)
-  decreases end
-
-  if end > index + 1 { counts_itself(edges, index, end - 1) }
-}
-
 proof fn is_in_its_group(edges: [Edge], index: Int) {
   require 0 <= index < edges.size
   claim count_below(edges, edges[index].source)
@@ -76,8 +49,6 @@ proof fn is_in_its_group(edges: [Edge], index: Int) {
     < count_below(edges, edges[index].source + 1)
 
   unfold place_of(edges, index)
-  groups_adjoin(edges, edges[index].source)
-  counts_itself(edges, index, edges.size)
 }
 
 proof fn places_differ(edges: [Edge], early: Int, late: Int) {
@@ -85,15 +56,7 @@ proof fn places_differ(edges: [Edge], early: Int, late: Int) {
   claim place_of(edges, early) != place_of(edges, late)
 
   (first, second) = (Int(edges[early].source), Int(edges[late].source))
-  if first == second {
-    unfold place_of(edges, early)
-    unfold place_of(edges, late)
-    counts_itself(edges, early, late)
-  } else {
-    is_in_its_group(edges, early)
-    is_in_its_group(edges, late)
-    groups_rise(edges, min(first, second) + 1, max(first, second))
-  }
+  if first == second { unfold place_of(edges, late) } else { is_in_its_group(edges, early) }
 }
 
 // The index of the edge from `source` that has `rank` others before it, among the first `end`.

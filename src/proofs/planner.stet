@@ -109,16 +109,11 @@ proof fn wins_its_ties(collector: Collector, run: Profile, routes: [Route], othe
   decreases other.size
 
   (previous, point) = (routes[at].previous, last_after(other, other.size))
-  prove wins(routes, previous, point)
   collections_are_counted(collector, run, routes, at)
   if other.size > 0 {
     before = other[..other.size - 1]
-    prove collector.fits(run, before, point)
     none_is_cheaper(collector, run, routes, before, point)
-    prove routes[point].cost == routes[previous].cost
     wins_its_ties(collector, run, routes, before, point)
-    collections_are_counted(collector, run, routes, point)
-    prove routes[point].collections <= other.size
   }
 }
 

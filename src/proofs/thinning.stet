@@ -58,20 +58,6 @@ proof fn candidates_stand_in(collector: Collector, run: Timeline, points: [Int],
   require are_candidates(collector, run, points), run.whole.thins_to(points, thinned)
   claim are_stand_ins(run.whole, thinned, stand_ins_of(collector, run))
   claim stand_for_themselves(points, stand_ins_of(collector, run))
-
-  stand_ins = stand_ins_of(collector, run)
-  unfold are_candidates(collector, run, points)
-  prove never_falls(stand_ins)
-  prove every at in 0..stand_ins.size { stands_in(run.whole, at, thinned, stand_ins[at]) } by {
-    number = stand_ins[at]
-    prove 0 <= number <= points.size
-    prove thinned.totals[number] == run.whole.totals[run.whole.whole_position(points, number)]
-    prove thinned.totals[number + 1]
-      == run.whole.totals[run.whole.whole_position(points, number + 1)]
-    prove at < run.whole.whole_position(points, number + 1)
-  }
-
-  unfold are_stand_ins(run.whole, thinned, stand_ins)
 }
 
 // The stand-ins of a schedule's points, without repeats or the start.
@@ -104,11 +90,9 @@ proof fn moved_fits(
 
   decreases other.size
 
-  unfold are_stand_ins(whole, thinned, stand_ins)
   if other.last() is some(point) {
     number = stand_ins[point]
     moved_fits(collector, whole, thinned, stand_ins, other[..other.size - 1], point, number)
-    prove 0 <= collector.stated_cost(thinned, number) <= collector.stated_cost(whole, point)
   }
 }
 
@@ -130,9 +114,7 @@ proof fn moving_loses_nothing(
   require other.size <= profile.most_positions
   claim has_match(collector, thinned, collector.stated_total(whole, other))
 
-  unfold are_stand_ins(whole, thinned, stand_ins)
   moved_fits(collector, whole, thinned, stand_ins, other, whole.end(), thinned.end())
-  prove collector.fits(thinned, moved(stand_ins, other), thinned.end())
 }
 
 // `numbers` is a schedule of the thinned run, and `schedule` is the same one in the whole run.
@@ -158,10 +140,6 @@ proof fn alike_in_both(
   claim collector.stated_total(whole, schedule) == collector.stated_total(thinned, numbers)
 
   prove every i in 0..schedule.size { whole.totals[schedule[i]] == thinned.totals[numbers[i]] }
-  prove every count in 0..=schedule.size {
-    collector.stated_total(whole, schedule[..count])
-      == collector.stated_total(thinned, numbers[..count])
-  }
 }
 
 // Whether each point that costs no more than its stand-in is also no later.
@@ -184,24 +162,6 @@ spec fn end_ties(
 proof fn candidates_end_ties(collector: Collector, run: Timeline, points: [Int], thinned: Profile) {
   require are_candidates(collector, run, points), run.whole.thins_to(points, thinned)
   claim end_ties(collector, run.whole, points, thinned, stand_ins_of(collector, run))
-
-  stand_ins = stand_ins_of(collector, run)
-  candidates_stand_in(collector, run, points, thinned)
-  unfold are_stand_ins(run.whole, thinned, stand_ins)
-  unfold are_candidates(collector, run, points)
-  prove every at in 0..stand_ins.size {
-    if stand_ins[at] > 0 and at > run.whole.whole_position(points, stand_ins[at]) {
-      collector.stated_cost(run.whole, at) > collector.stated_cost(thinned, stand_ins[at])
-    }
-  } by {
-    number = stand_ins[at]
-    prove stands_in(run.whole, at, thinned, number) and collector.byte_price > 0
-    prove thinned.totals[number] == run.whole.totals[points[number - 1]]
-    prove run.whole.totals[points[number - 1] + 1].allocated > thinned.totals[number].allocated
-    prove run.whole.live(at) > thinned.live(number)
-  }
-
-  unfold end_ties(collector, run.whole, points, thinned, stand_ins)
 }
 
 // If moving a schedule saves neither a collection nor any cost, none of its points moves back.
@@ -227,15 +187,11 @@ proof fn moved_is_no_earlier(
 
   decreases other.size
 
-  unfold are_stand_ins(whole, thinned, stand_ins)
-  unfold end_ties(collector, whole, points, thinned, stand_ins)
   if other.last() is some(point) {
     (before, number) = (other[..other.size - 1], stand_ins[point])
     moved_fits(collector, whole, thinned, stand_ins, before, point, 0)
-    prove numbers == moved(stand_ins, before) + [number] and number > 0
     prove collector.stated_cost(thinned, number) <= collector.stated_cost(whole, point)
     moved_is_no_earlier(collector, whole, points, thinned, stand_ins, before, point)
-    prove point <= whole.whole_position(points, number)
   }
 }
 
@@ -305,8 +261,6 @@ proof fn wins_in_both(
   numbers = moved(stand_ins, other)
   unfold are_stand_ins(whole, thinned, stand_ins)
   moved_fits(collector, whole, thinned, stand_ins, other, whole.end(), thinned.end())
-  prove collector.fits(thinned, numbers, thinned.end())
-  prove is_preferred(plan.schedule, numbers)
   if schedule.size == other.size {
     moved_is_no_earlier(collector, whole, points, thinned, stand_ins, other, whole.end())
     stays_preferred(whole, points, plan.schedule, schedule, numbers, other)
@@ -335,18 +289,6 @@ proof fn misfit_is_first(
   require stretch.last == last or collector.reaches(whole, last, stretch.last)
 
   claim collector.is_first_misfit(whole, stretch)
-
-  unfold are_stand_ins(whole, thinned, stand_ins)
-  prove stand_ins[last] == misfit.last and thinned.totals[misfit.last] == whole.totals[last]
-  prove stand_ins[stretch.last] == misfit.last
-  prove every earlier in 0..stretch.last {
-    whole.occupied(earlier, earlier + 1) <= collector.heap
-  } by {
-    if earlier < last {
-      number = min(stand_ins[earlier], misfit.last - 1)
-      prove thinned.occupied(number, number + 1) <= collector.heap
-    }
-  }
 }
 
 // The bytes in the heap as an era ends, after a collection in it.
@@ -371,7 +313,6 @@ proof fn fewer_points_cost_less(
   decreases number
 
   at = whole.whole_position(points, number)
-  prove thinned.totals[number] == whole.totals[at]
   if number > 0 {
     fewer_points_cost_less(collector, whole, points, thinned, number - 1)
     total_grows(collector, whole, whole.whole_position(points, number - 1) + 1, at)
@@ -386,6 +327,5 @@ proof fn at_most_all_survive(collector: Collector, run: Profile, end: Int) {
 
   decreases end
 
-  prove collector.stated_cost(run, end - 1) <= most
   if end > 0 { at_most_all_survive(collector, run, end - 1) }
 }

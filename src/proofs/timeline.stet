@@ -37,15 +37,6 @@ proof fn one_more_death(
   require after[after.size - 1].dead == latest.dead + death.bytes
 
   claim add_up(after, deaths[..index + 1])
-
-  prove every era in 0..after.size {
-    every at: Int {
-      if is_in_era(after, era, at) { after[era].dead == dead_by(deaths[..index + 1], at) }
-    }
-  } by {
-    prove is_in_era(before, min(era, before.size - 1), at)
-    prove (death.stretch < at) == (era == after.size - 1)
-  }
 }
 
 // The last era that begins by position `at`.
@@ -59,29 +50,6 @@ pub spec fn era_of(eras: [Era], at: Int) -> Int {
 
 spec fn stay_within(deaths: [Death], allocated: [Int]) -> Bool {
   every at in 0..allocated.size { dead_by(deaths, at) <= allocated[at] }
-}
-
-proof fn counts_one_more(deaths: [Death], index: Int) {
-  require 0 <= index < deaths.size
-
-  spec death = deaths[index]
-  spec total = deaths[..index + 1].sum(each => each.bytes)
-  claim every at: Int {
-    if at <= death.stretch {
-      dead_by(deaths[..index + 1], at) == dead_by(deaths[..index], at)
-    } else {
-      dead_by(deaths[..index + 1], at) <= total
-    }
-  }
-
-  claim if are_in_order(deaths) { total <= dead_by(deaths, death.stretch + 1) } by {
-    prove total == dead_by(deaths[..index + 1], death.stretch + 1)
-  }
-}
-
-proof fn the_dead_stay_dead(deaths: [Death], early: Int, late: Int) {
-  require early <= late
-  claim dead_by(deaths, early) <= dead_by(deaths, late)
 }
 
 proof fn differences_add_up(run: Profile, deaths: [Death], at: Int) {

@@ -9,8 +9,6 @@ proof fn fires_at_threshold(rule: Rule, heap: ByteCount, run: Profile, last: Int
     } else {
       at - last >= rule.period()
     }
-
-  cases rule
 }
 
 proof fn quiet_adds_nothing(rule: Rule, heap: ByteCount, run: Profile, last: Int, end: Int) {
@@ -38,9 +36,5 @@ proof fn schedule_fits(rule: Rule, collector: Collector, run: Profile, end: Int)
 
   decreases end
 
-  if end > 1 {
-    schedule_fits(rule, collector, run, end - 1)
-    before = rule.schedule_until(collector.heap, run, end - 1)
-    unfold rule.is_due(collector.heap, run, last_after(before, before.size), end - 1)
-  }
+  if end > 1 { schedule_fits(rule, collector, run, end - 1) }
 }

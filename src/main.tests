@@ -183,12 +183,32 @@ test "the advice is for the first rule that's named" with scenarios {
   })
 }
 
+// With one space between columns.
+fn report_lines(options: Str, input: Str) -> List<Text> {
+  run_command("report - {options}", input: input).stdout
+    .lines()
+    .map(line => line.words().list().join(" "))
+}
+
+test "the location with the most collections comes first, and ties go by first visit"
+    with scenarios {
+  with_tool(() => {
+    input = ["z", "m", "m", "a", "end"].map(name => "alloc 1 9\ndrop 1\npoint {name}\n").join("")
+    expect report_lines("--heap 9", input).last_items(5)[..3] == ["m 2 2", "z 1 1", "a 1 1"]
+  })
+}
+
+test "locations that save the same are in the order of their first visit" with scenarios {
+  with_tool(() => {
+    input = "alloc 1 50\ndrop 1\npoint z\npoint a\nalloc 2 40\npoint late\nalloc 3 20"
+    expect report_lines("--heap 100", input).last_items(3)[..2] == ["z 1 40 0 0%", "a 1 40 0 0%"]
+  })
+}
+
 test "the largest saving comes first, and --top says how many are left out" with scenarios {
   with_tool(() => {
     input = "alloc 1 40\nalloc 2 10\ndrop 1\npoint good\ndrop 2\npoint better\nalloc 3 40\npoint late\nalloc 4 20"
-    lines = run_command("report - --heap 100 --top 1", input: input).stdout
-      .lines()
-      .map(line => line.words().list().join(" "))
+    lines = report_lines("--heap 100 --top 1", input)
     expect lines.last_items(3)[..2] == ["better 1 40 0 0%", "and 1 more"]
   })
 }

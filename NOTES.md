@@ -22,6 +22,7 @@
 - Fewer than 2^32 distinct ids, and fewer than 2^32 objects whose deaths aren't yet settled, can be tracked. Either would take over 100 GB of memory.
 - A trace from a pipe is read 256 KB at a time, so a bad line isn't reported until its piece has arrived or the input has ended.
 - The default `bytes` rule fires every half a heap, and the default `points` rule about as often.
+- Of the schedules that cost the least, the best one has the fewest collections, and then the latest, counting from the last.
 - Locations that tie are listed in the order of their first visit.
 - "Over best" is `n/a` if the best schedule is free and the other isn't.
 - A location's control characters, tabs included, are printed as U+FFFD.

@@ -77,20 +77,31 @@ Every rule is *forced* to collect at a point if the run would overflow before th
 A file is read faster than a pipe, and the quickest lines have lowercase hex ids and one space between words. Memory grows with the points, the distinct ids and the objects that those ids reach, so it helps if ids are used again.
 
 ## What's proved
-To be quick, the commands give the planner and the replay only the points that can matter. For any heap size, costs and measured bytes, whenever the planner gives an answer for the points that it was given:
-- The best schedule never overflows the heap, and no schedule that fits on those points costs less.
-- Replaying it gives exactly its total. Replay accepts just the schedules that fit, and charges the stated costs.
-- It says that nothing fits only if nothing does.
+These are claims on the functions that the commands call. They cover every point of the run, any heap size, and any costs that aren't refused as too large. They begin at the bytes that were measured, and stop at the numbers that are to be printed.
+- **The best schedule** never overflows the heap, and no schedule that fits costs less. Of those that cost the same, it has the fewest collections (src/thinning.stet).
+- **Replaying it** gives exactly its total. Replay accepts just the schedules that fit, charges the stated costs, and otherwise says where the heap first overflows.
+- **Nothing fits** is said only if nothing does. The stretch that's named is the first that can't, and the heap that the run is said to need is what its tightest stretch does.
+- **A trigger rule** collects just where asking it at every point would, and its forced collections and total are right. It doesn't overflow if any schedule fits, and once it fires it keeps firing until the next collection (src/triggers.stet).
+- **A location's saving** is exactly what running the rule again gives, with a collection at every visit (src/advice.stet).
+- **Costs** count as too large only if collecting at every point, and at the start and the end, would overflow the total. With any others, no schedule's total overflows, and planning, replaying and simulating a rule end without a panic.
+- **Packing a run** loses nothing, and leaving out points changes no answer (src/timeline.stet, src/agreement.stet). Each line that's made for `live` has its point's measured numbers.
 
-That the same holds for the whole run is only tested.
+Reading a trace is only proved in parts:
+- The pieces that a file or a pipe is cut into lose, repeat and split no line, if the file doesn't change meanwhile (src/input.stet).
+- However the cores take turns, pieces are handed out in order to be joined, and a piece's allocated bytes and line numbers are added to those before it (src/pipeline.stet, src/traces.stet).
+- Given the pointers and last uses that were found, no object dies before one that points to it, and the search through the graph keeps none alive for longer than that takes (src/settling.stet, src/marking.stet). The bytes of each object that the search doesn't reach are counted as dead once (src/lifetimes.stet).
+- The quick steps for ids and decimal numbers never take one for another (src/keys.stet, src/quick_lines.stet).
+
+## What's checked on every run
+A failed check is a bug, and ends the command with a panic.
+- The bytes allocated never go down within a piece.
+- Every death is within the run, and no more bytes have died than were allocated.
+- Indexes and sums that aren't proved safe, so none wraps.
 
 ## What's only tested
-- That packing a run and leaving out points changes no answer: the schedule, its total, a replay's total, where the heap first overflows, and the heap that the run needs. Each is compared with a proved version that looks at every point (src/agreement.stet).
-- The trigger rules' collections and totals, against a plain simulation that asks the rule at every point. That one is proved to charge the stated costs, and not to overflow if any schedule fits.
-- Measuring the live bytes, against marking the whole heap at every point.
-- Reading a trace in pieces and on several cores, against a plain version that reads a line at a time and keeps every object. That includes which mistake is reported.
-- Each location's saving, against running the simulation again with that collection added.
-- That the best schedule has the fewest collections of those that tie, against trying every schedule.
-- When each rule fires, reading the files and options, and printing the results.
-- That no input makes it panic. Indexes and sums are checked at run time, so none wraps.
+- That the live bytes are those that the program could still reach. They're compared with marking the whole heap at every point, with and without ids that are used again. Finding the holds, pointers and last uses in the text, and keeping them as objects are forgotten, isn't proved.
+- That the output, and the mistake that's reported, are the same on any cores and cuts. Simulated cores are compared with a plain version that reads a line at a time and keeps every object, and test/cores_and_cuts.sh tries the built command.
+- That each rule's definition is the one in the table above.
+- Opening the files, reading the options, and ordering and printing the results. That includes reading a printed schedule back.
+- That no input makes reading, the advice or printing panic.
 - Speed. test/large.sh runs each command on a million points, and test/busy_server.sh on a tenth of the busy server's trace.

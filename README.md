@@ -81,7 +81,7 @@ These are claims on the functions that the commands call. They cover every point
 - **The best schedule** never overflows the heap, and no schedule that fits costs less. Of those that cost the same, it has the fewest collections (src/thinning.stet).
 - **Replaying it** gives exactly its total. Replay accepts just the schedules that fit, charges the stated costs, and otherwise says where the heap first overflows.
 - **Nothing fits** is said only if nothing does. The stretch that's named is the first that can't, and the heap that the run is said to need is what its tightest stretch does.
-- **A trigger rule** collects just where asking it at every point would, and its forced collections and total are right. It doesn't overflow if any schedule fits, and once it fires it keeps firing until the next collection (src/triggers.stet).
+- **A trigger rule** collects just where asking it at every point would, and its count of forced collections and its total are right. It doesn't overflow if any schedule fits, and once it fires it keeps firing until the next collection (src/triggers.stet).
 - **A location's saving** is exactly what running the rule again gives, with a collection at every visit (src/advice.stet).
 - **Costs** count as too large only if collecting at every point, and at the start and the end, would overflow the total. With any others, no schedule's total overflows, and planning, replaying and simulating a rule end without a panic.
 - **Packing a run** loses nothing, and leaving out points changes no answer (src/timeline.stet, src/agreement.stet). Each line that's made for `live` has its point's measured numbers.
@@ -90,7 +90,7 @@ Reading a trace is only proved in parts:
 - The pieces that a file or a pipe is cut into lose, repeat and split no line, if the file doesn't change meanwhile (src/input.stet).
 - However the cores take turns, pieces are handed out in order to be joined, and a piece's allocated bytes and line numbers are added to those before it (src/pipeline.stet, src/traces.stet).
 - Given the pointers and last uses that were found, no object dies before one that points to it, and the search through the graph keeps none alive for longer than that takes (src/settling.stet, src/marking.stet). The bytes of each object that the search doesn't reach are counted as dead once (src/lifetimes.stet).
-- The quick steps for ids and decimal numbers never take one for another (src/keys.stet, src/quick_lines.stet).
+- No two ids have the same key in the scanner, a key is only ever decoded to its own id, and the quick step for decimal numbers is exact (src/keys.stet, src/quick_lines.stet).
 
 ## What's checked on every run
 A failed check is a bug, and ends the command with a panic.

@@ -226,6 +226,8 @@ fn Jobs.add_scanned(edit self, take scanned: Scanned) {
 }
 
 fn Jobs.add_entered(edit self, take entered: Changes) {
+  claim @entered.items() == (old @entered).items() + [entered]
+
   @entered.push_back(entered)
   if @entered.size == 1 { board_changed.wake_all() }
 }

@@ -89,3 +89,20 @@ code=0
 moments report chain --heap 4000000 2> refusal || code=$?
 [ "$code" = 1 ]
 expect_line refusal 'from point 499999 .* to point 500000 .* needs --heap 8000008$'
+
+# A table of a million entries hangs from the tail of a short, scrambled list, which is let go from
+# its tail to its head.
+awk 'BEGIN {
+  print "alloc 100 8"
+  for (i = 1000; i < 1001000; i++) {
+    print "alloc", i, 8; print "link 100", i, i; print "drop", i; print "point fill.c:1"
+  }
+  for (i = 0; i < 100; i++) print "alloc", i, 8
+  for (i = 0; i < 100; i++) print "link", i * 63 % 100, 300, i * 63 % 100 + 1
+  for (i = 100; i > 0; i--) { print "drop", i; print "point held" }
+  print "drop 0"; print "point dropped"
+}' > table
+
+moments live table > live
+expect_line live '^1000100.[0-9]+.8000808.8000808.held$'
+expect_line live '.8000808.0.dropped$'

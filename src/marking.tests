@@ -1,4 +1,5 @@
 import random
+import tasks
 
 // Searches from each object in turn.
 fn plain_spread(marks: [Mark], edges: [Edge]) -> List<Mark> {
@@ -36,4 +37,37 @@ test "marks spread just as far as a search from each object gets" (seed: u64, ex
 
   spread(edit marks, edges)
   expect marks == expected
+}
+
+// In a heap of one shape, most pointers are in a few objects, or lead to a few, or neither.
+fn heap_of_any_shape(edit rng: random.Rng, size: Int) -> (List<Mark>, List<Edge>) {
+  counts = [1, 3, 100, size]
+  (source_count, target_count) = (counts[rng.below(4)], counts[rng.below(4)])
+  (stamp_count, root_odds) = (counts[rng.below(4)], counts[rng.below(4)])
+  marks = List.filled_by(size, _ => {
+    mark_of(rng.below(stamp_count)) + Int(rng.below(root_odds) == 0)
+  })
+
+  // A list runs through every object, in an order of its own.
+  var order = List.filled_by(size, node => u32(node))
+  rng.shuffle(edit order)
+  var edges = List.filled_by(size - 1, at => Edge { source: order[at], target: order[at + 1] })
+  for _ in 0..size {
+    edges.push(Edge { source: u32(rng.below(source_count)), target: u32(rng.below(target_count)) })
+  }
+
+  rng.shuffle(edit edges)
+  (marks, edges)
+}
+
+// In a test, CPU time is a count of calls and loop passes, so it's the same on any machine.
+test "no shape of heap takes much more work than its size" (seed: u64) {
+  var rng = random.new(seed)
+  (start, edges) = heap_of_any_shape(edit rng, 10_000)
+  tasks.isolated(limits: tasks.Limits { cpu: :total(50ms) }, () => {
+    var followed = copy start, swept = copy start
+    follow(edit followed, edges)
+    spread(edit swept, edges)
+    expect followed == swept
+  })
 }

@@ -128,22 +128,24 @@ inline fn raise(edit marks: [Mark], edge: Edge) -> Bool {
   true
 }
 
-// Going from the latest stamp to the earliest means that no stamp is raised twice.
+// Going from the latest stamp to the earliest means that no stamp is raised twice. So an object's
+// pointers are followed three times at most: to begin with, for its stamp, and once it's reached.
 fn follow(edit marks: [Mark], edges: [Edge]) {
   claim are_settled(marks, edges) and follow_from(marks, old marks, edges)
 
-  var sources = List<Node>()
+  var unsettled = Set<Node>()
   for index, edge in edges {
     invariant every done in 0..index {
-      is_settled(marks, edges[done]) or sources.has(edges[done].source)
+      is_settled(marks, edges[done]) or unsettled.has(edges[done].source)
     }
 
     if join(marks[edge.source], marks[edge.target]) != marks[edge.target] {
-      sources.push(edge.source)
+      unsettled.add(edge.source)
     }
   }
 
-  if sources.is_empty() { return }
+  if unsettled.is_empty() { return }
+  var sources = unsettled.keys()
   sources.sort_by_int(source => marks[source])
 
   // The sources are a stack, with the latest on top.

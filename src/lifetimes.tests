@@ -1,7 +1,9 @@
 import random
+import tasks
 import ./plain_lifetimes { Event, Id }
 import ./samples { trace_of }
-import ./traces { BadLine }
+import ./scanner { Scanner }
+import ./traces { BadLine, Ledger }
 
 fn line_of(event: Event?) -> Text {
   match event {
@@ -205,4 +207,21 @@ fn with_ids_reused(events: [Event?]) -> List<Event?> {
 test "it still agrees with marking when objects are forgotten along the way" (seed: u64) {
   events = random_events(seed)
   expect live_at_points(with_ids_reused(events)) == plain_live_at_points(events)
+}
+
+// Reads the same piece again and again, and is stopped if that takes more than 2 MB.
+fn repeat_in_little_memory(text: Str, count: Int) {
+  var scanner = Scanner(1)
+  piece = scanner.scan(text)
+  tasks.isolated(limits: tasks.Limits { memory: 2 << 20 }, () => {
+    var ledger = Ledger(1), graph = Graph(1000)
+    for _ in 0..count {
+      graph.add(ledger.add(piece, 0) else panic("the piece can be repeated"))
+    }
+  })
+}
+
+test "the pointers of dead arrays are forgotten" {
+  links = List.filled_by(1000, field => "link 1 {field} 1\n").join("")
+  repeat_in_little_memory("alloc 1 8000\n{links}drop 1\n", 200)
 }

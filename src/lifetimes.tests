@@ -225,3 +225,24 @@ test "the pointers of dead arrays are forgotten" {
   links = List.filled_by(1000, field => "link 1 {field} 1\n").join("")
   repeat_in_little_memory("alloc 1 8000\n{links}drop 1\n", 200)
 }
+
+// Builds a structure with few or many objects, pointers and fields, and drops it all.
+fn passing_structure(edit rng: random.Rng) -> Text {
+  count = [1, 3, 30, 300][rng.below(4)]
+  first_field = [0, 256, 1 << 40][rng.below(3)]
+  field_count = [1, 31, 256, 100_000][rng.below(4)]
+  var text = ""
+  for id in 0..count { text.add("alloc {id} {rng.below(100_000)}\n") }
+  for _ in 0..rng.below(1000) {
+    target = if rng.below(4) == 0 { "-" } else { "{rng.below(count)}" }
+    text.add("link {rng.below(count)} {first_field + rng.below(field_count)} {target}\n")
+  }
+
+  for id in 0..count { text.add("drop {id}\n") }
+  text
+}
+
+test "what no id reaches any more takes no memory, whatever its shape" (seed: u64) {
+  var rng = random.new(seed)
+  repeat_in_little_memory(passing_structure(edit rng), 300)
+}

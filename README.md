@@ -74,7 +74,7 @@ Every rule is *forced* to collect at a point if the run would overflow before th
 ## Speed
 `awk -v objects=10000000 -f test/busy_server.awk` prints the trace of a busy server: 5 million points in 1 GB. On four cores, each command takes 0.3 to 0.5 seconds for it, and about 100 MB. On one core, `report` takes 1.2 to 2 seconds. `STET_CORES` limits how many are used.
 
-A file is read faster than a pipe, and the quickest lines have lowercase hex ids and one space between words. Memory grows with the points, the distinct ids and the objects that those ids reach, so it helps if ids are used again.
+A file is read faster than a pipe, and the quickest lines have lowercase hex ids and one space between words. Memory grows with the points, the distinct ids, and the objects and pointers that those ids reach, so it helps if ids are used again.
 
 ## What's proved
 These are claims on the functions that the commands call. They cover every point of the run, any heap size, and any costs that aren't refused as too large. They begin at the bytes that were measured, and stop at the numbers that are to be printed.

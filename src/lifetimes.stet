@@ -51,8 +51,12 @@ pub type Graph {
   moved: List<Node> = [],                                  // where a pruning put each node
 }
 
-// At least `slack` objects are added between one pruning and the next.
+// Its `weight` grows by at least `slack` between one pruning and the next.
 pub fn Graph.new(slack: Int) -> Graph { Graph { slack, prune_at: slack } }
+
+// A measure of the memory that it takes. An object has 31 edges at most, but any number of pointers
+// in the map.
+fn Graph.weight(self) -> Int { @marks.size + @pointers.size }
 
 // Room that isn't used takes no memory, but each list that's outgrown does.
 fn Graph.reserve(edit self) {
@@ -76,7 +80,7 @@ pub data Changes {
 pub fn Graph.add(edit self, changes: Changes) {
   Changes { objects, imports, exports, names, point_count } = changes
   if @marks.size == 1 { @reserve() }
-  if @marks.size >= @prune_at { @prune() }
+  if @weight() >= @prune_at { @prune() }
 
   now = @now
 
@@ -202,7 +206,7 @@ fn Graph.prune(edit self) {
   @mark()
   @remove_dead_nodes()
   @renumber()
-  @prune_at = @marks.size + max(@slack, @marks.size + @pointers.size)
+  @prune_at = @weight() + max(@slack, @weight())
 }
 
 // Spreading a stamp along a pointer that's later overwritten does no harm, since its target then

@@ -16,7 +16,7 @@ pub data Tuning {
   seed: u64,
   most_cores: Int = 8,  // Any more would only wait for the stages that go in order.
   piece_size: Int = pieces.max_size,
-  slack: Int = 400_000,  // the fewest objects that are added between prunings
+  slack: Int = 400_000,  // the least that the graph grows between prunings
   lookahead: Int = 160,  // the most pieces that are begun and not yet in the graph
 }
 

@@ -24,6 +24,11 @@ test "the growth rule waits for a sixteenth of the heap" {
   expect Rule.growth(100).simulate(Collector { heap: 480, byte_price: 1 }, run).schedule == [3, 6]
 }
 
+test "just under a sixteenth isn't enough for the growth rule" {
+  run = Timeline.of(run_of([(6, 0), (1, 0), (0, 0)]))
+  expect Rule.growth(100).simulate(Collector { heap: 100, byte_price: 1 }, run).schedule == [2]
+}
+
 test "the common rules suit the heap and the run, even an empty one" {
   expect "{common_rules(2048, Timeline.of(run_of(List.filled(100, (128, 0)))))}"
     == "[full, occupancy:75, growth:100, bytes:1K, points:8]"

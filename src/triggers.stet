@@ -21,7 +21,8 @@ pub type Rule =
 const growth_floor_divisor = 16
 
 // Whether the rule asks for a collection at `at`, if the last one was at `last`. This is the rules'
-// definition, which the claims use. The commands go by `threshold` and `period` instead.
+// definition, which the claims use. The commands go by `threshold` and `period` instead. This never
+// divides, so it can't share a mistake in their rounding.
 fn Rule.fires(self, heap: Int, run: Profile, last: Int, at: Int) -> Bool {
   occupied = run.occupied(last, at)
   allocated = occupied - run.live(last)
@@ -29,7 +30,7 @@ fn Rule.fires(self, heap: Int, run: Profile, last: Int, at: Int) -> Bool {
     :full => false
     :occupancy(percent) => i128(occupied) * 100 >= i128(heap) * percent
     :growth(percent) => allocated > 0
-      and occupied >= heap / growth_floor_divisor
+      and i128(occupied) * growth_floor_divisor >= heap
       and i128(allocated) * 100 >= i128(run.live(last)) * percent
     :bytes(bytes) => allocated >= bytes
     :points(points) => at - last >= points

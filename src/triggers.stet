@@ -212,7 +212,7 @@ inline fn Rule.threshold(self, heap: Int, allocated: Int, dead: Int) -> i128? {
     :occupancy(percent) => percent_of(heap, percent) + dead
     :growth(percent) => max(
       max(percent_of(allocated - dead, percent), 1) + allocated,
-      i128(dead) + heap / growth_floor_divisor,
+      i128(dead) + heap.ceil_div(growth_floor_divisor),
     )
     :bytes(bytes) => i128(allocated) + bytes
   }

@@ -5,6 +5,8 @@
 - **What if a trace uses an object that nothing held or pointed to?** The program must have kept it somewhere that wasn't recorded, so it counts as live until that use, and the trace isn't refused.
 - **What does a trigger rule do if the heap would overflow before it fires?** It's forced to collect at the last point before that. So rules and the best schedule use the same points, and differ only in cost.
 - **When is a location "worth" an explicit collection?** When collecting on every visit to it, on top of a trigger rule, makes the whole run cheaper than that rule alone.
+- **Should a trace that was cut short be refused?** Nothing marks a trace's end, and its last line needs no line feed. So one that's cut off, or still being written, is read as a shorter run, even if `alloc 2 1200` has become `alloc 2 12`. Requiring the line feed would catch most cuts, and refuse some handwritten traces.
+- **Should `replay` check a listing's `# total` line?** It reads only the point numbers, so that a listing can be edited or priced at other costs. So a listing that's cut short or empty, or is for another trace, is priced with no warning if it fits. So is the empty one that's left when `-` and /dev/stdin name the same pipe.
 
 ## Rules that must always hold
 1. The best schedule never overflows the heap.
@@ -20,7 +22,7 @@
 - A heap may be exactly full. Nothing is collected or charged at the end of the run.
 - A trace that allocates 2^63 bytes or more is refused. So are costs at which collecting at every point, and at the start and the end, would total 2^127 millionths or more.
 - Fewer than 2^32 distinct ids, and fewer than 2^32 objects whose deaths aren't yet settled, can be tracked. Either would take over 100 GB of memory.
-- A trace from a pipe is read 256 KB at a time, so a bad line isn't reported until its piece has arrived or the input has ended.
+- A trace from a pipe is read 256 KB at a time, so if the writer pauses, a bad line may not be reported until it has written another piece or finished.
 - The default `bytes` rule fires every half a heap, and the default `points` rule about as often.
 - Of the schedules that cost the least, the best one has the fewest collections, and then the latest, counting from the last.
 - Locations that tie are listed in the order of their first visit.

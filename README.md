@@ -99,9 +99,10 @@ A failed check is a bug, and ends the command with a panic.
 - Indexes and sums that aren't proved safe, so none wraps.
 
 ## What's only tested
-- That the live bytes are those that the program could still reach. They're compared with marking the whole heap at every point, with and without ids that are used again. Finding the holds, pointers and last uses in the text, and keeping them as objects are forgotten, isn't proved.
+- That the live bytes are those that the program could still reach. They're compared with marking the whole heap at every point, with and without ids that are used again. Finding the holds, pointers and last uses in the text, keeping them as objects are forgotten, and counting the bytes that die within a piece, aren't proved.
+- That each point is put at the location that its line names. The savings are proved for the locations that were found.
 - That the output, and the mistake that's reported, are the same on any cores and cuts. Simulated cores are compared with a plain version that reads a line at a time and keeps every object, and test/cores_and_cuts.sh tries the built command.
 - That each rule's definition is the one in the table above.
-- Opening the files, reading the options, and ordering and printing the results. That includes reading a printed schedule back.
+- Opening the files, reading the options, choosing the default rules, and ordering and printing the results. That includes counting the best schedule's collections at each location, and reading a printed schedule back.
 - That no input makes reading, the advice or printing panic.
-- Speed. test/large.sh runs each command on a million points, and test/busy_server.sh on a tenth of the busy server's trace.
+- Speed and memory. test/large.sh runs each command on a million points, and test/busy_server.sh on a tenth of the busy server's trace. Heaps of many shapes are generated, to limit the work of searching them and the memory that they take once they're dead.

@@ -1,12 +1,7 @@
 # Notes
 
 ## Open questions about the spec
-- **What does a trace hold?** The spec gives no format. Here it's text that records allocations, roots, pointer writes and the points where the program could collect. Deaths are worked out from those.
-- **What if a trace uses an object that nothing held or pointed to?** The program must have kept it somewhere that wasn't recorded, so it counts as live until that use, and the trace isn't refused.
-- **What does a trigger rule do if the heap would overflow before it fires?** It's forced to collect at the last point before that. So rules and the best schedule use the same points, and differ only in cost.
-- **When is a location "worth" an explicit collection?** When collecting on every visit to it, on top of a trigger rule, makes the whole run cheaper than that rule alone.
-- **Should a trace that was cut short be refused?** Nothing marks a trace's end, and its last line needs no line feed. So one that's cut off, or still being written, is read as a shorter run, even if `alloc 2 1200` has become `alloc 2 12`. Requiring the line feed would catch most cuts, and refuse some handwritten traces.
-- **Should `replay` check a listing's `# total` line?** It reads only the point numbers, so that a listing can be edited or priced at other costs. So a listing that's cut short or empty, or is for another trace, is priced with no warning if it fits. So is the empty one that's left when `-` and /dev/stdin name the same pipe.
+- **Should `advise` ever print a location's control characters?** They're printed as U+FFFD, so two locations can look the same, and a hints file has no escapes to tell them apart. To keep rule 9, `advise` prints such a location just as the trace spells it, which a terminal may act on. It does so only where the printed name would name another location.
 
 ## Rules that must always hold
 1. The best schedule never overflows the heap.
@@ -15,8 +10,11 @@
 4. I'm told that nothing fits only when nothing does, and the stretch that's named is the first that can't.
 5. The live bytes at a point are those of the objects that my program could still reach there.
 6. An explicit collection at a location that's recommended saves exactly what I was told.
-7. A million points take seconds at most, whatever the heap size or the number of locations.
+7. A million points take seconds at most, whatever the heap size or the number of locations. That includes `advise` at its default `--top`.
 8. The output, and the mistake that's reported, don't depend on the number of cores or on where the trace is cut into pieces.
+9. Giving `simulate` the hints that `advise` printed, down to any one of them, with the same trace, rule, heap and costs, gives exactly the total printed under that hint, whatever my locations are called.
+10. Each advised hint makes the run strictly cheaper.
+11. If any schedule fits, no hints overflow the heap, and replaying `simulate`'s listing gives exactly its total.
 
 ## Other rules
 - A heap may be exactly full. Nothing is collected or charged at the end of the run.
@@ -27,4 +25,10 @@
 - Of the schedules that cost the least, the best one has the fewest collections, and then the latest, counting from the last.
 - Locations that tie are listed in the order of their first visit.
 - "Over best" is `n/a` if the best schedule is free and the other isn't.
-- A location's control characters, tabs included, are printed as U+FFFD.
+- A location's control characters, tabs included, are printed as U+FFFD, except by `advise` where that would name another location.
+- A hint is for the location that the trace spells the same way. If there's none, it's for each location that's printed that way, so a name can be copied from a table.
+- A hint's percent is decimal digits, with no sign and no `%`.
+- A second hint for a location is refused even if the trace never visits it.
+- Mistakes in the trace and the costs are reported before those in the hints. Warnings come only once the whole hints file has been accepted, and even if nothing fits.
+- `report --hints` adds its rows even if the file has no hints.
+- In `report`, a location is worth an explicit collection if collecting on every visit to it, on top of the rule, makes the whole run cheaper than the rule alone.

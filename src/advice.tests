@@ -1,6 +1,6 @@
 import random
 import ./planner
-import ./samples { Small, trace_of }
+import ./samples { Small, random_trace, trace_of }
 import ./triggers
 
 fn savings(recorded: Trace, collector: Collector, rule: Rule) -> List<Cost> {
@@ -12,22 +12,6 @@ test "collecting after a death saves, and collecting before it wastes" {
   recorded =
     trace_of("alloc 1 50\npoint before\ndrop 1\npoint after\nalloc 2 40\npoint late\nalloc 3 20")
   expect savings(recorded, Collector { heap: 100, byte_price: 1 }, :full) == [-50, 40, 0]
-}
-
-// Some locations are visited far more often than others.
-fn random_trace(seed: u64, point_count: Int, most_locations: Int) -> Trace {
-  var rng = random.new(seed), text = "", held = List<Int>()
-  for id in 0..point_count {
-    text.add("alloc {id} {rng.below(10)}\n")
-    held.push(id)
-    if rng.below(4) == 0 {
-      for dropped in held.split_off(rng.below(held.size)) { text.add("drop {dropped}\n") }
-    }
-
-    text.add("point place{rng.below(1 + rng.below(most_locations))}\n")
-  }
-
-  trace_of(text)
 }
 
 // Runs the program again with the explicit collection in it.

@@ -65,3 +65,19 @@ pub fn random_run(seed: u64, point_count: Int) -> Profile {
 
   run_of(stretches)
 }
+
+// Some locations are visited far more often than others.
+pub fn random_trace(seed: u64, point_count: Int, most_locations: Int) -> Trace {
+  var rng = random.new(seed), text = "", held = List<Int>()
+  for id in 0..point_count {
+    text.add("alloc {id} {rng.below(10)}\n")
+    held.push(id)
+    if rng.below(4) == 0 {
+      for dropped in held.split_off(rng.below(held.size)) { text.add("drop {dropped}\n") }
+    }
+
+    text.add("point place{rng.below(1 + rng.below(most_locations))}\n")
+  }
+
+  trace_of(text)
+}

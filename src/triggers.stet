@@ -23,7 +23,7 @@ const growth_floor_divisor = 16
 // Whether the rule asks for a collection at `at`, if the last one was at `last`. This is the rules'
 // definition, which the claims use. The commands go by `threshold` and `period` instead. This never
 // divides, so it can't share a mistake in their rounding.
-fn Rule.fires(self, heap: Int, run: Profile, last: Int, at: Int) -> Bool {
+pub fn Rule.fires(self, heap: Int, run: Profile, last: Int, at: Int) -> Bool {
   occupied = run.occupied(last, at)
   allocated = occupied - run.live(last)
   match self {

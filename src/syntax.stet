@@ -36,6 +36,13 @@ pub fn parse(line: [u8]) -> Line fails Malformed {
   }
 }
 
+// Returns a line's first word and the rest of it, split as `point LOCATION` is.
+pub fn split_first_word(line: [u8]) -> ([u8], [u8]) {
+  var words = Words { rest: line.trim() }
+  first = words.next()
+  (first, words.rest)
+}
+
 // Returns the text's lines, without their line feeds.
 pub fn lines(text: [u8]) -> List<[u8]> {
   if text.is_empty() { return [] }

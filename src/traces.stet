@@ -12,7 +12,10 @@ pub data Point { line: Int, location: Int }
 
 pub type Trace {
   pub readonly run: Timeline,
+  // These two have an entry for each location. Its name is safe to print, but may be the same as
+  // another's. Its spelling is just what the trace has.
   pub readonly locations: List<Text>,
+  pub readonly spellings: Set<Text>,
   // These two have an entry for each point.
   pub readonly lines: Steps,
   pub readonly visited: Column,
@@ -128,7 +131,13 @@ pub fn Ledger.finish(take self, take graph: Graph) -> Trace {
   var all_totals = totals
   all_totals.extend([allocated])
   printable = locations.map(name => printf.replace_control_chars(name))
-  Trace { run: Timeline(all_totals, deaths), locations: printable, lines, visited }
+  Trace {
+    run: Timeline(all_totals, deaths),
+    locations: printable,
+    spellings: locations,
+    lines,
+    visited,
+  }
 }
 
 data Problem { text: Text }

@@ -3,6 +3,7 @@ import cores
 import io
 import ./amounts { cost_text }
 import ./collector { Collector }
+import ./hints { Simulation }
 import ./planner { Plan }
 import ./reports
 import ./timeline { is_in_era }
@@ -105,11 +106,29 @@ pub fn write_schedule<E>(recorded: Trace, collector: Collector, plan: Plan, add:
 
   add("# point\tline\tlive\tcost\tlocation\n")
   for point in plan.schedule {
-    line = recorded.point(point).line
-    live = recorded.run.live(point)
-    cost = cost_text(collector.cost_of(live))
-    add("{point}\t{line}\t{live}\t{cost}\t{recorded.location_of(point)}\n")
+    add("{collection_cells(recorded, collector, point)}\t{recorded.location_of(point)}\n")
   }
 
   add("# {reports.total_text(plan.total, plan.schedule.size)}\n")
+}
+
+pub fn write_simulation<E>(
+  recorded: Trace,
+  collector: Collector,
+  simulation: Simulation,
+  add: fn([u8]) fails E,
+) fails E {
+  outcome = simulation.outcome
+  add("# point\tline\tlive\tcost\tcause\tlocation\n")
+  for index, point in outcome.schedule {
+    cause = simulation.causes[index].name
+    add("{collection_cells(recorded, collector, point)}\t{cause}\t{recorded.location_of(point)}\n")
+  }
+
+  add("# {reports.total_text(outcome.total, outcome.schedule.size)}\n")
+}
+
+fn collection_cells(recorded: Trace, collector: Collector, point: Int) -> Text {
+  live = recorded.run.live(point)
+  "{point}\t{recorded.point(point).line}\t{live}\t{cost_text(collector.cost_of(live))}"
 }

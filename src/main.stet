@@ -5,6 +5,8 @@ import io
 import system
 import ./amounts { TypedPrice, TypedSize }
 import ./collector { Collector }
+import ./hint_files
+import ./hints { Hint, Policy }
 import ./listings
 import ./pipeline
 import ./planner { Plan }
@@ -21,6 +23,8 @@ type Command =
   | schedule(trace: cli.FileOrDash, CollectorOptions)  // list the cheapest schedule
   // check that a schedule fits, and add up its cost
   | replay(trace: cli.FileOrDash, schedule: cli.FileOrDash, CollectorOptions)
+  // list the collections that a trigger rule and hints make
+  | simulate(trace: cli.FileOrDash, CollectorOptions, SimulateOptions)
   | live(trace: cli.FileOrDash)  // list the live bytes at each point
 
 data CollectorOptions {
@@ -36,8 +40,14 @@ data ReportOptions {
   top: Positive = 5,  // the most locations to list
 }
 
+data SimulateOptions {
+  rule: Rule = :full,      // full, occupancy:PERCENT, growth:PERCENT, bytes:SIZE or points:COUNT
+  hints: cli.FileOrDash?,  // a file with PERCENT LOCATION on each line
+}
+
 Command is cli.Cli
 ReportOptions is cli.Cli { rules as "--rule RULE" }
+SimulateOptions is cli.Cli { rule as "--rule RULE", hints as "--hints FILE" }
 
 CollectorOptions is cli.Cli {
   heap as "--heap SIZE", byte_cost as "--byte-cost COST", fixed_cost as "--fixed-cost COST"
@@ -74,6 +84,7 @@ fn run(command: Command) fails Failure {
       print(add => listings.write_schedule(recorded, collector, plan, add))
     }
     :replay(file, schedule_file, options) => replay(file, schedule_file, options)
+    :simulate(file, options, chosen) => simulate(file, options, chosen)
     :live(file) => {
       recorded = read_trace(file)
       listings.print_live(recorded) catch e { fail lost_output(e) }
@@ -83,10 +94,7 @@ fn run(command: Command) fails Failure {
 
 fn replay(file: cli.FileOrDash, schedule_file: cli.FileOrDash, options: CollectorOptions)
     fails Failure {
-  if file.file() is none and schedule_file.file() is none {
-    fail :bad_input("the trace and the schedule can't both be standard input")
-  }
-
+  refuse_shared_input(file, schedule_file, "schedule")
   recorded = read_trace(file)
   collector = collector_for(recorded, options)
   var parser = schedules.Parser(recorded.run.end())
@@ -96,6 +104,24 @@ fn replay(file: cli.FileOrDash, schedule_file: cli.FileOrDash, options: Collecto
   }
 
   print(add => add("{reports.total_text(total, parser.schedule.size)}\n"))
+}
+
+fn simulate(file: cli.FileOrDash, options: CollectorOptions, chosen: SimulateOptions)
+    fails Failure {
+  refuse_shared_input(file, chosen.hints, "hints")
+  recorded = read_trace(file)
+  collector = collector_for(recorded, options)
+  policy = Policy { rule: chosen.rule, hints: read_hints(chosen.hints, recorded) else [] }
+  _ = best_plan(recorded, collector)  // This fails if nothing fits.
+  simulation = policy.simulate(collector, recorded)
+  print(add => listings.write_simulation(recorded, collector, simulation, add))
+}
+
+fn refuse_shared_input(trace_file: cli.FileOrDash, other: cli.FileOrDash?, noun: Str)
+    fails Failure {
+  if trace_file.file() is none and other is some(named) and named.file() is none {
+    fail :bad_input("the trace and the {noun} can't both be standard input")
+  }
 }
 
 fn collector_for(recorded: Trace, options: CollectorOptions) -> Collector fails Failure {
@@ -136,6 +162,19 @@ fn read_trace(file: cli.FileOrDash) -> Trace fails Failure {
   if recorded.run.point_count() < 10_000 { cores.at_most(1) }
 
   recorded
+}
+
+// Returns none if no file was named.
+fn read_hints(named: cli.FileOrDash?, recorded: Trace) -> List<Hint>? fails Failure {
+  file = try named
+  var parser = hint_files.Parser(recorded)
+  read_lines(file, line => parser.add_line(line))
+  for hint in parser.unvisited {
+    warning = "{file.text()}:{hint.line}: warning: the trace never visits {hint.name}"
+    Log.line("moments: {system.unquoted_line(warning)}")
+  }
+
+  parser.hints
 }
 
 fn bad_line_text(file: cli.FileOrDash, bad: BadLine) -> Text {

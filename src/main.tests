@@ -1,5 +1,5 @@
 // These tests run the real main on a simulated machine.
-import server/scenarios { CommandResult, run_command, start_command }
+import server/scenarios { CommandResult, run_command, start_command, write_file }
 
 // A structure of 50 bytes dies just before the second point.
 const small_trace = """
@@ -216,5 +216,106 @@ test "the largest saving comes first, and --top says how many are left out" with
 test "an empty trace needs no heap and no collection" with scenarios {
   with_tool(() => {
     expect run_command("report - --heap 0").stdout.contains("The run fits without any collection.")
+  })
+}
+
+// Ten bytes stay live, and each request's 35 die just before it ends at one of these locations.
+fn requests(ends: [Str]) -> Text {
+  "alloc 1 10\n"
+    + ends
+      .map(end => "alloc 2 15\npoint work.c:5\nalloc 3 20\ndrop 2\ndrop 3\npoint {end}\n")
+      .join("")
+}
+
+fn server_trace(get: Str = "get.c:9", put: Str = "put.c:7") -> Text {
+  requests([get, get, put, put, get, put, get])
+}
+
+const server_options = "run.trace --heap 100 --fixed-cost 2"
+
+fn with_server(scene: fn()) {
+  scenarios.run(main, autostart: false, files: [("run.trace", server_trace())], scene)
+}
+
+fn simulation_listing(rows: [Str], total: Str) -> Text {
+  "# point\tline\tlive\tcost\tcause\tlocation\n{rows.join("\n").replace(" ", "\t")}\n# total {total}\n"
+}
+
+const server_advice = """
+  # best schedule: total 36 for 3 collections
+  # without hints: total 81 for 3 collections
+  80 put.c:7
+  # total 51 for 3 collections
+  80 get.c:9
+  # total 36 for 3 collections
+
+  """
+
+test "simulate with no options lists the forced collections" with scenarios {
+  with_server(() => {
+    rows = [
+      "5 15 25 27 forced work.c:5",
+      "9 27 25 27 forced work.c:5",
+      "13 39 25 27 forced work.c:5",
+    ]
+    expect run_command("simulate {server_options}")
+      == CommandResult { stdout: simulation_listing(rows, "81 for 3 collections") }
+  })
+}
+
+test "hints work together" with scenarios {
+  with_server(() => {
+    rows = ["4 13 10 12 hint get.c:9", "8 25 10 12 hint put.c:7", "12 37 10 12 hint put.c:7"]
+    expect run_command("simulate {server_options} --hints -", input: server_advice)
+      == CommandResult { stdout: simulation_listing(rows, "36 for 3 collections") }
+  })
+}
+
+test "hints work on top of a rule, and one that's never visited only gets a warning"
+    with scenarios {
+  with_server(() => {
+    write_file("mine", "# my own\n\n45\tput.c:7 \n0 gone.c:1\n")
+    rows = [
+      "3 9 25 27 rule work.c:5",
+      "6 19 10 12 hint put.c:7",
+      "8 25 10 12 hint put.c:7",
+      "11 33 25 27 rule work.c:5",
+      "12 37 10 12 hint put.c:7",
+    ]
+    expect run_command("simulate {server_options} --rule points:3 --hints mine") == CommandResult {
+      stdout: simulation_listing(rows, "90 for 5 collections"),
+      stderr: "moments: mine:4: warning: the trace never visits gone.c:1\n",
+    }
+  })
+}
+
+test "replaying simulate's listing gives its total" (
+  rule: Rule,
+  percent: hints.Fullness,
+  extra: u8,
+  price: TypedPrice,
+) with scenarios {
+  with_server(() => {
+    options = "--heap {45 + Int(extra)} --byte-cost {price} --fixed-cost 0.5"
+    listing = run_command(
+      "simulate run.trace {options} --rule {rule} --hints -",
+      input: "{percent} put.c:7",
+    ).stdout
+    replayed = run_command("replay run.trace - {options}", input: listing)
+    expect replayed.exit_code == 0 and listing.ends_with("\n# {replayed.stdout}")
+  })
+}
+
+test "bad hints are refused even if nothing fits" with scenarios {
+  with_server(() => {
+    write_file("mine", "80 put.c:7\n80 get.c:9\n50 put.c:7\n")
+    expect run_command("simulate run.trace --heap 40 --hints mine")
+      == refusal(2, "mine:3: put.c:7 already has a hint, on line 1")
+    expect run_command("simulate run.trace --heap 40 --hints x")
+      == refusal(2, "\"x\": no such file or folder")
+    expect run_command("simulate - --heap 40 --hints -")
+      == refusal(2, "the trace and the hints can't both be standard input")
+    expect run_command("simulate run.trace --heap 40 --hints -", input: server_advice)
+      == run_command("schedule run.trace --heap 40")
   })
 }

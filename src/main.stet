@@ -37,7 +37,8 @@ data ReportOptions {
   // full, occupancy:PERCENT, growth:PERCENT, bytes:SIZE or points:COUNT. The advice is for the
   // first
   rules: List<Rule>,
-  top: Positive = 5,  // the most locations to list
+  top: Positive = 5,       // the most locations to list
+  hints: cli.FileOrDash?,  // a file of hints to try on top of each rule
 }
 
 data SimulateOptions {
@@ -46,7 +47,7 @@ data SimulateOptions {
 }
 
 Command is cli.Cli
-ReportOptions is cli.Cli { rules as "--rule RULE" }
+ReportOptions is cli.Cli { rules as "--rule RULE", hints as "--hints FILE" }
 SimulateOptions is cli.Cli { rule as "--rule RULE", hints as "--hints FILE" }
 
 CollectorOptions is cli.Cli {
@@ -72,10 +73,12 @@ fn main() -> u8 {
 fn run(command: Command) fails Failure {
   match command {
     :report(file, options, report) => {
+      refuse_shared_input(file, report.hints, "hints")
       recorded = read_trace(file)
       collector = collector_for(recorded, options)
+      given = read_hints(report.hints, recorded)
       plan = best_plan(recorded, collector)
-      print(add => add(reports.report(recorded, collector, plan, report.rules, report.top)))
+      print(add => add(reports.report(recorded, collector, plan, report.rules, given, report.top)))
     }
     :schedule(file, options) => {
       recorded = read_trace(file)

@@ -308,14 +308,49 @@ test "replaying simulate's listing gives its total" (
 
 test "bad hints are refused even if nothing fits" with scenarios {
   with_server(() => {
+    command = each("simulate", "report")
     write_file("mine", "80 put.c:7\n80 get.c:9\n50 put.c:7\n")
-    expect run_command("simulate run.trace --heap 40 --hints mine")
+    expect run_command("{command} run.trace --heap 40 --hints mine")
       == refusal(2, "mine:3: put.c:7 already has a hint, on line 1")
-    expect run_command("simulate run.trace --heap 40 --hints x")
+    expect run_command("{command} run.trace --heap 40 --hints x")
       == refusal(2, "\"x\": no such file or folder")
-    expect run_command("simulate - --heap 40 --hints -")
+    expect run_command("{command} - --heap 40 --hints -")
       == refusal(2, "the trace and the hints can't both be standard input")
-    expect run_command("simulate run.trace --heap 40 --hints -", input: server_advice)
+    expect run_command("{command} run.trace --heap 40 --hints -", input: server_advice)
       == run_command("schedule run.trace --heap 40")
+  })
+}
+
+test "report adds a row with hints under each rule's" with scenarios {
+  with_server(() => {
+    write_file("mine", "45 put.c:7\n")
+    stdout = """
+      Run:   14 points at 3 locations, 255 bytes allocated
+      Heap:  100 bytes (the run needs at least 45)
+      Costs: 1 per surviving byte, 2 per collection
+
+      When to collect                    Collections  Forced  Cost  Over best
+      best schedule                                3            36
+      when the heap is full                        3       3    81    +125.0%
+      when the heap is full, with hints            4       1    63     +75.0%
+      every 3 points                               4       0    78    +116.7%
+      every 3 points, with hints                   5       0    90    +150.0%
+
+      The best schedule collects at  Visits  Collections
+      put.c:7                             3            2
+      get.c:9                             4            1
+
+      Worth an explicit collection  Visits  Saves  Cost  Over best
+      put.c:7                            3     18    63     +75.0%
+      get.c:9                            4      6    75    +108.3%
+      Each row is for every visit to that one location, on top of collecting when the heap is full.
+
+      """
+    expect run_command("report {server_options} --rule full --rule points:3 --hints mine")
+      == CommandResult { stdout }
+
+    write_file("mine", "")
+    expect report_lines("--heap 100 --hints mine", server_trace())
+      .has("when the heap is full, with hints 3 3 75 +150.0%")
   })
 }

@@ -4,13 +4,21 @@ import unicode
 import ./advice { Effect, Study }
 import ./amounts { cost_text }
 import ./collector { Collector, Cost, Overflow }
+import ./hints { Hint, Policy }
 import ./planner { Plan }
 import ./thinning
 import ./traces { Trace }
 import ./triggers { Outcome, Rule }
 
 // With no `chosen` rules, it compares the common ones. `top` limits each table of locations.
-pub fn report(recorded: Trace, collector: Collector, plan: Plan, chosen: [Rule], top: Int) -> Text {
+pub fn report(
+  recorded: Trace,
+  collector: Collector,
+  plan: Plan,
+  chosen: [Rule],
+  given_hints: List<Hint>?,
+  top: Int,
+) -> Text {
   proved require collector.totals_fit(recorded.run.whole)
   proved require plan.is_best(collector, recorded.run.whole)
 
@@ -31,11 +39,17 @@ pub fn report(recorded: Trace, collector: Collector, plan: Plan, chosen: [Rule],
   run = recorded.run
   rules = if chosen.is_empty() { triggers.common_rules(collector.heap, run) } else { copy chosen }
   outcomes = parallel.map(rules, rule => rule.simulate(collector, run))
+  hinted: List<Outcome> = if given_hints is some(hints) {
+    parallel.map(rules, rule => Policy { rule, hints }.simulate(collector, recorded).outcome)
+  } else {
+    []
+  }
+
   alone = outcomes[0].total
   locations = survey(recorded, plan, advice.effects(recorded, collector, rules[0], alone))
   [
     summary(recorded, collector),
-    comparison(plan, rules, outcomes),
+    comparison(plan, rules, outcomes, hinted),
     where_it_collects(locations, top),
     recommendations(locations, rules[0], alone, plan.total, top),
   ].join("\n")
@@ -53,22 +67,31 @@ fn summary(recorded: Trace, collector: Collector) -> Text {
     + "Costs: {per_byte} per surviving byte, {cost_text(collector.fixed_price)} per collection\n"
 }
 
-fn comparison(plan: Plan, rules: [Rule], outcomes: [Outcome]) -> Text {
+// `hinted` has each rule's outcome with hints, or is empty if there's no hints file.
+fn comparison(plan: Plan, rules: [Rule], outcomes: [Outcome], hinted: [Outcome]) -> Text {
   var rows: List<List<Text>> = [
     ["When to collect", "Collections", "Forced", "Cost", "Over best"],
     ["best schedule", plan.schedule.size.with_commas(), "", cost_cell(plan.total)],
   ]
   for index, outcome in outcomes {
-    rows.push([
-      rules[index].description(),
-      outcome.schedule.size.with_commas(),
-      outcome.forced.with_commas(),
-      cost_cell(outcome.total),
-      excess_cell(outcome.total, plan.total),
-    ])
+    name = rules[index].description()
+    rows.push(outcome_row(name, outcome, plan.total))
+    if hinted.get(index) is some(with_hints) {
+      rows.push(outcome_row("{name}, with hints", with_hints, plan.total))
+    }
   }
 
   table_text(rows)
+}
+
+fn outcome_row(name: Str, outcome: Outcome, best: Cost) -> List<Text> {
+  [
+    name,
+    outcome.schedule.size.with_commas(),
+    outcome.forced.with_commas(),
+    cost_cell(outcome.total),
+    excess_cell(outcome.total, best),
+  ]
 }
 
 // `collections` counts those of the best schedule.

@@ -3,6 +3,7 @@ import parallel
 import unicode
 import ./advice { Effect, Study }
 import ./amounts { cost_text }
+import ./choosing { UsedLocation }
 import ./collector { Collector, Cost, Overflow }
 import ./hints { Hint, Policy }
 import ./planner { Plan }
@@ -46,11 +47,11 @@ pub fn report(
   }
 
   alone = outcomes[0].total
-  locations = survey(recorded, plan, advice.effects(recorded, collector, rules[0], alone))
+  locations = survey(recorded, advice.effects(recorded, collector, rules[0], alone))
   [
     summary(recorded, collector),
     comparison(plan, rules, outcomes, hinted),
-    where_it_collects(locations, top),
+    where_it_collects(locations, choosing.used_locations(recorded, plan), top),
     recommendations(locations, rules[0], alone, plan.total, top),
   ].join("\n")
 }
@@ -94,10 +95,9 @@ fn outcome_row(name: Str, outcome: Outcome, best: Cost) -> List<Text> {
   ]
 }
 
-// `collections` counts those of the best schedule.
-data Location { name: Str, saving: Cost, visits: Int, collections: Int = 0 }
+data Location { name: Str, saving: Cost, visits: Int }
 
-fn survey(recorded: Trace, plan: Plan, effects: [Effect]) -> List<Location> {
+fn survey(recorded: Trace, effects: [Effect]) -> List<Location> {
   claim result.size == effects.size and every index, location in result {
     recorded.locations.get(index) == location.name and location.saving == effects[index].saving
   }
@@ -111,19 +111,16 @@ fn survey(recorded: Trace, plan: Plan, effects: [Effect]) -> List<Location> {
     })
   }
 
-  for point in plan.schedule { locations[recorded.visited.at(point - 1)].collections += 1 }
-
   locations
 }
 
-fn where_it_collects(locations: [Location], top: Int) -> Text {
-  var used = locations.filter(location => location.collections > 0)
+fn where_it_collects(locations: [Location], used: [UsedLocation], top: Int) -> Text {
   if used.is_empty() { return "The run fits without any collection.\n" }
 
-  used.sort_by_int(location => -location.collections)
   var rows: List<List<Text>> = [["The best schedule collects at", "Visits", "Collections"]]
-  for location in used.first_items(top) {
-    rows.push([location.name, location.visits.with_commas(), location.collections.with_commas()])
+  for entry in used.first_items(top) {
+    location = locations[entry.location]
+    rows.push([location.name, location.visits.with_commas(), entry.collections.with_commas()])
   }
 
   table_text(rows) + left_out(used.size - top)

@@ -1,17 +1,17 @@
-// Reads a hints file, a line at a time. README.md describes the format.
+// Reads a hints file, and names the locations in one. README.md describes the format.
 import printf
 import ./hints { Fullness, Hint }
 import ./syntax { Malformed }
 import ./traces { BadLine, Trace }
 
 // Finds a trace's locations by the names that a hints file may give them.
-type Directory {
+pub type Directory {
   recorded: read Trace,
   // The locations that aren't printed as they're spelled, by their printed names.
   altered: Map<Text, List<Int>>,
 }
 
-fn Directory.new(recorded: Trace) -> Directory {
+pub fn Directory.new(recorded: Trace) -> Directory {
   var altered = Map<Text, List<Int>>()
   for location, name in recorded.locations {
     if name != recorded.spellings.key_at(location) {
@@ -26,6 +26,13 @@ fn Directory.new(recorded: Trace) -> Directory {
 fn Directory.find(self, name: Str) -> List<Int> {
   if @recorded.spellings.position(name) is some(location) { return [location] }
   @altered.get(name) else []
+}
+
+// Returns a name that's read back as just this location. It only has control characters if the
+// printed name wouldn't do.
+pub fn Directory.name_of(self, location: Int) -> Str {
+  printed = @recorded.locations[location]
+  if @find(printed) == [location] { printed } else { @recorded.spellings.key_at(location) }
 }
 
 // A hint for a location that the trace never visits. The name is safe to print.

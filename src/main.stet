@@ -4,6 +4,7 @@ import cores
 import io
 import system
 import ./amounts { TypedPrice, TypedSize }
+import ./choosing
 import ./collector { Collector }
 import ./hint_files
 import ./hints { Hint, Policy }
@@ -23,6 +24,8 @@ type Command =
   | schedule(trace: cli.FileOrDash, CollectorOptions)  // list the cheapest schedule
   // check that a schedule fits, and add up its cost
   | replay(trace: cli.FileOrDash, schedule: cli.FileOrDash, CollectorOptions)
+  // choose where to collect explicitly, and print that as hints
+  | advise(trace: cli.FileOrDash, CollectorOptions, AdviseOptions)
   // list the collections that a trigger rule and hints make
   | simulate(trace: cli.FileOrDash, CollectorOptions, SimulateOptions)
   | live(trace: cli.FileOrDash)  // list the live bytes at each point
@@ -41,6 +44,11 @@ data ReportOptions {
   hints: cli.FileOrDash?,  // a file of hints to try on top of each rule
 }
 
+data AdviseOptions {
+  rule: Rule = :full,  // full, occupancy:PERCENT, growth:PERCENT, bytes:SIZE or points:COUNT
+  top: Positive = 5,   // the most hints to choose
+}
+
 data SimulateOptions {
   rule: Rule = :full,      // full, occupancy:PERCENT, growth:PERCENT, bytes:SIZE or points:COUNT
   hints: cli.FileOrDash?,  // a file with PERCENT LOCATION on each line
@@ -48,6 +56,7 @@ data SimulateOptions {
 
 Command is cli.Cli
 ReportOptions is cli.Cli { rules as "--rule RULE", hints as "--hints FILE" }
+AdviseOptions is cli.Cli { rule as "--rule RULE" }
 SimulateOptions is cli.Cli { rule as "--rule RULE", hints as "--hints FILE" }
 
 CollectorOptions is cli.Cli {
@@ -87,6 +96,7 @@ fn run(command: Command) fails Failure {
       print(add => listings.write_schedule(recorded, collector, plan, add))
     }
     :replay(file, schedule_file, options) => replay(file, schedule_file, options)
+    :advise(file, options, chosen) => advise(file, options, chosen)
     :simulate(file, options, chosen) => simulate(file, options, chosen)
     :live(file) => {
       recorded = read_trace(file)
@@ -107,6 +117,15 @@ fn replay(file: cli.FileOrDash, schedule_file: cli.FileOrDash, options: Collecto
   }
 
   print(add => add("{reports.total_text(total, parser.schedule.size)}\n"))
+}
+
+fn advise(file: cli.FileOrDash, options: CollectorOptions, chosen: AdviseOptions) fails Failure {
+  recorded = read_trace(file)
+  collector = collector_for(recorded, options)
+  plan = best_plan(recorded, collector)
+  candidates = choosing.candidates(recorded, plan)
+  advice = choosing.advise(recorded, collector, chosen.rule, candidates, chosen.top)
+  print(add => add(reports.hints_file(recorded, plan, advice)))
 }
 
 fn simulate(file: cli.FileOrDash, options: CollectorOptions, chosen: SimulateOptions)

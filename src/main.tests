@@ -354,3 +354,69 @@ test "report adds a row with hints under each rule's" with scenarios {
       .has("when the heap is full, with hints 3 3 75 +150.0%")
   })
 }
+
+test "advise prints hints until none helps, or it has enough" with scenarios {
+  with_server(() => {
+    expect run_command("advise {server_options}") == CommandResult { stdout: server_advice }
+    expect run_command("advise {server_options} --top 1")
+      == CommandResult { stdout: "{server_advice.lines()[..4].join("\n")}\n" }
+    expect run_command("advise {server_options} --rule points:3") == CommandResult {
+      stdout: "# best schedule: total 36 for 3 collections\n"
+        + "# without hints: total 78 for 4 collections\n",
+    }
+  })
+}
+
+test "advise fails as schedule does, and needs a --top of at least 1" with scenarios {
+  with_server(() => {
+    expect run_command("advise run.trace --heap 40") == run_command("schedule run.trace --heap 40")
+    expect run_command("advise {server_options} --top 0").exit_code == 2
+  })
+}
+
+// The two locations have to differ from each other, and from work.c:5.
+fn expect_advice_reads_back(get: Str, put: Str) {
+  write_file("run.trace", server_trace(get, put))
+  lines = run_command("advise {server_options}").stdout.lines().map(line => "{line}\n")
+  expect lines.size == 6
+  for (count, total) in [(4, 51), (6, 36)] {
+    expect lines[count - 1] == "# total {total} for 3 collections\n"
+    answer = run_command("simulate {server_options} --hints -", input: lines[..count].join(""))
+    expect answer.stderr == "" and answer.stdout.ends_with(lines[count - 1])
+  }
+}
+
+test "advice reads back, even if the locations are printed alike" with scenarios {
+  with_server(() => {
+    (get, put) = each(
+      ("a\tb", "a\u{1b}b"),
+      ("a\rb", "a\u{fffd}b"),
+      ("\ra", "\u{c}a"),
+      ("a\u{b}", "a\u{0}"),
+      ("a\u{2028}", "a\u{85}"),
+      ("# total 1", "80 # total 1"),
+      ("\u{feff}a", "a"),
+    )
+    expect_advice_reads_back(get, put)
+  })
+}
+
+test "advice reads back, whatever the locations are called" (get: Text, put: Text) with scenarios {
+  with_server(() => {
+    expect_advice_reads_back(
+      "{get}\u{1}{put}".replace("\n", ""),
+      "{get}\u{2}{put}".replace("\n", ""),
+    )
+    expect_advice_reads_back("g{get}".replace("\n", ""), "p{put}".replace("\n", ""))
+  })
+}
+
+test "advice and its simulation hide the control characters that they can" with scenarios {
+  with_server(() => {
+    write_file("run.trace", server_trace(put: "put\u{1b}.c:7"))
+    advice = run_command("advise {server_options}").stdout
+    expect advice == server_advice.replace("put", "put\u{fffd}")
+    expect run_command("simulate {server_options} --hints -", input: advice).stdout
+      .contains("\thint\tput\u{fffd}.c:7\n")
+  })
+}

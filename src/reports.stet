@@ -3,8 +3,9 @@ import parallel
 import unicode
 import ./advice { Effect, Study }
 import ./amounts { cost_text }
-import ./choosing { UsedLocation }
+import ./choosing { Advice, UsedLocation }
 import ./collector { Collector, Cost, Overflow }
+import ./hint_files { Directory }
 import ./hints { Hint, Policy }
 import ./planner { Plan }
 import ./thinning
@@ -175,6 +176,18 @@ expect excess_cell(0, 0) == "0%"
 expect excess_cell(5, 0) == "n/a"
 expect excess_cell(10_001, 10_000) == "<0.1%"
 expect excess_cell(100, 3) == "+3,233.3%"
+
+pub fn hints_file(recorded: Trace, plan: Plan, advised: Advice) -> Text {
+  directory = Directory(recorded)
+  var text = "# best schedule: {total_text(plan.total, plan.schedule.size)}\n"
+  text.add("# without hints: {total_text(advised.alone.total, advised.alone.collections)}\n")
+  for choice in advised.choices {
+    text.add("{choice.hint.percent} {directory.name_of(choice.hint.location)}\n")
+    text.add("# {total_text(choice.score.total, choice.score.collections)}\n")
+  }
+
+  text
+}
 
 pub fn total_text(total: Cost, collections: Int) -> Text {
   "total {cost_text(total)} for {collections.with_noun("collection")}"

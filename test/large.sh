@@ -61,6 +61,31 @@ awk '$1 == "point" { $2 = ++count % 100 ? "common" : "rare:" count } { print }' 
 moments report rare --heap 1G --rule points:7 > report
 expect_line report '^every 7 points +142,857 +0 +142,857 +n/a$'
 
+# Each of the 500,000 locations has a hint, and only the last one's can never ask.
+awk 'BEGIN { for (i = 0; i < 500000; i++) print (i < 499999 ? 0 : 100), "f.c:" i }' > hints
+moments report scattered --heap 1G --hints hints > report
+expect_line report '^when the heap is full, with hints +999,998 +0 +999,998 +n/a$'
+
+# This is the most work for advise. It has all 30 candidates, every round finds a hint, and every
+# trial collects at about half of the points, in no pattern.
+awk 'function below(limit) { seed = seed * 48271 % 2147483647; return seed % limit }
+BEGIN {
+  seed = 1
+  for (i = 0; i < 1000000; i++) {
+    place = below(40)
+    print "alloc 1", 1 + below(20); print "drop 1"
+    print "alloc 2", place; print "point f.c:" place; print "drop 2"
+  }
+}' > mixed
+
+moments advise mixed --heap 100 > hints
+[ "$(grep -vc '^#' hints)" = 5 ] || { echo "expected 5 hints, but got: $(cat hints)"; exit 1; }
+promised=$(sed -n '$s/^# //p' hints)
+moments simulate mixed --heap 100 --hints hints > listing
+expect_line listing "^# $promised\$"
+moments replay mixed listing --heap 100 > replayed
+expect_line replayed "^$promised\$"
+
 # A list that's linked in a scrambled order, which no number of sweeps would settle quickly.
 awk 'BEGIN {
   for (i = 0; i <= 1000000; i++) print "alloc", i, 8

@@ -1,8 +1,12 @@
 // Explicit collections that have a condition, and what they do on top of a trigger rule.
-import ./collector { Collector, Cost, is_schedule, last_after }
-import ./profile { ByteCount }
+import ./advice { Study }
+import ./collector { Collector, Cost, is_schedule, last_after, none_costs_more }
+import ./profile { ByteCount, Profile }
+import ./thinning
 import ./traces { Trace }
 import ./triggers { Outcome, Rule }
+
+part proofs/hints
 
 pub type Fullness = Int where 0 <= it <= 100
 
@@ -13,40 +17,57 @@ pub data Hint { location: Int, percent: Fullness }
 pub type Cause = hint | rule | forced
 
 // Whether the hint asks for a collection at `at`, if the last one was at `last`.
-pub spec fn Hint.asks(self, heap: Int, recorded: Trace, last: Int, at: Int) -> Bool {
-  0 <= last < at < recorded.run.whole.end()
-    and recorded.visited.numbers[at - 1] == @location
-    and recorded.run.whole.occupied(last, at) * 100 >= heap * @percent
+pub spec fn Hint.asks(self, study: Study, last: Int, at: Int) -> Bool {
+  0 <= last < at < study.run.end()
+    and study.visited.get(at - 1) == @location
+    and study.run.occupied(last, at) * 100 >= study.collector.heap * @percent
+}
+
+// Why there's a collection at `at`, if there's one, and the last was at `last`.
+pub spec fn cause_at(study: Study, hints: [Hint], last: Int, at: Int) -> Cause? {
+  opaque
+
+  if any hint in hints { hint.asks(study, last, at) } { return :hint }
+  if not study.rule.is_due(study.collector.heap, study.run, last, at) { return none }
+  if study.rule.fires(study.collector.heap, study.run, last, at) { :rule } else { :forced }
+}
+
+// The collections before position `end`, if the hints and the rule are asked at every point.
+pub spec fn hinted_schedule(study: Study, hints: [Hint], end: Int) -> [Int] {
+  decreases end
+
+  if end <= 1 { return [] }
+  before = hinted_schedule(study, hints, end - 1)
+  cause = cause_at(study, hints, last_after(before, before.size), end - 1)
+  if cause is none { before } else { before + [end - 1] }
+}
+
+// The cost of the whole run.
+pub spec fn hinted_total(study: Study, hints: [Hint]) -> Int {
+  study.collector.stated_total(study.run, hinted_schedule(study, hints, study.run.end()))
+}
+
+spec fn are_causes(study: Study, hints: [Hint], schedule: [Int], causes: [Cause]) -> Bool {
+  causes.size == schedule.size and every index, at in schedule {
+    cause_at(study, hints, last_after(schedule, index), at) == causes[index]
+  }
 }
 
 // All that decides when a run collects.
 pub data Policy { rule: Rule, hints: List<Hint> = [] }
-
-// Why there's a collection at `at`, if there's one, and the last was at `last`.
-pub spec fn Policy.cause(self, heap: ByteCount, recorded: Trace, last: Int, at: Int) -> Cause? {
-  if any hint in @hints { hint.asks(heap, recorded, last, at) } { return :hint }
-  if not @rule.is_due(heap, recorded.run.whole, last, at) { return none }
-  if @rule.fires(heap, recorded.run.whole, last, at) { :rule } else { :forced }
-}
-
-// The collections before position `end`, if the hints and the rule are asked at every point.
-pub spec fn Policy.schedule_until(self, heap: ByteCount, recorded: Trace, end: Int) -> [Int] {
-  decreases end
-
-  if end <= 1 { return [] }
-  before = @schedule_until(heap, recorded, end - 1)
-  cause = @cause(heap, recorded, last_after(before, before.size), end - 1)
-  if cause is none { before } else { before + [end - 1] }
-}
 
 // There's a cause for each collection.
 pub data Simulation { outcome: Outcome, causes: List<Cause> }
 
 pub fn Policy.simulate(self, collector: Collector, recorded: Trace) -> Simulation {
   spec whole = recorded.run.whole
+  spec study = Study.of(recorded, collector, @rule)
   proved require collector.totals_fit(whole)
-  claim result.outcome.schedule == @schedule_until(collector.heap, recorded, whole.end())
-  claim result.outcome.total == collector.stated_total(whole, result.outcome.schedule)
+  claim never panics
+  claim result.outcome.schedule == hinted_schedule(study, @hints, whole.end())
+  claim result.outcome.total == hinted_total(study, @hints)
+  claim are_causes(study, @hints, result.outcome.schedule, result.causes)
+  claim result.outcome.forced == result.causes.count(cause => cause is :forced)
 
   (run, heap) = (recorded.run, collector.heap)
   percents = lowest_percents(@hints)
@@ -54,12 +75,25 @@ pub fn Policy.simulate(self, collector: Collector, recorded: Trace) -> Simulatio
   var total: Cost = 0
   var dead = 0, due = @rule.next_collection(heap, run, 0)
   for at in 1..run.end() {
+    spec last = last_after(schedule, schedule.size)
+
+    invariant 0 <= last < at <= due.at and dead == whole.totals[last].dead
+    invariant @rule.is_next(heap, whole, last, due.at)
+    invariant if due.at < whole.end() { due.is_forced != @rule.fires(heap, whole, last, due.at) }
+    invariant schedule == hinted_schedule(study, @hints, at)
+    invariant total == collector.stated_total(whole, schedule)
+    invariant are_causes(study, @hints, schedule, causes)
+
     is_hinted = percents.get(recorded.visited.at(at - 1)) is some(percent)
       and is_as_full(run.allocated.at(at) - dead, heap, percent)
+    prove is_hinted == any hint in @hints { hint.asks(study, last, at) }
+    proof unfold cause_at(study, @hints, last, at)
     if not is_hinted and at < due.at { continue }
 
     schedule.push(at)
     causes.push(if is_hinted { :hint } else if due.is_forced { :forced } else { :rule })
+    proof schedule_fits(study, @hints, at + 1)
+    proof none_costs_more(collector, whole, schedule, whole.totals.size)
     total += collector.cost_of(run.live(at))
     dead = run.dead(at)
     due = @rule.next_collection(heap, run, at)
@@ -69,14 +103,32 @@ pub fn Policy.simulate(self, collector: Collector, recorded: Trace) -> Simulatio
   Simulation { outcome: Outcome { schedule, forced, total }, causes }
 }
 
+// If any schedule fits, no hints overflow the heap, and `replay` works out just their total.
+pub proof fn replays_exactly(policy: Policy, collector: Collector, recorded: Trace, other: [Int]) {
+  spec whole = recorded.run.whole
+
+  require collector.totals_fit(whole), collector.fits(whole, other, whole.end())
+
+  spec outcome = policy.simulate(collector, recorded).outcome
+  claim collector.fits(whole, outcome.schedule, whole.end())
+  claim thinning.replay(collector, recorded.run, outcome.schedule) == outcome.total
+
+  each_stretch_fits(collector, whole, other, whole.end())
+  schedule_fits(Study.of(recorded, collector, policy.rule), policy.hints, whole.end())
+}
+
 pub inline fn is_as_full(occupied: Int, heap: Int, percent: Fullness) -> Bool {
   i128(occupied) * 100 >= i128(heap) * percent
 }
 
 // For each location that has a hint, how full the heap has to be.
 fn lowest_percents(hints: [Hint]) -> Map<Int, Fullness> {
+  claim are_lowest(result, hints)
+
   var percents = Map<Int, Fullness>()
-  for hint in hints {
+  for index, hint in hints {
+    invariant are_lowest(percents, hints[..index])
+
     percents[hint.location] = min(hint.percent, percents.get(hint.location) else hint.percent)
   }
 

@@ -1,10 +1,11 @@
 // Chooses hints one at a time, each time taking the one that lowers the total most.
 import parallel
-import ./collector { Collector }
+import ./advice { Study }
+import ./collector { Collector, Cost }
 import ./hints { Fullness, Hint }
 import ./planner { Plan }
 import ./traces { Trace }
-import ./trials { Baseline, Score }
+import ./trials { Baseline, Score, are_visits }
 import ./triggers { Rule }
 
 // Locations that the best schedule uses less than these tend to win by luck.
@@ -35,6 +36,20 @@ pub data Choice { hint: Hint, score: Score }
 // `alone` is the rule's score without hints.
 pub data Advice { alone: Score, choices: List<Choice> }
 
+spec fn hints_in(choices: [Choice]) -> [Hint] { choices.map(choice => choice.hint) }
+
+// Whether each score is what the hints down to that one come to.
+spec fn are_true(study: Study, choices: [Choice]) -> Bool {
+  every index, choice in choices { choice.score.is_for(study, hints_in(choices[..index + 1])) }
+}
+
+// Whether each hint makes the run strictly cheaper.
+spec fn keep_saving(alone: Cost, choices: [Choice]) -> Bool {
+  every index, choice in choices {
+    choice.score.total < if index == 0 { alone } else { choices[index - 1].score.total }
+  }
+}
+
 // Chooses up to `top` hints among the `locations`. A tie goes to the first of those.
 pub fn advise(
   recorded: Trace,
@@ -45,8 +60,14 @@ pub fn advise(
 ) -> Advice {
   proved require collector.totals_fit(recorded.run.whole)
 
+  spec study = Study.of(recorded, collector, rule)
+  claim result.alone.is_for(study, [])
+  claim are_true(study, result.choices)
+  claim keep_saving(result.alone.total, result.choices)
+
   outcome = rule.simulate(collector, recorded.run)
   alone = Score { total: outcome.total, collections: outcome.schedule.size }
+  proof hints.none_change_nothing(study, study.run.end())
   var open = parallel.map(locations, location => Candidate {
     location,
     visits: trials.visits_to(recorded, location),
@@ -54,10 +75,16 @@ pub fn advise(
 
   var baseline = Baseline(recorded, collector, rule), choices = List<Choice>(), total = alone.total
   while choices.size < top {
+    invariant baseline.study == study and baseline.hints == hints_in(choices)
+    invariant are_candidates(study, open)
+    invariant are_true(study, choices) and keep_saving(alone.total, choices)
+    invariant total
+      == if choices.is_empty() { alone.total } else { choices[choices.size - 1].score.total }
+
     (index, choice) = best_trial(baseline, open) else break
     if choice.score.total >= total { break }
 
-    baseline.add(open.remove(index).visits, choice.hint.percent)
+    baseline.add(choice.hint, open.remove(index).visits)
     choices.push(choice)
     total = choice.score.total
   }
@@ -67,15 +94,24 @@ pub fn advise(
 
 data Candidate { location: Int, visits: List<Int> }
 
+spec fn are_candidates(study: Study, open: [Candidate]) -> Bool {
+  every candidate in open {
+    are_visits(candidate.visits, study.visited, candidate.location)
+  }
+}
+
 // Returns the cheapest hint to add, and the index of its candidate.
 fn best_trial(baseline: Baseline, open: [Candidate]) -> (Int, Choice)? {
+  proved require are_candidates(baseline.study, open)
+  claim if result is some((index, choice)) {
+    open.get(index)?.location == choice.hint.location
+      and choice.score.is_for(baseline.study, baseline.hints + [choice.hint])
+  }
+
   tried = parallel.filled_by(open.size * percents.size, number => {
     candidate = open[number / percents.size]
-    percent = percents[number % percents.size]
-    Choice {
-      hint: Hint { location: candidate.location, percent },
-      score: baseline.score_with(candidate.visits, percent),
-    }
+    hint = Hint { location: candidate.location, percent: percents[number % percents.size] }
+    Choice { hint, score: baseline.score_with(hint, candidate.visits) }
   })
 
   best = try tried.find_min_by(choice => choice.score.total)

@@ -1,4 +1,4 @@
-import ./hints { Hint }
+import ./hints { Fullness, Hint }
 import ./plain_hints
 import ./samples { Small, random_trace }
 import ./thinning
@@ -16,12 +16,13 @@ test "each trial gives what running it again does" (
   for rule in triggers.common_rules(heap, recorded.run) + [any_rule] {
     var baseline = Baseline(recorded, collector, rule), added = List<Hint>()
     for (location, percent) in drawn {
-      added.push(Hint { location, percent })
+      hint = Hint { location, percent }
+      added.push(hint)
       expected = plain_hints.simulate(recorded, collector, rule, added).outcome
       visits = visits_to(recorded, location)
-      expect baseline.score_with(visits, percent)
+      expect baseline.score_with(hint, visits)
         == Score { total: expected.total, collections: expected.schedule.size }
-      baseline.add(visits, percent)
+      baseline.add(hint, visits)
     }
   }
 }

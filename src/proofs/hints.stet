@@ -30,3 +30,11 @@ proof fn schedule_fits(study: Study, hints: [Hint], end: Int) {
 
   if end > 1 { schedule_fits(study, hints, end - 1) }
 }
+
+pub proof fn none_change_nothing(study: Study, end: Int) {
+  claim hinted_schedule(study, [], end)
+    == study.rule.schedule_until(study.collector.heap, study.run, end)
+  decreases end
+
+  if end > 1 { none_change_nothing(study, end - 1) }
+}

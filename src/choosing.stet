@@ -1,8 +1,8 @@
 // Chooses hints one at a time, each time taking the one that lowers the total most.
 import parallel
 import ./advice { Study }
-import ./collector { Collector, Cost }
-import ./hints { Fullness, Hint }
+import ./collector { Collector }
+import ./hints { Fullness, Hint, hinted_total }
 import ./planner { Plan }
 import ./traces { Trace }
 import ./trials { Baseline, Score, are_visits }
@@ -39,14 +39,42 @@ pub data Advice { alone: Score, choices: List<Choice> }
 spec fn hints_in(choices: [Choice]) -> [Hint] { choices.map(choice => choice.hint) }
 
 // Whether each score is what the hints down to that one come to.
-spec fn are_true(study: Study, choices: [Choice]) -> Bool {
+spec fn have_right_scores(study: Study, choices: [Choice]) -> Bool {
   every index, choice in choices { choice.score.is_for(study, hints_in(choices[..index + 1])) }
 }
 
+spec fn total_after(alone: Score, choices: [Choice]) -> Int {
+  (choices.last()?.score else alone).total
+}
+
 // Whether each hint makes the run strictly cheaper.
-spec fn keep_saving(alone: Cost, choices: [Choice]) -> Bool {
+spec fn keep_saving(alone: Score, choices: [Choice]) -> Bool {
+  every index, choice in choices { choice.score.total < total_after(alone, choices[..index]) }
+}
+
+// Whether no hint at the location, at any of the percents, brings the run below `total`.
+spec fn cannot_beat(study: Study, chosen: [Hint], location: Int, total: Int) -> Bool {
+  every hint: Hint {
+    if hint.location == location and hint.percent < 100 and hint.percent % 10 == 0 {
+      hinted_total(study, chosen + [hint]) >= total
+    }
+  }
+}
+
+// Whether that's so of all the locations that have no hint yet.
+spec fn none_beats(study: Study, chosen: [Hint], locations: [Int], total: Int) -> Bool {
+  opaque
+
+  every location in locations {
+    (any hint in chosen { hint.location == location })
+      or cannot_beat(study, chosen, location, total)
+  }
+}
+
+// Whether each hint was the best that could be added to those before it.
+spec fn are_greedy(study: Study, locations: [Int], choices: [Choice]) -> Bool {
   every index, choice in choices {
-    choice.score.total < if index == 0 { alone } else { choices[index - 1].score.total }
+    none_beats(study, hints_in(choices[..index]), locations, choice.score.total)
   }
 }
 
@@ -62,8 +90,20 @@ pub fn advise(
 
   spec study = Study.of(recorded, collector, rule)
   claim result.alone.is_for(study, [])
-  claim are_true(study, result.choices)
-  claim keep_saving(result.alone.total, result.choices)
+  claim have_right_scores(study, result.choices)
+  claim keep_saving(result.alone, result.choices)
+  claim are_greedy(study, locations, result.choices)
+
+  // It only stops early if nothing helps.
+  claim result.choices.size <= max(top, 0)
+  claim if result.choices.size < top {
+    none_beats(
+      study,
+      hints_in(result.choices),
+      locations,
+      total_after(result.alone, result.choices),
+    )
+  }
 
   outcome = rule.simulate(collector, recorded.run)
   alone = Score { total: outcome.total, collections: outcome.schedule.size }
@@ -77,9 +117,12 @@ pub fn advise(
   while choices.size < top {
     invariant baseline.study == study and baseline.hints == hints_in(choices)
     invariant are_candidates(study, open)
-    invariant are_true(study, choices) and keep_saving(alone.total, choices)
-    invariant total
-      == if choices.is_empty() { alone.total } else { choices[choices.size - 1].score.total }
+    invariant have_right_scores(study, choices) and keep_saving(alone, choices)
+    invariant total == total_after(alone, choices) and are_greedy(study, locations, choices)
+    invariant every location in locations {
+      (any hint in baseline.hints { hint.location == location })
+        or any candidate in open { candidate.location == location }
+    }
 
     (index, choice) = best_trial(baseline, open) else break
     if choice.score.total >= total { break }
@@ -103,9 +146,13 @@ spec fn are_candidates(study: Study, open: [Candidate]) -> Bool {
 // Returns the cheapest hint to add, and the index of its candidate.
 fn best_trial(baseline: Baseline, open: [Candidate]) -> (Int, Choice)? {
   proved require are_candidates(baseline.study, open)
+  claim (result is none) == open.is_empty()
   claim if result is some((index, choice)) {
     open.get(index)?.location == choice.hint.location
       and choice.score.is_for(baseline.study, baseline.hints + [choice.hint])
+      and every candidate in open {
+        cannot_beat(baseline.study, baseline.hints, candidate.location, choice.score.total)
+      }
   }
 
   tried = parallel.filled_by(open.size * percents.size, number => {
@@ -115,5 +162,15 @@ fn best_trial(baseline: Baseline, open: [Candidate]) -> (Int, Choice)? {
   })
 
   best = try tried.find_min_by(choice => choice.score.total)
+  prove every index in 0..open.size {
+    every hint: Hint {
+      if hint.location == open[index].location and hint.percent < 100 and hint.percent % 10 == 0 {
+        hinted_total(baseline.study, baseline.hints + [hint]) >= tried[best].score.total
+      }
+    }
+  } by {
+    prove tried[index * percents.size + 9 - hint.percent / 10].hint == hint
+  }
+
   (best / percents.size, tried[best])
 }

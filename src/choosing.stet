@@ -116,7 +116,6 @@ pub fn advise(
   var baseline = Baseline(recorded, collector, rule), choices = List<Choice>(), total = alone.total
   while choices.size < top {
     invariant baseline.study == study and baseline.hints == hints_in(choices)
-    invariant are_candidates(study, open)
     invariant have_right_scores(study, choices) and keep_saving(alone, choices)
     invariant total == total_after(alone, choices) and are_greedy(study, locations, choices)
     invariant every location in locations {

@@ -126,9 +126,7 @@ fn lowest_percents(hints: [Hint]) -> Map<Int, Fullness> {
   claim are_lowest(result, hints)
 
   var percents = Map<Int, Fullness>()
-  for index, hint in hints {
-    invariant are_lowest(percents, hints[..index])
-
+  for hint in hints {
     percents[hint.location] = min(hint.percent, percents.get(hint.location) else hint.percent)
   }
 

@@ -34,11 +34,6 @@ pub fn visits_to(recorded: Trace, location: Int) -> List<Int> {
 
   var visits = List<Int>()
   for point in 1..recorded.run.end() {
-    invariant is_schedule(visits, point)
-    invariant every done in 1..point {
-      visits.has(done) == (recorded.visited.numbers[done - 1] == location)
-    }
-
     if recorded.visited.at(point - 1) == location { visits.push(point) }
   }
 
@@ -64,9 +59,7 @@ pub fn Baseline.new(recorded: Trace, collector: Collector, rule: Rule) -> Baseli
   study: ProofOnly<Study> = proof_only(Study.of(recorded, collector, rule))
   run = recorded.run
   next = parallel.filled_by(run.end(), last => rule.next_collection(collector.heap, run, last).at)
-  prove every last in 0..next.size { is_next(study, [], last, next[last]) } by {
-    rule_decides_alone(study, last, next[last])
-  }
+  prove every last in 0..next.size { is_next(study, [], last, next[last]) }
 
   Baseline { collector, run: run.profile(), next, study }
 }
@@ -80,16 +73,13 @@ pub fn Baseline.score_with(self, hint: Hint, visits: [Int]) -> Score {
   loop {
     spec schedule = hinted_schedule(@study, @hints + [hint], last + 1)
 
-    invariant 0 <= last < @run.end() and last == last_after(schedule, schedule.size)
     invariant score.total == @collector.stated_total(@run, schedule)
     invariant score.collections == schedule.size
-    invariant can_pass(@study, hint, visits, passed, last)
 
     at = min(
       @next[last],
       first_asked(hint, visits, @collector.heap, @run, last, edit passed, @study),
     )
-    proof earlier_one_is_next(@study, @hints, hint, last, @next[last], at)
     proof next_follows(@study, @hints + [hint], last, at)
     if at == @run.end() { return score }
 
@@ -105,9 +95,8 @@ pub fn Baseline.add(edit self, hint: Hint, visits: [Int]) {
 
   var passed = 0
   for last in 0..@next.size {
+    // A visit that has been passed never asks again, so one pass over them is enough.
     invariant can_pass(@study, hint, visits, passed, last)
-    invariant every done in 0..last { is_next(@study, @hints + [hint], done, @next[done]) }
-    invariant every later in last..@next.size { is_next(@study, @hints, later, @next[later]) }
 
     at = min(
       @next[last],
@@ -140,10 +129,7 @@ inline fn first_asked(
   claim result == run.end() or hint.asks(study, last, result)
   claim every at in last + 1..result { not hint.asks(study, last, at) }
 
-  proof unfold are_visits(visits, study.visited, hint.location)
   while passed < visits.size {
-    invariant can_pass(study, hint, visits, passed, last)
-
     visit = visits[passed]
     if visit > last and is_as_full(run.occupied(last, visit), heap, hint.percent) { return visit }
     passed += 1

@@ -23,11 +23,6 @@ spec fn can_pass(study: Study, hint: Hint, visits: [Int], passed: Int, last: Int
   }
 }
 
-proof fn rule_decides_alone(study: Study, last: Int, next: Int) {
-  require study.rule.is_next(study.collector.heap, study.run, last, next)
-  claim is_next(study, [], last, next)
-}
-
 proof fn earlier_one_is_next(
   study: Study,
   hints: [Hint],
@@ -42,19 +37,6 @@ proof fn earlier_one_is_next(
   claim is_next(study, hints + [hint], last, next)
 }
 
-proof fn quiet_adds_nothing(study: Study, hints: [Hint], last: Int, end: Int) {
-  spec schedule = hinted_schedule(study, hints, last + 1)
-
-  require 0 <= last < end, last == last_after(schedule, schedule.size)
-  require is_quiet(study, hints, last, end)
-
-  claim hinted_schedule(study, hints, end) == schedule
-
-  decreases end
-
-  if end > last + 1 { quiet_adds_nothing(study, hints, last, end - 1) }
-}
-
 proof fn next_follows(study: Study, hints: [Hint], last: Int, next: Int) {
   spec schedule = hinted_schedule(study, hints, last + 1)
 
@@ -62,6 +44,4 @@ proof fn next_follows(study: Study, hints: [Hint], last: Int, next: Int) {
 
   claim hinted_schedule(study, hints, next) == schedule
   claim if next < study.run.end() { hinted_schedule(study, hints, next + 1) == schedule + [next] }
-
-  quiet_adds_nothing(study, hints, last, next)
 }

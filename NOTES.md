@@ -30,5 +30,6 @@
 - A hint's percent is decimal digits, with no sign and no `%`.
 - A second hint for a location is refused even if the trace never visits it.
 - Mistakes in the trace and the costs are reported before those in the hints. Warnings come only once the whole hints file has been accepted, and even if nothing fits.
+- If `advise` or `simulate` is given `--rule` twice, the last one counts, as with `--heap`.
 - `report --hints` adds its rows even if the file has no hints.
 - In `report`, a location is worth an explicit collection if collecting on every visit to it, on top of the rule, makes the whole run cheaper than the rule alone.

@@ -1,6 +1,6 @@
 # moments
 
-Finds the cheapest garbage collection schedule for a recorded run, shows how far ordinary trigger rules fall short of it, and names the source locations that are worth an explicit collection.
+Finds the cheapest garbage collection schedule for a recorded run, shows how far ordinary trigger rules fall short of it, and advises where in the source to collect explicitly, and on what condition.
 
     $ stet build -o tmp/moments
     $ tmp/moments report examples/indexer.trace --heap 56K --fixed-cost 500
@@ -24,7 +24,7 @@ Finds the cheapest garbage collection schedule for a recorded run, shows how far
     main.c:27                          8   5,700  30,800    +177.5%
     Each row is for every visit to that one location, on top of collecting when the heap is full.
 
-`schedule` lists the best schedule. `replay` checks and prices that listing, or any file with a rising point number at the start of each line. `live` lists the live bytes at every point.
+`schedule` lists the best schedule. `replay` checks and prices that listing, or any file with a rising point number at the start of each line. It reads only those numbers, and doesn't check a listing's total, so one that's cut short or is for another trace is priced with no warning if it fits. `live` lists the live bytes at every point.
 
     $ tmp/moments schedule examples/indexer.trace --heap 56K | tee tmp/best
     # point	line	live	cost	location
@@ -41,7 +41,43 @@ Finds the cheapest garbage collection schedule for a recorded run, shows how far
     $ tmp/moments schedule examples/indexer.trace --heap 32K
     moments: no schedule fits: the stretch from point 6 (parse.c:88, trace line 30) to point 7 (parse.c:88, trace line 34) needs 35,500 bytes, and the heap has 32,768. The whole run needs --heap 35800
 
-A file may be `-` for standard input. The exit code is 1 if the heap overflows, 2 for bad input, and 3 if output was lost.
+One of a command's files may be `-` for standard input. The exit code is 1 if the heap overflows, 2 for bad input, and 3 if output was lost.
+
+## Hints
+A *hint* is a location and a whole percent from 0 to 100. At each visit there, it collects if the heap is at least that full. Hints work together, on top of one trigger rule and its forced collections. A point has one collection at most, and the rule counts from the last collection, whatever caused it.
+
+**1. Ask for advice.** Name your runtime's trigger with `--rule`, which is `full` by default. `advise` prints a hints file, with the total so far under each hint.
+
+    $ tmp/moments advise examples/indexer.trace --heap 56K --fixed-cost 500 | tee tmp/hints
+    # best schedule: total 11100 for 3 collections
+    # without hints: total 36500 for 3 collections
+    60 progress.c:12
+    # total 16000 for 4 collections
+
+Its candidates are the first 30 locations of the report's "The best schedule collects at". Each round tries every candidate that has no hint yet, at 0, 10, … 90 percent, and keeps the one that lowers the total most. Ties go to the earlier candidate, and then the higher percent. It stops when nothing lowers the total, or at `--top` hints (5 by default). Since they're chosen one at a time, another set may be cheaper.
+
+**2. See what they do,** or edit the file to price your own choices. The cause is `hint` if a hint asks, or else `rule` if the rule asks, or else `forced`. `replay` reads this listing too.
+
+    $ tmp/moments simulate examples/indexer.trace --heap 56K --fixed-cost 500 --hints tmp/hints
+    # point	line	live	cost	cause	location
+    10	41	2600	3100	hint	progress.c:12
+    18	70	3200	3700	hint	progress.c:12
+    27	103	3800	4300	hint	progress.c:12
+    36	136	4400	4900	hint	progress.c:12
+    # total 16000 for 4 collections
+
+**3. Try them on another run,** since they were fitted to the first. Use `simulate` again, or `report`, which adds a row under each rule's. Its other tables ignore the hints. In this run, every object is 300 bytes larger.
+
+    $ awk '$1 == "alloc" { $3 += 300 } { print }' examples/indexer.trace > tmp/other
+    $ tmp/moments report tmp/other --heap 56K --fixed-cost 500 --rule full --hints tmp/hints | sed -n 5,8p
+    When to collect                    Collections  Forced    Cost  Over best
+    best schedule                                5          25,400
+    when the heap is full                        5       5  74,600    +193.7%
+    when the heap is full, with hints            5       2  57,900    +128.0%
+
+**4. Put them in your program:** at progress.c:12, collect if the heap is at least 60% full.
+
+A hints file has `PERCENT LOCATION` on each line. Blanks, comments and the location are read as in a trace. A malformed line, or a second for the same location, is bad input. A location that the trace never visits gets a warning on standard error, and changes nothing else.
 
 ## Traces
 A trace is text, with one event on each line. Blank lines, and those that start with `#`, are skipped. Numbers are decimal, or hex after `0x`.
@@ -55,6 +91,8 @@ A trace is text, with one event on each line. Blank lines, and those that start 
 | `point LOCATION` | The program could collect here. The rest of the line names the source location. Points are numbered from 1. |
 
 An object is live at a point if it can be reached from one that's held, or that the trace goes on to use. A log of `malloc` and `free` needs only `alloc`, `drop` and `point`.
+
+Nothing marks a trace's end. So one that's cut short, or is still being written, may be read as a shorter run, even if the cut is inside a number.
 
 ## The collector
 The heap holds what survived the last collection and all that was allocated since, up to `--heap` bytes (K, M and G are powers of 1,024). A collection frees everything that's dead. It costs `--fixed-cost` (0 by default), plus `--byte-cost` (1 by default) for each surviving byte. Costs are in any unit, with up to six decimal places, and totals aren't rounded.
@@ -72,7 +110,7 @@ The heap holds what survived the last collection and all that was allocated sinc
 Every rule is *forced* to collect at a point if the run would overflow before the next one.
 
 ## Speed
-`awk -v objects=10000000 -f test/busy_server.awk` prints the trace of a busy server: 5 million points in 1 GB. On four cores, each command takes 0.3 to 0.5 seconds for it, and about 100 MB. On one core, `report` takes 1.2 to 2 seconds. `STET_CORES` limits how many are used.
+`awk -v objects=10000000 -f test/busy_server.awk` prints the trace of a busy server: 5 million points in 1 GB. On four cores, `advise` takes about 1.5 seconds and 300 MB for it, and each of the other commands 0.3 to 0.5 seconds and about 100 MB. On one core, `report` takes 1.2 to 2 seconds. `STET_CORES` limits how many are used.
 
 A file is read faster than a pipe, and the quickest lines have lowercase hex ids and one space between words. Memory grows with the points, the distinct ids, and the objects and pointers that those ids reach, so it helps if ids are used again.
 
@@ -83,7 +121,9 @@ These are claims on the functions that the commands call. They cover every point
 - **Nothing fits** is said only if nothing does. The stretch that's named is the first that can't, and the heap that the run is said to need is what its tightest stretch does.
 - **A trigger rule** collects just where asking it at every point would, and its count of forced collections and its total are right. It doesn't overflow if any schedule fits, and once it fires it keeps firing until the next collection (src/triggers.stet).
 - **A location's saving** is exactly what running the rule again gives, with a collection at every visit (src/advice.stet).
-- **Costs** count as too large only if collecting at every point, and at the start and the end, would overflow the total. With any others, no schedule's total overflows, and planning, replaying and simulating a rule end without a panic.
+- **Hints** collect just where asking them and the rule at every point would, and each cause, the count of forced collections and the total are right. If any schedule fits, they don't overflow the heap, and replaying their collections gives exactly their total (src/hints.stet).
+- **Each advised total** is exactly what simulating the hints down to that one gives, and is lower than the one before. No candidate without a hint would have given a lower one at 0, 10, … 90 percent, and the advice only stops short of `--top` if none helps (src/choosing.stet).
+- **Costs** count as too large only if collecting at every point, and at the start and the end, would overflow the total. With any others, no schedule's total overflows, and planning, replaying and simulating a rule, with or without hints, end without a panic.
 - **Packing a run** loses nothing, and leaving out points changes no answer (src/timeline.stet, src/agreement.stet). Each line that's made for `live` has its point's measured numbers.
 
 Reading a trace is only proved in parts:
@@ -102,6 +142,8 @@ A failed check is a bug, and ends the command with a panic.
 - That the live bytes are those that the program could still reach. They're compared with marking the whole heap at every point, with and without ids that are used again. Finding the holds, pointers and last uses in the text, keeping them as objects are forgotten, and counting the bytes that die within a piece, aren't proved.
 - That each point is put at the location that its line names. The savings are proved for the locations that were found.
 - That the output, and the mistake that's reported, are the same on any cores and cuts. Simulated cores are compared with a plain version that reads a line at a time and keeps every object, and test/cores_and_cuts.sh tries the built command.
+- Reading a hints file, and that the names that `advise` prints are read back as the same locations. The totals are proved for the hints themselves.
+- Which locations are `advise`'s candidates, that it advises no other location or percent and no location twice, and how it breaks ties. Its choices are compared with a plain version that runs the program again for every trial.
 - That each rule's definition is the one in the table above.
 - Opening the files, reading the options, choosing the default rules, and ordering and printing the results. That includes counting the best schedule's collections at each location, and reading a printed schedule back.
 - That no input makes reading, the advice or printing panic.

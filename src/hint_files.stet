@@ -1,5 +1,6 @@
 // Reads a hints file, and names the locations in one. README.md describes the format.
 import printf
+import ./families { Family }
 import ./hints { Fullness, Hint }
 import ./syntax { Malformed }
 import ./traces { BadLine, Trace }
@@ -35,14 +36,21 @@ pub fn Directory.name_of(self, location: Int) -> Str {
   if @find(printed) == [location] { printed } else { @recorded.spellings.key_at(location) }
 }
 
-// A hint for a location that the trace never visits. The name is safe to print.
+// A hint that's for none of the trace's locations. Its name or pattern is safe to print.
 pub data Unvisited { line: Int, name: Text }
+
+fn Unvisited.new(line: Int, name: Str) -> Unvisited {
+  Unvisited { line, name: printf.replace_control_chars(name) }
+}
+
+pub data HintFile { hints: List<Hint>, unvisited: List<Unvisited> }
 
 pub type Parser {
   directory: Directory,
-  pub readonly hints: List<Hint> = [],
-  pub readonly unvisited: List<Unvisited> = [],
-  hint_lines: Map<Text, Int> = Map(),  // by the location's spelling
+  named: List<Hint> = [],
+  families: List<Family> = [],
+  unvisited: List<Unvisited> = [],
+  hint_lines: Map<Text, Int> = Map(),  // by the pattern, or the location's spelling
   line: Int = 0,
 }
 
@@ -58,21 +66,41 @@ pub fn Parser.add_line(edit self, line: [u8]) fails BadLine {
   if rest.is_empty() { fail @bad_line(expected_form) }
   name = rest.utf8() else fail @bad_line(Malformed.not_utf8.message)
 
+  // A location's own name is never a pattern, even if it has a star, since `advise` may print it.
   locations = @directory.find(name)
   if locations.is_empty() {
     @reserve(name)
-    @unvisited.push(Unvisited { line: @line, name: printf.replace_control_chars(name) })
+    if name.has('*') {
+      @families.push(Family { pattern: name, percent })
+    } else {
+      @unvisited.push(Unvisited(@line, name))
+    }
   }
 
   for location in locations {
     @reserve(@directory.recorded.spellings.key_at(location))
-    @hints.push(Hint { location, percent })
+    @named.push(Hint { location, percent })
   }
+}
+
+// Patterns are applied last, since an exception may be anywhere in the file.
+pub fn Parser.finish(take self) -> HintFile {
+  Parser { directory, named, families: given, unvisited, hint_lines, .. } = take self
+  expansion = families.expand(directory.recorded, named, given)
+  var file = HintFile { hints: take expansion.hints, unvisited }
+  for index, family in given {
+    if expansion.is_matched[index] { continue }
+    line = hint_lines.get(family.pattern) else panic("each pattern reserved its line")
+    file.unvisited.push(Unvisited(line, family.pattern))
+  }
+
+  file.unvisited.sort_by_int(hint => hint.line)
+  file
 }
 
 const expected_form = "expected PERCENT LOCATION, with a whole percent from 0 to 100"
 
-// Makes this line the only one that's allowed for the location.
+// Makes this line the only one that's allowed for the location or pattern.
 fn Parser.reserve(edit self, spelling: Str) fails BadLine {
   if @hint_lines.get(spelling) is some(earlier) {
     fail @bad_line("{printf.replace_control_chars(spelling)} already has a hint, on line {earlier}")

@@ -51,7 +51,7 @@ data AdviseOptions {
 
 data SimulateOptions {
   rule: Rule = :full,      // full, occupancy:PERCENT, growth:PERCENT, bytes:SIZE or points:COUNT
-  hints: cli.FileOrDash?,  // a file with PERCENT LOCATION on each line
+  hints: cli.FileOrDash?,  // a file with PERCENT LOCATION on each line, where * matches any text
 }
 
 Command is cli.Cli
@@ -191,12 +191,13 @@ fn read_hints(named: cli.FileOrDash?, recorded: Trace) -> List<Hint>? fails Fail
   file = try named
   var parser = hint_files.Parser(recorded)
   read_lines(file, line => parser.add_line(line))
-  for hint in parser.unvisited {
+  given = parser.finish()
+  for hint in given.unvisited {
     warning = "{file.text()}:{hint.line}: warning: the trace never visits {hint.name}"
     Log.line("moments: {system.unquoted_line(warning)}")
   }
 
-  parser.hints
+  given.hints
 }
 
 fn bad_line_text(file: cli.FileOrDash, bad: BadLine) -> Text {

@@ -401,6 +401,21 @@ test "advice reads back, even if the locations are printed alike" with scenarios
   })
 }
 
+test "advice reads back, even if one location's name would match the other as a pattern"
+    with scenarios {
+  with_server(() => {
+    (get, put) = each(
+      ("get.c:9", "*"),
+      ("operator*=", "operator*"),
+      ("*", "**"),
+      ("ab\tc", "a*\tc"),
+      ("a*\tc", "a*\u{fffd}c"),
+      ("a*\u{1}", "a*\u{2}"),
+    )
+    expect_advice_reads_back(get, put)
+  })
+}
+
 test "advice reads back, whatever the locations are called" (get: Text, put: Text) with scenarios {
   with_server(() => {
     expect_advice_reads_back(

@@ -1,4 +1,5 @@
 // The plain version of patterns, and names that are short enough to match each other often.
+import ./traces { Trace }
 
 pub table Symbol | spelling: Str {
   a              | "a"
@@ -28,4 +29,15 @@ fn chars_match(pattern: [Char], text: [Char]) -> Bool {
   }
 
   false
+}
+
+pub fn matched_locations(pattern: Str, recorded: Trace) -> List<Int> {
+  var matched = List<Int>()
+  for location, printed in recorded.locations {
+    if matches(pattern, printed) or matches(pattern, recorded.spellings.key_at(location)) {
+      matched.push(location)
+    }
+  }
+
+  matched
 }

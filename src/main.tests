@@ -435,3 +435,116 @@ test "advice and its simulation hide the control characters that they can" with 
       .contains("\thint\tput\u{fffd}.c:7\n")
   })
 }
+
+fn with_handlers(scene: fn()) {
+  recorded = server_trace("src/api/get.c:9", "src/api/put.c:7 in put").replace("work", "src/work")
+  scenarios.run(main, autostart: false, files: [("run.trace", recorded)], scene)
+}
+
+fn handlers_listing(rows: [Str], total: Str) -> Text {
+  simulation_listing(rows, total)
+    .replace("get", "src/api/get.c:9")
+    .replace("put", "src/api/put.c:7 in put")
+    .replace("work", "src/work.c:5")
+}
+
+fn run_with_hints(command: Str, text: Str) -> CommandResult {
+  write_file("mine", text)
+  run_command("{command} {server_options} --hints mine")
+}
+
+test "one pattern covers every handler" with scenarios {
+  with_handlers(() => {
+    rows = ["4 13 10 12 hint get", "8 25 10 12 hint put", "12 37 10 12 hint put"]
+    expect run_with_hints("simulate", "80 src/api/*\n")
+      == CommandResult { stdout: handlers_listing(rows, "36 for 3 collections") }
+  })
+}
+
+test "a pattern's stars match slashes, blanks and nothing" with scenarios {
+  with_handlers(() => {
+    rows = [
+      "5 15 25 27 forced work",
+      "6 19 10 12 hint put",
+      "8 25 10 12 hint put",
+      "12 37 10 12 hint put",
+    ]
+    expect run_with_hints("simulate", "45 s*p*.c:7*put*\n")
+      == CommandResult { stdout: handlers_listing(rows, "63 for 4 collections") }
+  })
+}
+
+test "a later line makes an exception to a pattern" with scenarios {
+  with_handlers(() => {
+    rows = [
+      "3 9 25 27 rule work",
+      "6 19 10 12 hint put",
+      "8 25 10 12 hint put",
+      "11 33 25 27 rule work",
+      "12 37 10 12 hint put",
+    ]
+    expect run_with_hints("simulate --rule points:3", "0 src/api/*\n100 src/api/get.c:9\n")
+      == CommandResult { stdout: handlers_listing(rows, "90 for 5 collections") }
+  })
+}
+
+test "the first pattern that matches counts, and overlaps get no warning" with scenarios {
+  with_handlers(() => {
+    rows = [
+      "4 13 10 12 hint get",
+      "6 19 10 12 hint put",
+      "8 25 10 12 hint put",
+      "12 37 10 12 hint put",
+    ]
+    expect run_with_hints("simulate", "80 *get*\n0 src/api/*\n100 *put\n")
+      == CommandResult { stdout: handlers_listing(rows, "48 for 4 collections") }
+  })
+}
+
+test "each pattern that matches nothing gets one warning, and changes nothing else" with scenarios {
+  with_handlers(() => {
+    var text = "", stderr = ""
+    for index, pattern in ["api/*", "*.c", "SRC/*", "src/api/?et*", "src/api/[gp]*"] {
+      text.add("0 {pattern}\n")
+      stderr.add("moments: mine:{index + 1}: warning: the trace never visits {pattern}\n")
+    }
+
+    rows = ["5 15 25 27 forced work", "9 27 25 27 forced work", "13 39 25 27 forced work"]
+    expect run_with_hints("simulate", text)
+      == CommandResult { stdout: handlers_listing(rows, "81 for 3 collections"), stderr }
+  })
+}
+
+test "report tries a pattern with an exception" with scenarios {
+  with_handlers(() => {
+    stdout = """
+      Run:   14 points at 3 locations, 255 bytes allocated
+      Heap:  100 bytes (the run needs at least 45)
+      Costs: 1 per surviving byte, 2 per collection
+
+      When to collect                    Collections  Forced  Cost  Over best
+      best schedule                                3            36
+      when the heap is full                        3       3    81    +125.0%
+      when the heap is full, with hints            3       0    36         0%
+
+      The best schedule collects at  Visits  Collections
+      src/api/put.c:7 in put              3            2
+      src/api/get.c:9                     4            1
+
+      Worth an explicit collection  Visits  Saves  Cost  Over best
+      src/api/put.c:7 in put             3     18    63     +75.0%
+      src/api/get.c:9                    4      6    75    +108.3%
+      Each row is for every visit to that one location, on top of collecting when the heap is full.
+
+      """
+    expect run_with_hints("report --rule full", "80 *\n100 src/work.c:5\n")
+      == CommandResult { stdout }
+  })
+}
+
+test "the same pattern twice is bad input" with scenarios {
+  with_handlers(() => {
+    expect run_with_hints(each("simulate", "report"), "80 src/api/*\n70 src/*\n50 src/api/*\n")
+      == refusal(2, "mine:3: src/api/* already has a hint, on line 1")
+  })
+}

@@ -1,6 +1,7 @@
 // Turns hints for patterns into hints for the locations that they match.
 import ./hints { Fullness, Hint }
 import ./patterns
+import ./sieve { Sieve }
 import ./traces { Trace }
 
 pub data Family { pattern: Text, percent: Fullness }
@@ -13,10 +14,12 @@ pub fn expand(recorded: Trace, take named: List<Hint>, families: [Family]) -> Ex
   var hints = named, is_matched = List.filled(families.size, false)
   if families.is_empty() { return Expansion { hints, is_matched } }
 
+  sieve = Sieve(families.map(family => family.pattern.bytes))
   exceptions = Set.of(hints.map(hint => hint.location))
   for location, printed in recorded.locations {
     spelling = recorded.spellings.key_at(location)
-    first = first_match(families, spelling, printed, edit is_matched) else continue
+    candidates = sieve.candidates([spelling.bytes, printed.bytes])
+    first = first_match(families, candidates, spelling, printed, edit is_matched) else continue
     if not exceptions.has(location) {
       hints.push(Hint { location, percent: families[first].percent })
     }
@@ -25,18 +28,25 @@ pub fn expand(recorded: Trace, take named: List<Hint>, families: [Family]) -> Ex
   Expansion { hints, is_matched }
 }
 
-// Returns the first family that matches the location, and marks all that do.
-fn first_match(families: [Family], spelling: Str, printed: Str, edit is_matched: [Bool]) -> Int? {
-  var first: Int? = none
-  for index, family in families {
-    if first is not none and is_matched[index] { continue }
-    if family.matches(spelling, printed) {
+// Of the `candidates`, returns the earliest family that matches the location, and marks all that
+// do.
+fn first_match(
+  families: [Family],
+  candidates: [Int],
+  spelling: Str,
+  printed: Str,
+  edit is_matched: [Bool],
+) -> Int? {
+  var first = families.size
+  for index in candidates {
+    if index > first and is_matched[index] { continue }
+    if families[index].matches(spelling, printed) {
       is_matched[index] = true
-      first = first else index
+      first = min(first, index)
     }
   }
 
-  first
+  if first < families.size { first } else { none }
 }
 
 fn Family.matches(self, spelling: Str, printed: Str) -> Bool {

@@ -66,6 +66,18 @@ awk 'BEGIN { for (i = 0; i < 500000; i++) print (i < 499999 ? 0 : 100), "f.c:" i
 moments report scattered --heap 1G --hints hints > report
 expect_line report '^when the heap is full, with hints +999,998 +0 +999,998 +n/a$'
 
+# One pattern with an exception gives the same collections, and so do 50,000 patterns.
+moments simulate scattered --heap 1G --hints hints > written_out
+printf '0 f.c:*\n100 f.c:499999\n' > one_pattern
+awk 'BEGIN {
+  for (i = 49999; i >= 0; i--) print 0, (i % 2 ? "f.c:" : "f*:") i "*"
+  print "100 *"; print "100 f.c:499999"
+}' > many_patterns
+for hints in one_pattern many_patterns; do
+  moments simulate scattered --heap 1G --hints $hints > listing 2>&1
+  cmp listing written_out
+done
+
 # This is the most work for advise. It has all 30 candidates, every round finds a hint, and every
 # trial collects at about half of the points, in no pattern.
 awk 'function below(limit) { seed = seed * 48271 % 2147483647; return seed % limit }

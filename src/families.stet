@@ -89,7 +89,6 @@ pub fn expand(recorded: Trace, take named: List<Hint>, families: [Family]) -> Ex
   sieve = sieve_of(families)
   exceptions = Set.of(hints.map(hint => hint.location))
   for location in 0..recorded.locations.size {
-    invariant (old named).is_prefix_of(hints) and adds_no_second_hint(hints, old named)
     invariant every added in old named.size..hints.size { hints[added].location < location }
     invariant if every done in 0..location {
       misses_none(candidates_for(sieve, recorded, done), families, recorded, done)
@@ -127,7 +126,6 @@ fn first_match(
 
   var first = families.size
   for at, index in candidates {
-    invariant 0 <= first <= families.size
     invariant first == families.size or families[first].covers(recorded, location)
     invariant every tried in candidates[..at] {
       if 0 <= tried < first { not families[tried].covers(recorded, location) }
@@ -146,7 +144,6 @@ fn first_match(
 fn Family.matches(self, recorded: Trace, location: Int) -> Bool {
   claim result == @covers(recorded, location)
 
-  proof unfold @covers(recorded, location)
   (spelling, printed) =
     (recorded.spellings.key_at(location).bytes, recorded.locations[location].bytes)
   patterns.matches(@pattern, spelling)

@@ -34,14 +34,6 @@ proof fn ends_with_literal(literal: [u8], text: [u8]) {
   if text.size > 0 { ends_with_literal(literal, text[1..]) }
 }
 
-proof fn more_text_is_no_worse(pattern: [u8], text: [u8], early: Int, late: Int) {
-  require 0 <= early <= late <= text.size
-  claim if covers_end(pattern, text[late..]) { covers_end(pattern, text[early..]) }
-  decreases late - early
-
-  if early < late { more_text_is_no_worse(pattern, text, early + 1, late) }
-}
-
 // The pattern's first star is at `size`, and what's before that isn't in the text before `at`.
 proof fn earliest_will_do(pattern: [u8], size: Int, text: [u8], at: Int) {
   require 0 <= size < pattern.size,
@@ -61,9 +53,6 @@ proof fn earliest_will_do(pattern: [u8], size: Int, text: [u8], at: Int) {
 
   begins_with_literal(pattern, size, text)
   if size <= text.size { begins_with_star(pattern[size..], text[size..]) }
-  if size < text.size {
-    more_text_is_no_worse(pattern[size + 1..], text, size, size + 1)
-  }
 
   if text.size > 0 { earliest_will_do(pattern, size, text[1..], max(at - 1, 0)) }
 }

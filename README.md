@@ -79,6 +79,24 @@ Its candidates are the first 30 locations of the report's "The best schedule col
 
 A hints file has `PERCENT LOCATION` on each line. Blanks, comments and the location are read as in a trace. A malformed line, or a second for the same location, is bad input. A location that the trace never visits gets a warning on standard error, and changes nothing else.
 
+### Patterns
+A `*` in a hint's location makes it a pattern, which gives its percent to each location that it matches. Each `*` stands for any text, even none, including slashes and blanks. Every other character stands for itself, and case matters. It has to match the whole location, as the trace spells it or as it's printed.
+
+This pattern matches parse.c:88 and progress.c:12. The second line makes an exception of parse.c:88, which then only asks if the heap is exactly full.
+
+    $ printf '%s\n' '60 p*.c:*' '100 parse.c:88' > tmp/family
+    $ tmp/moments simulate examples/indexer.trace --heap 56K --fixed-cost 500 --hints tmp/family
+    # point	line	live	cost	cause	location
+    10	41	2600	3100	hint	progress.c:12
+    18	70	3200	3700	hint	progress.c:12
+    27	103	3800	4300	hint	progress.c:12
+    36	136	4400	4900	hint	progress.c:12
+    # total 16000 for 4 collections
+
+A location gets one hint at most. A line that names it outright beats every pattern, wherever it is in the file. Otherwise the first pattern that matches counts. Such overlaps get no warning, but a pattern that matches nothing does, and the same pattern twice is bad input.
+
+A location's own name is never a pattern, so that `advise`'s hints always give its totals. If the trace visits `operator*`, then `80 operator*` is for that location alone, and `80 operator**` is the pattern. On a trace that doesn't, both are patterns.
+
 ## Traces
 A trace is text, with one event on each line. Blank lines, and those that start with `#`, are skipped. Numbers are decimal, or hex after `0x`.
 
@@ -114,6 +132,8 @@ Every rule is *forced* to collect at a point if the run would overflow before th
 
 A file is read faster than a pipe, and the quickest lines have lowercase hex ids and one space between words. Memory grows with the points, the distinct ids, and the objects and pointers that those ids reach, so it helps if ids are used again.
 
+Ten thousand patterns such as `*/file123.c:*` take under a second on a million locations. A pattern is only tried where a piece of its text occurs, so it's slower if every piece is common: a thousand such as `*1*2*3*` take about 7 seconds there.
+
 ## What's proved
 These are claims on the functions that the commands call. They cover every point of the run, any heap size, and any costs that aren't refused as too large. They begin at the bytes that were measured, and stop at the numbers that are to be printed.
 - **The best schedule** never overflows the heap, and no schedule that fits costs less. Of those that cost the same, it has the fewest collections (src/thinning.stet).
@@ -122,6 +142,7 @@ These are claims on the functions that the commands call. They cover every point
 - **A trigger rule** collects just where asking it at every point would, and its count of forced collections and its total are right. It doesn't overflow if any schedule fits, and once it fires it keeps firing until the next collection (src/triggers.stet).
 - **A location's saving** is exactly what running the rule again gives, with a collection at every visit (src/advice.stet).
 - **Hints** collect just where asking them and the rule at every point would, and each cause, the count of forced collections and the total are right. If any schedule fits, they don't overflow the heap, and replaying their collections gives exactly their total (src/hints.stet).
+- **A pattern** matches just the texts that its stars and other characters stand for (src/patterns.stet). Patterns never change a hint that names a location, or give a location a second. If the index that picks the patterns to try misses none, which is only tested, every other location gets just the percent of the first that matches it, or no hint if none does (src/families.stet).
 - **Each advised total** is exactly what simulating the hints down to that one gives, and is lower than the one before. No candidate without a hint would have given a lower one at 0, 10, … 90 percent, and the advice only stops short of `--top` if none helps (src/choosing.stet).
 - **Costs** count as too large only if collecting at every point, and at the start and the end, would overflow the total. With any others, no schedule's total overflows, and planning, replaying and simulating a rule, with or without hints, end without a panic.
 - **Packing a run** loses nothing, and leaving out points changes no answer (src/timeline.stet, src/agreement.stet). Each line that's made for `live` has its point's measured numbers.
@@ -143,6 +164,7 @@ A failed check is a bug, and ends the command with a panic.
 - That each point is put at the location that its line names. The savings are proved for the locations that were found.
 - That the output, and the mistake that's reported, are the same on any cores and cuts. Simulated cores are compared with a plain version that reads a line at a time and keeps every object, and test/cores_and_cuts.sh tries the built command.
 - Reading a hints file, and that the names that `advise` prints are read back as the same locations. The totals are proved for the hints themselves.
+- Which lines are patterns, which get a warning, and that the index misses no pattern that matches (src/sieve.stet). Generated files are compared with a plain version that writes out each location's hint.
 - Which locations are `advise`'s candidates, that it advises no other location or percent and no location twice, and how it breaks ties. Its choices are compared with a plain version that runs the program again for every trial.
 - That each rule's definition is the one in the table above.
 - Opening the files, reading the options, choosing the default rules, and ordering and printing the results. That includes counting the best schedule's collections at each location, and reading a printed schedule back.

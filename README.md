@@ -132,7 +132,7 @@ Every rule is *forced* to collect at a point if the run would overflow before th
 
 A file is read faster than a pipe, and the quickest lines have lowercase hex ids and one space between words. Memory grows with the points, the distinct ids, and the objects and pointers that those ids reach, so it helps if ids are used again.
 
-Ten thousand patterns such as `*/file123.c:*` take under a second on a million locations. A pattern is only tried where a piece of its text occurs, so it's slower if every piece is common: a thousand such as `*1*2*3*` take about 7 seconds there.
+Ten thousand patterns such as `*/file123.c:*` take about a second on a million locations. A pattern is only tried where a piece of its text occurs, so it's slower if every piece is common: a thousand such as `*1*2*3*` take about 7 seconds there.
 
 ## What's proved
 These are claims on the functions that the commands call. They cover every point of the run, any heap size, and any costs that aren't refused as too large. They begin at the bytes that were measured, and stop at the numbers that are to be printed.

@@ -135,17 +135,19 @@ A file is read faster than a pipe, and the quickest lines have lowercase hex ids
 Ten thousand patterns such as `*/file123.c:*` take about a second on a million locations. A pattern is only tried where a piece of its text occurs, so it's slower if every piece is common: a thousand such as `*1*2*3*` take about 7 seconds there.
 
 ## What's proved
-These are claims on the functions that the commands call. They cover every point of the run, any heap size, and any costs that aren't refused as too large. They begin at the bytes that were measured, and stop at the numbers that are to be printed.
+These are claims on the functions that the commands call. They cover every point of the run, any heap size, and any costs that aren't refused as too large. They take the live bytes, the locations, the options and the hints as they were read, and stop before the results are printed. Reading and printing are mostly only tested.
 - **The best schedule** never overflows the heap, and no schedule that fits costs less. Of those that cost the same, it has the fewest collections (src/thinning.stet).
 - **Replaying it** gives exactly its total. Replay accepts just the schedules that fit, charges the stated costs, and otherwise says where the heap first overflows.
 - **Nothing fits** is said only if nothing does. The stretch that's named is the first that can't, and the heap that the run is said to need is what its tightest stretch does.
 - **A trigger rule** collects just where asking it at every point would, and its count of forced collections and its total are right. It doesn't overflow if any schedule fits, and once it fires it keeps firing until the next collection (src/triggers.stet).
 - **A location's saving** is exactly what running the rule again gives, with a collection at every visit (src/advice.stet).
 - **Hints** collect just where asking them and the rule at every point would, and each cause, the count of forced collections and the total are right. If any schedule fits, they don't overflow the heap, and replaying their collections gives exactly their total (src/hints.stet).
-- **A pattern** matches just the texts that its stars and other characters stand for (src/patterns.stet). Patterns never change a hint that names a location, or give a location a second. If the index that picks the patterns to try misses none, which is only tested, every other location gets just the percent of the first that matches it, or no hint if none does (src/families.stet).
+- **A pattern** matches just the texts that its stars and other characters stand for (src/patterns.stet). It never changes a hint that names a location outright, or gives a location a second hint.
+- **The first pattern that matches** gives each other location its percent, and a location that none matches gets no hint (src/families.stet). This proof assumes that the index, which picks the patterns to try, misses no match. That's only tested.
 - **Each advised total** is exactly what simulating the hints down to that one gives, and is lower than the one before. No candidate without a hint would have given a lower one at 0, 10, … 90 percent, and the advice only stops short of `--top` if none helps (src/choosing.stet).
-- **Costs** count as too large only if collecting at every point, and at the start and the end, would overflow the total. With any others, no schedule's total overflows, and planning, replaying and simulating a rule, with or without hints, end without a panic.
-- **Packing a run** loses nothing, and leaving out points changes no answer (src/timeline.stet, src/agreement.stet). Each line that's made for `live` has its point's measured numbers.
+- **No schedule's total overflows,** and once the input has been read, planning, replaying and simulating never panic. Each cost option can be up to about 9.2 trillion. Within that, costs are refused as too large only if collecting at every point, and at the start and the end, would overflow the total.
+- **Storing a run compactly,** and skipping the points that can't matter, change no answer (src/timeline.stet, src/agreement.stet).
+- **Each line of `live`** has the numbers that were measured at its point (src/listings.stet).
 
 Reading a trace is only proved in parts:
 - The pieces that a file or a pipe is cut into lose, repeat and split no line, if the file doesn't change meanwhile (src/input.stet).
@@ -167,6 +169,6 @@ A failed check is a bug, and ends the command with a panic.
 - Which lines are patterns, which get a warning, and that the index misses no pattern that matches (src/sieve.stet). Generated files are compared with a plain version that writes out each location's hint.
 - Which locations are `advise`'s candidates, that it advises no other location or percent and no location twice, and how it breaks ties. Its choices are compared with a plain version that runs the program again for every trial.
 - That each rule's definition is the one in the table above.
-- Opening the files, reading the options, choosing the default rules, and ordering and printing the results. That includes counting the best schedule's collections at each location, and reading a printed schedule back.
-- That no input makes reading, the advice or printing panic.
+- Opening the files, reading the options, choosing the default rules, and ordering and printing the results. That includes the "Over best" percentages, matching each "with hints" row to its rule, counting the best schedule's collections at each location, and reading a printed schedule back.
+- That no input causes a panic while reading, applying patterns, working out advice or printing.
 - Speed and memory. test/large.sh runs each command on a million points, and test/busy_server.sh on a tenth of the busy server's trace. Heaps of many shapes are generated, to limit the work of searching them and the memory that they take once they're dead.

@@ -21,3 +21,18 @@
    - Visit `src/serviceA/api/handlerB.c:C` for A, B and C below 100. The 100,000 patterns `80 src/serviceA/*/handlerB.*:C`, with C below 10, take 40 s. The same hints written out give the same listing in 0.4 s.
    - Visit `src/NAME.c:30`, where each NAME is 16 random letters, digits and underscores. A million patterns `80 */NAME.c:*` take 11 s and 4 GB. With 1.4 million, it was stopped after 3 minutes, having given no warning. README.md's "only tried where a piece of its text occurs" doesn't hold at that size. On 100 points, that file gave the right listing.
 5. **A cost above 9,223,372,036,854.775807 is refused for the wrong reason.** `--fixed-cost 10000000000000` gets "has to be a number with at most 6 decimal places". Few would choose so small a unit. Should the message give the limit?
+
+## 2027-01-08, at 1908b30
+**No bug was found.** This review looked where the one above didn't. That one's five questions still stand, and there are two small ones to add.
+
+### What was tried
+- `schedule`, `replay`, `simulate`, `report`'s location tables and `advise`'s totals against a model, on 600 runs of 2,047 to 140,000 points. Those cross the sizes at which the work is packed and shared among cores.
+- `live` against marking the heap at about 60 points of each of 300 traces, of up to 5 million lines. They had overwritten and cleared pointers, fields up to 2^64 - 1, huge objects, and ids that were used again or used after their last drop.
+- 400 long traces that misuse an id or allocate too much, late in the run. Each was refused at the right line, from a file and from a pipe.
+- Locations with each Unicode character, copied from `report`'s table into a hints file. Odd names, and names of up to 70 MB, from `advise` into `simulate`. Files of 1,000 to 200,000 patterns against another matcher, with their warnings.
+- Byte-order marks, CR LF, UTF-16, odd file names, and many spellings of sizes and costs. A terminal, a socket, non-blocking pipes, partly read or closed standard streams, and signals. 480 runs, eight at a time, all printed the same report.
+- An object with over 2^32 holds, in as many lines. A million points in long queues, scrambled rings and tight heaps, under every kind of rule, took under 3 seconds. README.md's times and memory for the 1 GB trace were about right.
+
+### For the owner to decide
+1. **A file whose lines end in a bare CR is read as one comment, if it starts with one.** `tr '\r' '\n'` mends it, and few tools write such files. `tr '\n' '\r' < examples/indexer.trace | moments report - --heap 1K` reports 0 points and exits with 0. `advise`'s hints for that trace at `--heap 56K`, changed in the same way, give 35,000 in place of 14,000, with no warning. Should a CR inside a comment be refused?
+2. **`replay` ignores all but the first number on a line, with no warning.** `echo 10 18 27 | moments replay examples/indexer.trace - --heap 1M` prints `total 2600 for 1 collection`. On three lines, they give 9,600. README.md says so, and the count gives it away, but an unquoted `echo $points` is an easy slip. Should a line that isn't a listing's row have just one number?

@@ -548,3 +548,24 @@ test "the same pattern twice is bad input" with scenarios {
       == refusal(2, "mine:3: src/api/* already has a hint, on line 1")
   })
 }
+
+const indexer_trace: [u8] = embed "../examples/indexer.trace"
+
+fn with_indexer(scene: fn()) {
+  scenarios.run(main, autostart: false, () => {
+    write_file("run.trace", indexer_trace)
+    scene()
+  })
+}
+
+test "advice for operator* only gets a warning on a run that never visits it" with scenarios {
+  with_indexer(() => {
+    other = indexer_trace.replace("parse.c:88", "operator*=")
+    write_file("other", other)
+    write_file("run.trace", other.replace("progress.c:12", "operator*"))
+    write_file("mine", run_command("advise run.trace --heap 56K").stdout)
+    answer = run_command("simulate other --heap 56K --hints mine")
+    expect answer.stdout.lines().last() == "# total 35000 for 3 collections"
+    expect answer.stderr == "moments: mine:3: warning: the trace never visits operator*\n"
+  })
+}

@@ -1,5 +1,6 @@
 // These tests run the real main on a simulated machine.
 import server/scenarios { CommandResult, run_command, start_command, write_file }
+import ./plain_patterns { ShortName, spelled }
 
 // A structure of 50 bytes dies just before the second point.
 const small_trace = """
@@ -567,5 +568,31 @@ test "advice for operator* only gets a warning on a run that never visits it" wi
     answer = run_command("simulate other --heap 56K --hints mine")
     expect answer.stdout.lines().last() == "# total 35000 for 3 collections"
     expect answer.stderr == "moments: mine:3: warning: the trace never visits operator*\n"
+  })
+}
+
+// Takes the advice for one trace, and simulates it on another.
+fn advice_moved(first: Str, second: Str) -> CommandResult {
+  write_file("run.trace", first)
+  advice = run_command("advise {server_options}").stdout
+  write_file("run.trace", second)
+  run_with_hints("simulate", advice)
+}
+
+test "on any trace, advice treats a star in a location as it would a letter" (
+  get: ShortName,
+  put: ShortName,
+  other_get: ShortName,
+  other_put: ShortName,
+) with scenarios {
+  with_server(() => {
+    first = server_trace(spelled(get), spelled(put))
+    second = server_trace(spelled(other_get), spelled(each(put, other_put)))
+    starred = advice_moved(first, second)
+    expect advice_moved(first.replace("*", "X"), second.replace("*", "X")) == CommandResult {
+      ..starred,
+      stdout: starred.stdout.replace("*", "X"),
+      stderr: starred.stderr.replace("*", "X"),
+    }
   })
 }

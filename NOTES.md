@@ -1,7 +1,7 @@
 # Notes
 
 ## Open questions about the spec
-- **What should `80 operator*` mean if the trace has a location that's called just that?** A `*` is meant to make a pattern, and there are no escapes. But `advise` may print that line, and as a pattern it would also cover `operator*=` and break rule 9. So a line that names one of the trace's locations names it outright, even if it has a `*`. Write `operator**` to get the pattern. On a trace without that location, the same line is a pattern. An escape for `*` would remove the doubt, but would change the format.
+None.
 
 ## Rules that must always hold
 1. The best schedule never overflows the heap.
@@ -16,6 +16,7 @@
 10. Each advised hint makes the run strictly cheaper.
 11. If any schedule fits, no hints overflow the heap, and replaying `simulate`'s listing gives exactly its total.
 12. A hints file with patterns gives exactly the collections and total that I'd get by writing out each location's hint myself.
+13. A hint that `advise` printed never acts as a pattern, on any trace.
 
 ## Other rules
 - A heap may be exactly full. Nothing is collected or charged at the end of the run.
@@ -27,8 +28,8 @@
 - Locations that tie are listed in the order of their first visit.
 - "Over best" is `n/a` if the best schedule is free and the other isn't.
 - A location's control characters, tabs included, are printed as U+FFFD, except by `advise` where that would name another location.
-- A hint is for the location that the trace spells the same way. If there's none, it's for each location that's printed that way, so a name can be copied from a table. If there's none of those either, and it has a `*`, it's a pattern.
-- A hint's percent is decimal digits, with no sign and no `%`.
+- A hint is for the location that the trace spells the same way. If there's none, it's for each location that's printed that way, so a name can be copied from a table. If there's none of those either, and it has a `*` and no `exact`, it's a pattern.
+- A hint's percent is decimal digits, with no sign and no `%`. The word `exact` is in lower case.
 - A second hint for a location is refused even if the trace never visits it, and so is a repeated pattern that matches nothing. Patterns are the same only if they're written the same, so `a*` and `a**` just overlap.
 - Mistakes in the trace and the costs are reported before those in the hints. Warnings come only once the whole hints file has been accepted, in the order of its lines, and even if nothing fits.
 - If `advise` or `simulate` is given `--rule` twice, the last one counts, as with `--heap`.

@@ -77,10 +77,10 @@ Its candidates are the first 30 locations of the report's "The best schedule col
 
 **4. Put them in your program:** at progress.c:12, collect if the heap is at least 60% full.
 
-A hints file has `PERCENT LOCATION` on each line. Blanks, comments and the location are read as in a trace. A malformed line, or a second for the same location, is bad input. A location that the trace never visits gets a warning on standard error, and changes nothing else.
+A hints file has `PERCENT LOCATION` or `exact PERCENT LOCATION` on each line. Blanks, comments and the location are read as in a trace. A malformed line is bad input, and so is a second for the same location, with or without `exact`. A location that the trace never visits gets a warning on standard error, and changes nothing else.
 
 ### Patterns
-A `*` in a hint's location makes it a pattern, which gives its percent to each location that it matches. Each `*` stands for any text, even none, including slashes and blanks. Every other character stands for itself, and case matters. It has to match the whole location, as the trace spells it or as it's printed.
+Unless its line starts with `exact`, a `*` in a hint's location makes it a pattern, which gives its percent to each location that it matches. Each `*` stands for any text, even none, including slashes and blanks. Every other character stands for itself, and case matters. It has to match the whole location, as the trace spells it or as it's printed.
 
 This pattern matches parse.c:88 and progress.c:12. The second line makes an exception of parse.c:88, which then only asks if the heap is exactly full.
 
@@ -95,7 +95,9 @@ This pattern matches parse.c:88 and progress.c:12. The second line makes an exce
 
 A location gets one hint at most. A line that names it outright beats every pattern, wherever it is in the file. Otherwise the first pattern that matches counts. Such overlaps get no warning, but a pattern that matches nothing does, and the same pattern twice is bad input.
 
-A location's own name is never a pattern, so that `advise`'s hints always give its totals. If the trace visits `operator*`, then `80 operator*` is for that location alone, and `80 operator**` is the pattern. On a trace that doesn't, both are patterns.
+`exact 80 operator*` is never a pattern. It names that location outright, or gets the warning if the trace doesn't visit it. `advise` writes `exact` on just the hints whose location has a `*`, so its advice means the same on any trace.
+
+Even without the word, a location's own name isn't a pattern. If the trace visits `operator*`, then `80 operator*` is for that location alone, and `80 operator**` is the pattern. On a trace that doesn't, both are patterns.
 
 ## Traces
 A trace is text, with one event on each line. Blank lines, and those that start with `#`, are skipped. Numbers are decimal, or hex after `0x`.
@@ -165,7 +167,7 @@ A failed check is a bug, and ends the command with a panic.
 - That the live bytes are those that the program could still reach. They're compared with marking the whole heap at every point, with and without ids that are used again. Finding the holds, pointers and last uses in the text, keeping them as objects are forgotten, and counting the bytes that die within a piece, aren't proved.
 - That each point is put at the location that its line names. The savings are proved for the locations that were found.
 - That the output, and the mistake that's reported, are the same on any cores and cuts. Simulated cores are compared with a plain version that reads a line at a time and keeps every object, and test/cores_and_cuts.sh tries the built command.
-- Reading a hints file, and that the names that `advise` prints are read back as the same locations. The totals are proved for the hints themselves.
+- Reading a hints file, and that the names that `advise` prints are read back as the same locations, and never as patterns on another trace. The totals are proved for the hints themselves.
 - Which lines are patterns, which get a warning, and that the index misses no pattern that matches (src/sieve.stet). Generated files are compared with a plain version that writes out each location's hint.
 - Which locations are `advise`'s candidates, that it advises no other location or percent and no location twice, and how it breaks ties. Its choices are compared with a plain version that runs the program again for every trial.
 - That each rule's definition is the one in the table above.

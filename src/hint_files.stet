@@ -1,4 +1,4 @@
-// Reads a hints file, and names the locations in one. README.md describes the format.
+// Reads a hints file, and writes the lines of one. README.md describes the format.
 import printf
 import ./families { Family }
 import ./hints { Fullness, Hint }
@@ -31,9 +31,15 @@ fn Directory.find(self, name: Str) -> List<Int> {
 
 // Returns a name that's read back as just this location. It only has control characters if the
 // printed name wouldn't do.
-pub fn Directory.name_of(self, location: Int) -> Str {
+fn Directory.name_of(self, location: Int) -> Str {
   printed = @recorded.locations[location]
   if @find(printed) == [location] { printed } else { @recorded.spellings.key_at(location) }
+}
+
+// Returns the hint as a line that isn't a pattern on any trace.
+pub fn Directory.line_of(self, hint: Hint) -> Text {
+  name = @name_of(hint.location)
+  if name.has('*') { "exact {hint.percent} {name}" } else { "{hint.percent} {name}" }
 }
 
 // A hint that's for none of the trace's locations. Its name or pattern is safe to print.
@@ -58,19 +64,22 @@ pub fn Parser.new(recorded: Trace) -> Parser { Parser { directory: Directory(rec
 
 pub fn Parser.add_line(edit self, line: [u8]) fails BadLine {
   @line += 1
-  (word, rest) = syntax.split_first_word(line)
-  if word is [] | ['#', ..] { return }
+  (first, after) = syntax.split_first_word(line.trim())
+  if first is [] | ['#', ..] { return }
 
-  number = word.parse_digits(10) else fail @bad_line(expected_form)
-  percent = Fullness.of(number) else fail @bad_line(expected_form)
-  if rest.is_empty() { fail @bad_line(expected_form) }
+  is_exact = first == "exact"
+  (word, rest) = if is_exact { syntax.split_first_word(after) } else { (first, after) }
+  expected = if is_exact { expected_exact_form } else { expected_form }
+  number = word.parse_digits(10) else fail @bad_line(expected)
+  percent = Fullness.of(number) else fail @bad_line(expected)
+  if rest.is_empty() { fail @bad_line(expected) }
   name = rest.utf8() else fail @bad_line(Malformed.not_utf8.message)
 
-  // A location's own name is never a pattern, even if it has a star, since `advise` may print it.
+  // A location's own name is never a pattern, even if it has a star and the line isn't exact.
   locations = @directory.find(name)
   if locations.is_empty() {
     @reserve(name)
-    if name.has('*') {
+    if name.has('*') and not is_exact {
       @families.push(Family { pattern: name, percent })
     } else {
       @unvisited.push(Unvisited(@line, name))
@@ -99,6 +108,7 @@ pub fn Parser.finish(take self) -> HintFile {
 }
 
 const expected_form = "expected PERCENT LOCATION, with a whole percent from 0 to 100"
+const expected_exact_form = "expected exact PERCENT LOCATION, with a whole percent from 0 to 100"
 
 // Makes this line the only one that's allowed for the location or pattern.
 fn Parser.reserve(edit self, spelling: Str) fails BadLine {

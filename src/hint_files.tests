@@ -106,9 +106,44 @@ test "a location with a star is named outright, and a second star makes the patt
   expect percents_at(["op*", "op*="], "5 op**\n9 op*") == [[9], [5]]
 }
 
+test "an exact line names a location in the usual way, and is never a pattern" {
+  expect percents_at(["op*", "op*="], " exact\t5  op* ") == [[5], []]
+  expect percents_at(["a\t*", "a\t*="], "exact 5 a\u{fffd}*") == [[5], []]
+  expect percents_at(["a", "b"], "9 *\nexact 5 a") == [[5], [9]]
+  expect parsed(trace_at(["op*="]), "exact 5 op*")
+    == HintFile { hints: [], unvisited: [Unvisited { line: 1, name: "op*" }] }
+}
+
+test "only a line's first word can make it exact" {
+  expect percents_at(["exact 5 a", "a"], "9 exact 5 a") == [[9], []]
+  expect percents_at(["exact", "a"], "exact 9 exact") == [[9], []]
+  expect parsed(trace_at(["a"]), each("Exact 5 a", "exact5 a", "exactly 5 a")) fails BadLine {
+    line: 1,
+    problem: expected_form,
+  }
+}
+
+test "a malformed exact line is refused" {
+  rest = each("", "a", "5", "101 a", "# a", "exact 5 a", "\r5 a")
+  expect parsed(trace_at(["a"]), "exact {rest}") fails BadLine {
+    line: 1,
+    problem: expected_exact_form,
+  }
+}
+
+test "two lines that write their location the same way are refused, with or without exact" {
+  name = each("a", "a*", "b*", "gone", "gone*")
+  text = "{each("", "exact ")}5 {name}\n{each("", "exact ")}6 {name}"
+  expect parsed(trace_at(["a", "b*"]), text) fails BadLine {
+    line: 2,
+    problem: "{name} already has a hint, on line 1",
+  }
+}
+
 test "any patterns give the hints that the plain version writes out" (
   drawn_locations: List<ShortName>,
   drawn_names: List<ShortName>,
+  exact_lines: u16,  // a bit for each of the first lines
 ) {
   recorded = trace_of(drawn_locations.map(name => "point {spelled(name)}\n").join(""))
   directory = Directory(recorded)
@@ -124,9 +159,10 @@ test "any patterns give the hints that the plain version writes out" (
 
   var text = "", warned = List<Int>()
   for index, name in names {
-    text.add("{percent_on(index + 1)} {name}\n")
+    is_exact = index < 16 and (exact_lines >> index) & 1 == 1
+    text.add("{if is_exact { "exact " } else { "" }}{percent_on(index + 1)} {name}\n")
     if not directory.find(name).is_empty() { continue }
-    matched = plain_patterns.matched_locations(name, recorded)
+    matched = if is_exact { List<Int>() } else { plain_patterns.matched_locations(name, recorded) }
     if matched.is_empty() { warned.push(index + 1) }
     for location in matched {
       if not lines.has(location) { lines[location] = index + 1 }

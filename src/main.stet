@@ -50,8 +50,10 @@ data AdviseOptions {
 }
 
 data SimulateOptions {
-  rule: Rule = :full,      // full, occupancy:PERCENT, growth:PERCENT, bytes:SIZE or points:COUNT
-  hints: cli.FileOrDash?,  // a file with PERCENT LOCATION on each line, where * matches any text
+  rule: Rule = :full,  // full, occupancy:PERCENT, growth:PERCENT, bytes:SIZE or points:COUNT
+  // a file with PERCENT LOCATION on each line, where * matches any text unless the line starts with
+  // the word exact
+  hints: cli.FileOrDash?,
 }
 
 Command is cli.Cli

@@ -596,3 +596,43 @@ test "on any trace, advice treats a star in a location as it would a letter" (
     }
   })
 }
+
+// The requests do their work at `operator*=`.
+fn operator_trace(put: Str) -> Text { server_trace(put: put).replace("work.c:5", "operator*=") }
+
+test "advise writes exact on just the hints whose location has a star" with scenarios {
+  with_server(() => {
+    write_file("run.trace", operator_trace("operator*"))
+    expect run_command("advise {server_options}")
+      == CommandResult { stdout: server_advice.replace("80 put.c:7", "exact 80 operator*") }
+  })
+}
+
+test "an exact hint that's never visited gets a warning, and changes nothing" with scenarios {
+  with_server(() => {
+    write_file("run.trace", operator_trace("put.c:7"))
+    rows = [
+      "5 15 25 27 forced operator*=",
+      "9 27 25 27 forced operator*=",
+      "13 39 25 27 forced operator*=",
+    ]
+    expect run_with_hints("simulate", "exact 0 operator*\n") == CommandResult {
+      stdout: simulation_listing(rows, "81 for 3 collections"),
+      stderr: "moments: mine:1: warning: the trace never visits operator*\n",
+    }
+  })
+}
+
+test "exact hints are exceptions to a pattern" with scenarios {
+  with_server(() => {
+    write_file("run.trace", operator_trace("operator*"))
+    rows = [
+      "4 13 10 12 hint get.c:9",
+      "6 19 10 12 hint operator*",
+      "8 25 10 12 hint operator*",
+      "12 37 10 12 hint operator*",
+    ]
+    expect run_with_hints("simulate", "80 *\nexact 100 operator*=\nexact 45 operator*\n")
+      == CommandResult { stdout: simulation_listing(rows, "48 for 4 collections") }
+  })
+}

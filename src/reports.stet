@@ -182,7 +182,7 @@ pub fn hints_file(recorded: Trace, plan: Plan, advised: Advice) -> Text {
   var text = "# best schedule: {total_text(plan.total, plan.schedule.size)}\n"
   text.add("# without hints: {total_text(advised.alone.total, advised.alone.collections)}\n")
   for choice in advised.choices {
-    text.add("{choice.hint.percent} {directory.name_of(choice.hint.location)}\n")
+    text.add("{directory.line_of(choice.hint)}\n")
     text.add("# {total_text(choice.score.total, choice.score.collections)}\n")
   }
 

@@ -36,9 +36,9 @@ pub fn parse(line: [u8]) -> Line fails Malformed {
   }
 }
 
-// Returns a line's first word and the rest of it, split as `point LOCATION` is.
+// Returns a trimmed line's first word and the rest of it, split as `point LOCATION` is.
 pub fn split_first_word(line: [u8]) -> ([u8], [u8]) {
-  var words = Words { rest: line.trim() }
+  var words = Words { rest: line }
   first = words.next()
   (first, words.rest)
 }

@@ -636,3 +636,16 @@ test "exact hints are exceptions to a pattern" with scenarios {
       == CommandResult { stdout: simulation_listing(rows, "48 for 4 collections") }
   })
 }
+
+test "a second hints file is bad input" with scenarios {
+  with_indexer(() => {
+    write_file("a", "60 progress.c:12\n")
+    write_file("b", "100 parse.c:88\n")
+    expect run_command("{each("simulate", "report")} run.trace --heap 56K --hints a --hints b")
+      == second_hints_refusal()
+  })
+}
+
+fn second_hints_refusal() -> CommandResult {
+  refusal(2, "--hints can only be given once, so put all the hints in one file")
+}

@@ -32,6 +32,6 @@ None.
 - A hint's percent is decimal digits, with no sign and no `%`. The word `exact` is in lower case.
 - A second hint for a location is refused even if the trace never visits it, and so is a repeated pattern that matches nothing. Patterns are the same only if they're written the same, so `a*` and `a**` just overlap.
 - Mistakes in the trace and the costs are reported before those in the hints. Warnings come only once the whole hints file has been accepted, in the order of its lines, and even if nothing fits.
-- If `advise` or `simulate` is given `--rule` twice, the last one counts, as with `--heap`.
+- If `advise` or `simulate` is given `--rule` twice, the last one counts, as with `--heap`. A second `--hints` is refused before any file is read, even if it names the same one.
 - `report --hints` adds its rows even if the file has no hints.
 - In `report`, a location is worth an explicit collection if collecting on every visit to it, on top of the rule, makes the whole run cheaper than the rule alone.

@@ -77,7 +77,7 @@ Its candidates are the first 30 locations of the report's "The best schedule col
 
 **4. Put them in your program:** at progress.c:12, collect if the heap is at least 60% full.
 
-A hints file has `PERCENT LOCATION` or `exact PERCENT LOCATION` on each line. Blanks, comments and the location are read as in a trace. A malformed line is bad input, and so is a second for the same location, with or without `exact`. A location that the trace never visits gets a warning on standard error, and changes nothing else.
+A hints file has `PERCENT LOCATION` or `exact PERCENT LOCATION` on each line. Blanks, comments and the location are read as in a trace. A malformed line is bad input, and so is a second for the same location, with or without `exact`. A location that the trace never visits gets a warning on standard error, and changes nothing else. A command takes one hints file, so a second `--hints` is bad input.
 
 ### Patterns
 Unless its line starts with `exact`, a `*` in a hint's location makes it a pattern, which gives its percent to each location that it matches. Each `*` stands for any text, even none, including slashes and blanks. Every other character stands for itself, and case matters. It has to match the whole location, as the trace spells it or as it's printed.

@@ -84,6 +84,7 @@ fn main() -> u8 {
 fn run(command: Command) fails Failure {
   match command {
     :report(file, options, report) => {
+      refuse_second_hints()
       refuse_shared_input(file, report.hints, "hints")
       recorded = read_trace(file)
       collector = collector_for(recorded, options)
@@ -132,6 +133,7 @@ fn advise(file: cli.FileOrDash, options: CollectorOptions, chosen: AdviseOptions
 
 fn simulate(file: cli.FileOrDash, options: CollectorOptions, chosen: SimulateOptions)
     fails Failure {
+  refuse_second_hints()
   refuse_shared_input(file, chosen.hints, "hints")
   recorded = read_trace(file)
   collector = collector_for(recorded, options)
@@ -139,6 +141,17 @@ fn simulate(file: cli.FileOrDash, options: CollectorOptions, chosen: SimulateOpt
   _ = best_plan(recorded, collector)  // This fails if nothing fits.
   simulation = policy.simulate(collector, recorded)
   print(add => listings.write_simulation(recorded, collector, simulation, add))
+}
+
+// cli keeps only an option's last use. A List would keep them all, but --help would then say that
+// it can be repeated. So this counts the arguments. Before `--`, cli never takes one that looks
+// like an option for a value or an operand.
+fn refuse_second_hints() fails Failure {
+  args = Env.args()
+  options = args[..args.find_where(arg => arg == "--") else args.size]
+  if options.count(arg => arg == "--hints" or arg.starts_with("--hints=")) > 1 {
+    fail :bad_input("--hints can only be given once, so put all the hints in one file")
+  }
 }
 
 fn refuse_shared_input(trace_file: cli.FileOrDash, other: cli.FileOrDash?, noun: Str)

@@ -646,6 +646,15 @@ test "a second hints file is bad input" with scenarios {
   })
 }
 
+test "a file that's called --hints isn't a second use of the option" with scenarios {
+  with_server(() => {
+    write_file("--hints", server_trace())
+    write_file("--hints=", server_advice)
+    answer = run_command("simulate --heap 100 --fixed-cost 2 --hints=./--hints= -- --hints")
+    expect answer.exit_code == 0 and answer == run_with_hints("simulate", server_advice)
+  })
+}
+
 fn second_hints_refusal() -> CommandResult {
   refusal(2, "--hints can only be given once, so put all the hints in one file")
 }

@@ -700,3 +700,16 @@ test "no hints file is ever left unread, and other options can be repeated" (giv
     expect answer.exit_code == 0 and answer == run_with_options(command, counted)
   })
 }
+
+fn several_numbers_refusal(place: Str) -> CommandResult {
+  refusal(2, "{place}: expected one point's number, so put each on its own line")
+}
+
+test "replay refuses several points on one line" with scenarios {
+  with_indexer(() => {
+    expect run_command("replay run.trace - --heap 1M", input: "10 18 27\n")
+      == several_numbers_refusal("-:1")
+    expect run_command("replay run.trace - --heap 1M", input: "10\n18\n27\n")
+      == CommandResult { stdout: "total 9600 for 3 collections\n" }
+  })
+}

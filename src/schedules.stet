@@ -9,15 +9,28 @@ pub type Parser { pub readonly end: Int, pub readonly schedule: List<Int> = [], 
 // `end` is the position of the end of the run.
 pub fn Parser.new(end: Int) -> Parser { Parser { end } }
 
+// Whether the line has only whole numbers, of any size, and no tab as a listing's row would.
+spec fn is_bare_numbers(line: [u8]) -> Bool {
+  not line.has('\t') and every word in line.word_list() {
+    every byte in word { byte.is_digit() }
+  }
+}
+
 pub fn Parser.add_line(edit self, line: [u8]) fails BadLine {
   claim @end == old @end
   claim match line.words().first() {
+    some(_) if is_bare_numbers(line) and line.word_list().size > 1 => fails
     some(first) if not first.starts_with("#") => match first.parse_digits(10) {
       some(number) if is_schedule(old @schedule + [number], @end) =>
         succeeds and @schedule == old @schedule + [number]
       else => fails
     }
     else => succeeds and @schedule == old @schedule
+  }
+
+  // No point in a plain list is ever dropped.
+  claim if succeeds and is_bare_numbers(line) {
+    @schedule.size == (old @schedule).size + line.word_list().size
   }
 
   @line += 1

@@ -17,6 +17,7 @@ None.
 11. If any schedule fits, no hints overflow the heap, and replaying `simulate`'s listing gives exactly its total.
 12. A hints file with patterns gives exactly the collections and total that I'd get by writing out each location's hint myself.
 13. A hint that `advise` printed never acts as a pattern, on any trace.
+14. `replay` reads every listing that `schedule` or `simulate` prints, and gives its total, whatever my locations are called.
 
 ## Other rules
 - A heap may be exactly full. Nothing is collected or charged at the end of the run.
@@ -29,6 +30,7 @@ None.
 - "Over best" is `n/a` if the best schedule is free and the other isn't.
 - A location's control characters, tabs included, are printed as U+FFFD, except by `advise` where that would name another location.
 - A hint is for the location that the trace spells the same way. If there's none, it's for each location that's printed that way, so a name can be copied from a table. If there's none of those either, and it has a `*` and no `exact`, it's a pattern.
+- On a schedule's line, a whole number is decimal digits of any length, with no sign. So `10 -18` and `10 1.5` are read as point 10.
 - A hint's percent is decimal digits, with no sign and no `%`. The word `exact` is in lower case.
 - A second hint for a location is refused even if the trace never visits it, and so is a repeated pattern that matches nothing. Patterns are the same only if they're written the same, so `a*` and `a**` just overlap.
 - Mistakes in the trace and the costs are reported before those in the hints. Warnings come only once the whole hints file has been accepted, in the order of its lines, and even if nothing fits.

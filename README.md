@@ -24,7 +24,7 @@ Finds the cheapest garbage collection schedule for a recorded run, shows how far
     main.c:27                          8   5,700  30,800    +177.5%
     Each row is for every visit to that one location, on top of collecting when the heap is full.
 
-`schedule` lists the best schedule. `replay` checks and prices that listing, or any file with a rising point number at the start of each line. It reads only those numbers, and doesn't check a listing's total, so one that's cut short or is for another trace is priced with no warning if it fits. `live` lists the live bytes at every point.
+`schedule` lists the best schedule. `replay` checks and prices that listing, or any file with a rising point number at the start of each line. It reads only those numbers, and doesn't check a listing's total, so one that's cut short or is for another trace is priced with no warning if it fits. A line such as `10 18 27`, which has no tab and is nothing but two or more whole numbers, is bad input. `live` lists the live bytes at every point.
 
     $ tmp/moments schedule examples/indexer.trace --heap 56K | tee tmp/best
     # point	line	live	cost	location

@@ -705,6 +705,43 @@ fn several_numbers_refusal(place: Str) -> CommandResult {
   refusal(2, "{place}: expected one point's number, so put each on its own line")
 }
 
+test "a line that's only numbers is refused, however they're written" with scenarios {
+  with_server(() => {
+    line = each("8 12", " 8   12 \r", "8\r12", "08 8 0", "8 99999999999999999999")
+    write_file("plan", "4\n{line}\n")
+    expect run_command("replay run.trace plan --heap 1000") == several_numbers_refusal("plan:2")
+  })
+}
+
+test "a line with a tab or a word gives its first number" with scenarios {
+  with_server(() => {
+    write_file("run.trace", server_trace("9", "7").replace("work.c:5", "5"))
+    row = each("12   37   10   12   put.c:7", "12\t13", "12 13\t", "12 -13", "12 1.5", "12 \r")
+    write_file("plan", "# mine\r\n4\t13\t10\t12\t9\r\n8 late\r\n{row}\r\n")
+    expect run_command("replay run.trace plan --heap 100 --fixed-cost 2")
+      == CommandResult { stdout: "total 36 for 3 collections\n" }
+  })
+}
+
+// Each name has to be more than white space.
+fn expect_listings_replay(get: Str, put: Str) {
+  write_file("run.trace", server_trace(get, put))
+  for command in ["schedule", "simulate --rule points:2"] {
+    listing = run_command("{command} {server_options}").stdout
+    replayed = run_command("replay {server_options} -", input: listing)
+    expect replayed.exit_code == 0 and listing.ends_with("\n# {replayed.stdout}")
+  }
+}
+
+test "replay reads listings whose locations look like numbers or comments" with scenarios {
+  with_server(() => expect_listings_replay(each("9", "9 10", "9\r10", "# a\rb"), each("7", "#")))
+}
+
+test "replay reads listings, whatever the locations are called" (get: Text, put: Text)
+    with scenarios {
+  with_server(() => expect_listings_replay("{get}9".replace("\n", ""), "7{put}".replace("\n", "")))
+}
+
 test "replay refuses several points on one line" with scenarios {
   with_indexer(() => {
     expect run_command("replay run.trace - --heap 1M", input: "10 18 27\n")

@@ -1,5 +1,5 @@
 // Reads a schedule, a line at a time. Only a line's first word counts, so the `schedule` command's
-// listing can be read, and so can a plain list of numbers.
+// listing can be read, and so can a plain list with a number on each line.
 import ./collector { is_schedule }
 import ./traces { BadLine }
 
@@ -37,6 +37,10 @@ pub fn Parser.add_line(edit self, line: [u8]) fails BadLine {
   word = line.words().first() else return
   if word.starts_with("#") { return }
 
+  if has_several_points(line) {
+    fail @bad_line("expected one point's number, so put each on its own line")
+  }
+
   point = word.parse_digits(10) else fail @bad_line("expected a point's number")
   if not 0 < point < @end { fail @bad_line("the trace has no point {point}") }
   if @schedule.last() is some(last) and point <= last {
@@ -44,6 +48,12 @@ pub fn Parser.add_line(edit self, line: [u8]) fails BadLine {
   }
 
   @schedule.push(point)
+}
+
+fn has_several_points(line: [u8]) -> Bool {
+  not line.has('\t')
+    and line.words().count() > 1
+    and line.words().all(word => word.all(byte => byte.is_digit()))
 }
 
 fn Parser.bad_line(self, problem: Str) -> BadLine { BadLine { line: @line, problem } }

@@ -750,3 +750,25 @@ test "replay refuses several points on one line" with scenarios {
       == CommandResult { stdout: "total 9600 for 3 collections\n" }
   })
 }
+
+fn hidden_line_refusal(place: Str) -> CommandResult {
+  refusal(2, "{place}: the comment goes on after a CR, but a line has to end in LF or CR LF")
+}
+
+test "a trace whose lines end in a bare CR isn't read as empty" with scenarios {
+  with_indexer(() => {
+    write_file("run.trace", indexer_trace.replace("\n", "\r"))
+    expect run_command("report run.trace --heap 1K") == hidden_line_refusal("run.trace:1")
+    write_file("run.trace", "# a short run\ralloc 1 10\rpoint a.c:1\r")
+    expect run_command("live run.trace") == hidden_line_refusal("run.trace:1")
+  })
+}
+
+test "advice or a listing whose lines end in a bare CR isn't read as empty" with scenarios {
+  with_indexer(() => {
+    (writer, reader) =
+      each(("advise", "simulate run.trace --hints"), ("schedule", "replay run.trace"))
+    write_file("mine", run_command("{writer} run.trace --heap 56K").stdout.replace("\n", "\r"))
+    expect run_command("{reader} mine --heap 1M") == hidden_line_refusal("mine:1")
+  })
+}

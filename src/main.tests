@@ -772,3 +772,41 @@ test "advice or a listing whose lines end in a bare CR isn't read as empty" with
     expect run_command("{reader} mine --heap 1M") == hidden_line_refusal("mine:1")
   })
 }
+
+table CommentChar | spelling: Str | is_white: Bool {
+  carriage_return | "\r"          | true
+  space           | " "           | true
+  tab             | "\t"          | true
+  form_feed       | "\u{c}"       | true
+  mark            | "#"           | false
+  digit           | "5"           | false
+  accent          | "é"           | false
+}
+
+type CommentChars = List<CommentChar> where it.size <= 6
+
+test "in any file, a comment is refused if it could hide a line, and else changes nothing" (
+  indent: CommentChars,
+  comment: CommentChars,
+  is_last: Bool,
+) with scenarios {
+  with_server(() => {
+    (command, text) = each(
+      ("schedule - --heap 100", server_trace()),
+      ("simulate {server_options} --hints -", server_advice),
+      ("report {server_options} --hints -", server_advice),
+      ("replay {server_options} -", "4\n8\n12\n"),
+    )
+    chars = indent.filter(char => char.is_white) + [CommentChar.mark] + comment
+    line = chars.map(char => char.spelling).join("")
+    (before, after) = if is_last { (text, "") } else { ("", "\n{text}") }
+    answer = run_command(command, input: "{before}{line}{after}")
+
+    after_return = comment[comment.find(:carriage_return) else comment.size..]
+    if after_return.all(char => char.is_white) {
+      expect answer.exit_code == 0 and answer == run_command(command, input: "{before}{after}")
+    } else {
+      expect answer == hidden_line_refusal("-:{before.count("\n") + 1}")
+    }
+  })
+}

@@ -23,7 +23,8 @@ pub fn Parser.add_line(edit self, line: [u8]) fails BadLine {
   @line += 1
   var words = Words { rest: line.trim() }
   first = words.next()
-  if first.is_empty() or first[0] == '#' { return }
+  if first.is_empty() { return }
+  if first[0] == '#' { return @check_comment(line[line.find_or_end('#')..]) }
 
   keyword = Keyword.all.first_where(keyword => keyword.name.bytes == first)
     else fail @bad_line("expected alloc, hold, drop, link or point")
@@ -37,6 +38,12 @@ pub fn Parser.finish(take self) -> Trace {
   Parser { tracker, locations, points, .. } = take self
   printable = locations.map(name => printf.replace_control_chars(name))
   Trace { run: tracker.finish(), locations: printable, points }
+}
+
+fn Parser.check_comment(self, comment: [u8]) fails BadLine {
+  if comment[comment.find_or_end('\r')..].any(byte => not byte.is_space()) {
+    fail @bad_line("the comment goes on after a CR, but a line has to end in LF or CR LF")
+  }
 }
 
 fn Parser.add_point(edit self, name: [u8]) fails BadLine {

@@ -16,6 +16,13 @@ spec fn is_bare_numbers(line: [u8]) -> Bool {
   }
 }
 
+// Whether anything but white space follows a CR that's after the line's first `#`.
+spec fn goes_on_after_return(line: [u8]) -> Bool {
+  any at in line.find_or_end('#')..line.size {
+    line[at] == '\r' and any later in at..line.size { not line[later].is_space() }
+  }
+}
+
 pub fn Parser.add_line(edit self, line: [u8]) fails BadLine {
   claim @end == old @end
   claim match line.words().first() {
@@ -25,6 +32,7 @@ pub fn Parser.add_line(edit self, line: [u8]) fails BadLine {
         succeeds and @schedule == old @schedule + [number]
       else => fails
     }
+    some(_) if goes_on_after_return(line) => fails
     else => succeeds and @schedule == old @schedule
   }
 

@@ -74,6 +74,14 @@ test "a damaged byte has the same effect as in the plain version" (seed: u64, ne
   expect_plain_answer(text, () => trace_of(text, lines_per_piece))
 }
 
+test "a comment with CRs, on any line, is read as the plain version reads it" (seed: u64) {
+  var rng = random.new(seed)
+  var lines = random_trace(edit rng, 0).split('\n').list()
+  lines.insert(rng.below(lines.size), each("#\rpoint a", " # a\r\r# b\r", "\r# a\r \r"))
+  (text, lines_per_piece) = (lines.join("\n"), 1 + rng.below(400))
+  expect_plain_answer(text, () => trace_of(text, lines_per_piece))
+}
+
 // Sweeping doesn't settle such a list, either within a piece or in the graph.
 test "a list that's linked in a random order dies with its head" (seed: u64) {
   var rng = random.new(seed), order = List.filled_by(60, node => node)

@@ -30,6 +30,7 @@ None.
 - "Over best" is `n/a` if the best schedule is free and the other isn't.
 - A location's control characters, tabs included, are printed as U+FFFD, except by `advise` where that would name another location.
 - A hint is for the location that the trace spells the same way. If there's none, it's for each location that's printed that way, so a name can be copied from a table. If there's none of those either, and it has a `*` and no `exact`, it's a pattern.
+- In a comment or a schedule's line, white space is just spaces, tabs, form feeds and CRs.
 - On a schedule's line, a whole number is decimal digits of any length, with no sign. So `10 -18` and `10 1.5` are read as point 10.
 - A hint's percent is decimal digits, with no sign and no `%`. The word `exact` is in lower case.
 - A second hint for a location is refused even if the trace never visits it, and so is a repeated pattern that matches nothing. Patterns are the same only if they're written the same, so `a*` and `a**` just overlap.

@@ -43,6 +43,8 @@ Finds the cheapest garbage collection schedule for a recorded run, shows how far
 
 One of a command's files may be `-` for standard input. The exit code is 1 if the heap overflows, 2 for bad input, and 3 if output was lost.
 
+In traces, hints and schedules, lines end in LF or CR LF. A bare carriage return (CR) doesn't end a line, and a location may contain one. A comment is bad input if a CR after its `#` is followed by anything but white space. So a file whose lines end in a bare CR is refused if it starts with a comment, but may otherwise be misread as one line. `tr '\r' '\n'` mends it.
+
 ## Hints
 A *hint* is a location and a whole percent from 0 to 100. At each visit there, it collects if the heap is at least that full. Hints work together, on top of one trigger rule and its forced collections. A point has one collection at most, and the rule counts from the last collection, whatever caused it.
 

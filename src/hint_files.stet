@@ -65,7 +65,11 @@ pub fn Parser.new(recorded: Trace) -> Parser { Parser { directory: Directory(rec
 pub fn Parser.add_line(edit self, line: [u8]) fails BadLine {
   @line += 1
   (first, after) = syntax.split_first_word(line.trim())
-  if first is [] | ['#', ..] { return }
+  if first.is_empty() { return }
+  if first.starts_with("#") {
+    syntax.check_comment(line) catch malformed { fail @bad_line(malformed.message) }
+    return
+  }
 
   is_exact = first == "exact"
   (word, rest) = if is_exact { syntax.split_first_word(after) } else { (first, after) }

@@ -773,6 +773,14 @@ test "advice or a listing whose lines end in a bare CR isn't read as empty" with
   })
 }
 
+test "a location may have a CR, even after a #" with scenarios {
+  with_server(() => {
+    write_file("run.trace", server_trace("# a\rb", "# a\u{1}b").replace("\n", "\r\n"))
+    answer = run_with_hints("simulate", "# mine\r\n80 # a\rb\r\nexact 80 # a\u{1}b\r\n")
+    expect answer.stderr == "" and answer.stdout.ends_with("# total 36 for 3 collections\n")
+  })
+}
+
 table CommentChar | spelling: Str | is_white: Bool {
   carriage_return | "\r"          | true
   space           | " "           | true

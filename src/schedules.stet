@@ -1,6 +1,7 @@
 // Reads a schedule, a line at a time. Only a line's first word counts, so the `schedule` command's
 // listing can be read, and so can a plain list with a number on each line.
 import ./collector { is_schedule }
+import ./syntax
 import ./traces { BadLine }
 
 pub type Parser { pub readonly end: Int, pub readonly schedule: List<Int> = [], line: Int = 0 }
@@ -16,13 +17,6 @@ spec fn is_bare_numbers(line: [u8]) -> Bool {
   }
 }
 
-// Whether anything but white space follows a CR that's after the line's first `#`.
-spec fn goes_on_after_return(line: [u8]) -> Bool {
-  any at in line.find_or_end('#')..line.size {
-    line[at] == '\r' and any later in at..line.size { not line[later].is_space() }
-  }
-}
-
 pub fn Parser.add_line(edit self, line: [u8]) fails BadLine {
   claim @end == old @end
   claim match line.words().first() {
@@ -32,7 +26,7 @@ pub fn Parser.add_line(edit self, line: [u8]) fails BadLine {
         succeeds and @schedule == old @schedule + [number]
       else => fails
     }
-    some(_) if goes_on_after_return(line) => fails
+    some(_) if syntax.goes_on_after_return(line) => fails
     else => succeeds and @schedule == old @schedule
   }
 
@@ -43,7 +37,10 @@ pub fn Parser.add_line(edit self, line: [u8]) fails BadLine {
 
   @line += 1
   word = line.words().first() else return
-  if word.starts_with("#") { return }
+  if word.starts_with("#") {
+    syntax.check_comment(line) catch malformed { fail @bad_line(malformed.message) }
+    return
+  }
 
   if has_several_points(line) {
     fail @bad_line("expected one point's number, so put each on its own line")

@@ -20,6 +20,7 @@ pub table Malformed | message: Str {
   link              | "expected link ID FIELD TARGET"
   point             | "expected point LOCATION"
   not_utf8          | "the location isn't UTF-8"
+  hidden_line       | "the comment goes on after a CR, but a line has to end in LF or CR LF"
 }
 
 pub fn parse(line: [u8]) -> Line fails Malformed {
@@ -31,9 +32,29 @@ pub fn parse(line: [u8]) -> Line fails Malformed {
     "hold" => :hold(parse_number(words.rest) else fail :hold)
     "point" if words.rest.is_empty() => fail :point
     "point" => :point(words.rest.utf8() else fail :not_utf8)
-    [] | ['#', ..] => :nothing
+    [] => :nothing
+    ['#', ..] => {
+      check_comment(line)
+      :nothing
+    }
     else => fail :keyword
   }
+}
+
+// Whether anything but white space follows a CR that's after the line's first `#`.
+pub spec fn goes_on_after_return(line: [u8]) -> Bool {
+  any at in line.find_or_end('#')..line.size {
+    line[at] == '\r' and any later in at..line.size { not line[later].is_space() }
+  }
+}
+
+// Every kind of file checks its comments with this. Otherwise one whose lines end in a bare CR
+// could be read as a single comment.
+pub fn check_comment(line: [u8]) fails Malformed {
+  claim fails == goes_on_after_return(line)
+
+  comment = line[line.find_or_end('#')..]
+  if comment[comment.find_or_end('\r')..].trim().size > 0 { fail :hidden_line }
 }
 
 // Returns a trimmed line's first word and the rest of it, split as `point LOCATION` is.

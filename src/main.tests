@@ -818,3 +818,14 @@ test "in any file, a comment is refused if it could hide a line, and else change
     }
   })
 }
+
+fn too_large_refusal(flag: Str) -> CommandResult {
+  refusal(2, "{flag}: can't be more than 9223372036854.775807 (see --help)")
+}
+
+test "a cost that's too large is told the limit" with scenarios {
+  with_tool(() => {
+    flag = each("--fixed-cost", "--byte-cost")
+    expect run_command("schedule in --heap 100 {flag} 10000000000000") == too_large_refusal(flag)
+  })
+}

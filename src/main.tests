@@ -829,3 +829,40 @@ test "a cost that's too large is told the limit" with scenarios {
     expect run_command("schedule in --heap 100 {flag} 10000000000000") == too_large_refusal(flag)
   })
 }
+
+type TypedPlaces = Int where 0 <= it <= 12
+type TypedExponent = Int where -12 <= it <= 12
+
+test "a cost is read exactly, or refused for a reason that's true of it" (
+  digits: u64,
+  places: TypedPlaces,
+  exponent: TypedExponent?,
+  is_negative: Bool,
+) with scenarios {
+  with_tool(() => {
+    var typed = "{digits}".pad_start(places, '0')
+    if places > 0 { typed.insert(typed.size - places, ".") }
+    if is_negative { typed.insert(0, "-") }
+    if exponent is some(power) { typed.add("e{power}") }
+
+    // The cost is `scaled / divisor` millionths.
+    shift = 6 - places + (exponent else 0)
+    (scaled, divisor) = (i128(digits) * 10.pow(max(shift, 0)), 10.pow(max(-shift, 0)))
+    flag = each("--fixed-cost", "--byte-cost")
+    answer = run_command("report in --heap 100 {flag}={typed}")
+    if scaled % divisor != 0 {
+      expect answer == malformed_cost_refusal(flag)
+    } else if is_negative and digits > 0 {
+      expect answer == refusal(2, "{flag}: can't be negative (see --help)")
+    } else if scaled / divisor > Int.max_value() {
+      expect answer == too_large_refusal(flag)
+    } else {
+      unit = if flag == "--fixed-cost" { "collection" } else { "surviving byte" }
+      expect answer.stdout.contains(" {amounts.cost_text(scaled / divisor)} per {unit}")
+    }
+  })
+}
+
+fn malformed_cost_refusal(flag: Str) -> CommandResult {
+  refusal(2, "{flag} has to be a number with at most 6 decimal places (see --help)")
+}

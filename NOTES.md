@@ -22,6 +22,7 @@ None.
 ## Other rules
 - A heap may be exactly full. Nothing is collected or charged at the end of the run.
 - A trace that allocates 2^63 bytes or more is refused. So are costs at which collecting at every point, and at the start and the end, would total 2^127 millionths or more.
+- A cost with a nonzero digit past the sixth place is told about its places, even if it's also too large. One that's below zero is told that it can't be negative, however far below.
 - Fewer than 2^32 distinct ids, and fewer than 2^32 objects whose deaths aren't yet settled, can be tracked. Either would take over 100 GB of memory.
 - A trace from a pipe is read 256 KB at a time, so if the writer pauses, a bad line may not be reported until it has written another piece or finished.
 - The default `bytes` rule fires every half a heap, and the default `points` rule about as often.

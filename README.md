@@ -117,7 +117,7 @@ An object is live at a point if it can be reached from one that's held, or that 
 Nothing marks a trace's end. So one that's cut short, or is still being written, may be read as a shorter run, even if the cut is inside a number.
 
 ## The collector
-The heap holds what survived the last collection and all that was allocated since, up to `--heap` bytes (K, M and G are powers of 1,024). A collection frees everything that's dead. It costs `--fixed-cost` (0 by default), plus `--byte-cost` (1 by default) for each surviving byte. Costs are in any unit, with up to six decimal places, and totals aren't rounded.
+The heap holds what survived the last collection and all that was allocated since, up to `--heap` bytes (K, M and G are powers of 1,024). A collection frees everything that's dead. It costs `--fixed-cost` (0 by default), plus `--byte-cost` (1 by default) for each surviving byte. Costs are in any unit, with up to six decimal places, and totals aren't rounded. Each option can be up to 9223372036854.775807.
 
 `report` compares one rule of each kind, or those that you name with `--rule`. Its advice is for the first rule, so put your runtime's first. `--top` sets how many locations it lists.
 

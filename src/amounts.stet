@@ -1,11 +1,45 @@
 // Sizes and costs, as people type and read them.
+import decimal { Unbounded }
 import settings
-import ./collector { Cost }
+import ./collector { Cost, Price }
 import ./profile { ByteCount }
 
-// Its `units` are a collector's Price.
-pub type TypedPrice = SixPlaces where it >= 0, "can't be negative"
-pub type SixPlaces = Decimal(6)
+// A number with at most six decimal places. It may be of any size, so that one that's out of range
+// isn't taken for one that's malformed.
+pub data TypedNumber { value: Unbounded }
+
+pub TypedNumber is Shown {
+  fn text(self) -> Text {
+    if @fitted() is some(number) { "{number}" } else { "{@value}" }
+  }
+}
+
+pub TypedNumber is FromText {
+  misfit = "has to be a number with at most 6 decimal places"
+
+  fn read(text: Str) -> TypedNumber? {
+    number = TypedNumber { value: try Unbounded.read(text) }
+
+    // Unbounded would allow a longer exponent than SixPlaces does, as in 1e0001.
+    if number.value.size().1 <= 6 and number.fitted() == SixPlaces.read(text) {
+      number
+    } else {
+      none
+    }
+  }
+}
+
+pub fn TypedNumber.of(whole: Int) -> TypedNumber { TypedNumber { value: Unbounded.of_int(whole) } }
+
+fn TypedNumber.fitted(self) -> SixPlaces? { @value.to<SixPlaces>() }
+
+type SixPlaces = Decimal(6)
+
+pub type TypedPrice = TypedNumber
+  where not it.value.is_negative, "can't be negative",
+    it.fitted() is not none, "can't be more than 9223372036854.775807"
+
+pub fn price_of(typed: TypedPrice) -> Price { (typed.fitted() else panic("a price fits")).units }
 
 const millionths = 1_000_000
 

@@ -4,8 +4,8 @@ expect cost_text(100_000_000) == "100"
 expect cost_text(i128.max_value()) == "170141183460469231731687303715884.105727"
 expect size_text(3 << 20) == "3M"
 
-test "a printed cost reads back exactly" (price: TypedPrice) {
-  expect SixPlaces.read(cost_text(price.units)) == price
+test "a printed cost reads back exactly" (price: Price) {
+  expect TypedNumber.read(cost_text(price)).map(typed => price_of(typed)) == price
 }
 
 test "a printed size reads back exactly" (count: u32) {

@@ -3,7 +3,7 @@ import cli
 import cores
 import io
 import system
-import ./amounts { TypedPrice, TypedSize }
+import ./amounts { TypedNumber, TypedPrice, TypedSize }
 import ./choosing
 import ./collector { Collector }
 import ./hint_files
@@ -31,9 +31,9 @@ type Command =
   | live(trace: cli.FileOrDash)  // list the live bytes at each point
 
 data CollectorOptions {
-  heap: TypedSize,             // the heap's size, such as 64M
-  byte_cost: TypedPrice = 1,   // the cost of each byte that survives a collection
-  fixed_cost: TypedPrice = 0,  // the cost of each collection, on top of that
+  heap: TypedSize,                             // the heap's size, such as 64M
+  byte_cost: TypedPrice = TypedNumber.of(1),   // the cost of each byte that survives a collection
+  fixed_cost: TypedPrice = TypedNumber.of(0),  // the cost of each collection, on top of that
 }
 
 data ReportOptions {
@@ -166,8 +166,8 @@ fn collector_for(recorded: Trace, options: CollectorOptions) -> Collector fails 
 
   collector = Collector {
     heap: options.heap.bytes,
-    byte_price: options.byte_cost.units,
-    fixed_price: options.fixed_cost.units,
+    byte_price: amounts.price_of(options.byte_cost),
+    fixed_price: amounts.price_of(options.fixed_cost),
   }
 
   if not thinning.can_total(collector, recorded.run) {

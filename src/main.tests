@@ -110,10 +110,10 @@ test "costs too large to add up are refused" with scenarios {
   })
 }
 
-test "replaying the printed schedule gives the printed total" (extra: u8, price: TypedPrice)
+test "replaying the printed schedule gives the printed total" (extra: u8, price: collector.Price)
     with scenarios {
   with_tool(() => {
-    options = "--heap {65 + Int(extra)} --byte-cost {price} --fixed-cost 0.5"
+    options = "--heap {65 + Int(extra)} --byte-cost {amounts.cost_text(price)} --fixed-cost 0.5"
     listing = run_command("schedule in {options}").stdout
     replayed = run_command("replay in - {options}", input: listing)
     expect replayed.exit_code == 0 and listing.ends_with("\n# {replayed.stdout}")
@@ -294,10 +294,10 @@ test "replaying simulate's listing gives its total" (
   rule: Rule,
   percent: hints.Fullness,
   extra: u8,
-  price: TypedPrice,
+  price: collector.Price,
 ) with scenarios {
   with_server(() => {
-    options = "--heap {45 + Int(extra)} --byte-cost {price} --fixed-cost 0.5"
+    options = "--heap {45 + Int(extra)} --byte-cost {amounts.cost_text(price)} --fixed-cost 0.5"
     listing = run_command(
       "simulate run.trace {options} --rule {rule} --hints -",
       input: "{percent} put.c:7",
@@ -826,7 +826,17 @@ fn too_large_refusal(flag: Str) -> CommandResult {
 test "a cost that's too large is told the limit" with scenarios {
   with_tool(() => {
     flag = each("--fixed-cost", "--byte-cost")
-    expect run_command("schedule in --heap 100 {flag} 10000000000000") == too_large_refusal(flag)
+    cost = each("10000000000000", "9223372036854.775808", "+1e13", "9".repeat(60), "1e99999999999")
+    expect run_command("schedule in --heap 100 {flag} {cost}") == too_large_refusal(flag)
+    expect run_command("schedule in --heap 100 {flag} 9223372036854.775807").exit_code == 0
+  })
+}
+
+test "a malformed cost is told its form, however large it is" with scenarios {
+  with_tool(() => {
+    cost = each("x", ".", "1,000", "1e0001", "0.0000001", "10000000000000.0000001")
+    expect run_command("schedule in --heap 100 --fixed-cost {cost}")
+      == malformed_cost_refusal("--fixed-cost")
   })
 }
 

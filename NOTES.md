@@ -10,7 +10,7 @@ None.
 4. I'm told that nothing fits only when nothing does, and the stretch that's named is the first that can't.
 5. The live bytes at a point are those of the objects that my program could still reach there.
 6. An explicit collection at a location that's recommended saves exactly what I was told.
-7. A million points take seconds at most, whatever the heap size or the number of locations. That includes `advise` at its default `--top`.
+7. A million points take seconds at most, whatever the heap size or the number of locations. That includes `advise` at its default `--top`, but not matching over 10,000 patterns, or patterns made only of common pieces.
 8. The output, and the mistake that's reported, don't depend on the number of cores or on where the trace is cut into pieces.
 9. Giving `simulate` the hints that `advise` printed, down to any one of them, with the same trace, rule, heap and costs, gives exactly the total printed under that hint, whatever my locations are called.
 10. Each advised hint makes the run strictly cheaper.

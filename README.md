@@ -41,7 +41,7 @@ Finds the cheapest garbage collection schedule for a recorded run, shows how far
     $ tmp/moments schedule examples/indexer.trace --heap 32K
     moments: no schedule fits: the stretch from point 6 (parse.c:88, trace line 30) to point 7 (parse.c:88, trace line 34) needs 35,500 bytes, and the heap has 32,768. The whole run needs --heap 35800
 
-One of a command's files may be `-` for standard input. The exit code is 1 if the heap overflows, 2 for bad input, and 3 if output was lost.
+One of a command's files may be `-` for standard input. Reading it twice is only caught if both are written `-`. The exit code is 1 if the heap overflows, 2 for bad input, and 3 if output was lost.
 
 In traces, hints and schedules, lines end in LF or CR LF. A bare carriage return (CR) doesn't end a line, and a location may contain one. A comment is bad input if a CR after its `#` is followed by anything but white space. So a file whose lines end in a bare CR is refused if it starts with a comment, but may otherwise be misread as one line. `tr '\r' '\n'` mends it.
 
@@ -95,7 +95,7 @@ This pattern matches parse.c:88 and progress.c:12. The second line makes an exce
     36	136	4400	4900	hint	progress.c:12
     # total 16000 for 4 collections
 
-A location gets one hint at most. A line that names it outright beats every pattern, wherever it is in the file. Otherwise the first pattern that matches counts. Such overlaps get no warning, but a pattern that matches nothing does, and the same pattern twice is bad input.
+A location gets one hint at most. A line that names it outright beats every pattern, wherever it is in the file. Otherwise the first pattern that matches counts. Such overlaps get no warning, but a pattern that matches nothing does, and the same pattern twice is bad input. Nothing marks a hints file's end, so one that's cut short inside a pattern may match more, with no warning: `60 p*.c:12` could become `60 p*`.
 
 `exact 80 operator*` is never a pattern. It names that location outright, or gets the warning if the trace doesn't visit it. `advise` writes `exact` on just the hints whose location has a `*`, so its advice means the same on any trace.
 
@@ -136,7 +136,7 @@ Every rule is *forced* to collect at a point if the run would overflow before th
 
 A file is read faster than a pipe, and the quickest lines have lowercase hex ids and one space between words. Memory grows with the points, the distinct ids, and the objects and pointers that those ids reach, so it helps if ids are used again.
 
-Ten thousand patterns such as `*/file123.c:*` take about a second on a million locations. A pattern is only tried where a piece of its text occurs, so it's slower if every piece is common: a thousand such as `*1*2*3*` take about 7 seconds there.
+A million points take seconds at most. That promise doesn't cover matching over 10,000 patterns, or patterns made only of common pieces. On a million locations, ten thousand patterns such as `*/file123.c:*` take about a second, but a thousand such as `*1*2*3*` take about 7 seconds.
 
 ## What's proved
 These are claims on the functions that the commands call. They cover every point of the run, any heap size, and any costs that aren't refused as too large. They take the live bytes, the locations, the options and the hints as they were read, and stop before the results are printed. Reading and printing are mostly only tested.
@@ -151,6 +151,7 @@ These are claims on the functions that the commands call. They cover every point
 - **Each advised total** is exactly what simulating the hints down to that one gives, and is lower than the one before. No candidate without a hint would have given a lower one at 0, 10, … 90 percent, and the advice only stops short of `--top` if none helps (src/choosing.stet).
 - **No schedule's total overflows,** and once the input has been read, planning, replaying and simulating never panic. Each cost option can be up to about 9.2 trillion. Within that, costs are refused as too large only if collecting at every point, and at the start and the end, would overflow the total.
 - **Storing a run compactly,** and skipping the points that can't matter, change no answer (src/timeline.stet, src/agreement.stet).
+- **A schedule's line** that has no tab and is only numbers never loses one: it's refused if it has several (src/schedules.stet).
 - **Each line of `live`** has the numbers that were measured at its point (src/listings.stet).
 
 Reading a trace is only proved in parts:
@@ -169,6 +170,7 @@ A failed check is a bug, and ends the command with a panic.
 - That the live bytes are those that the program could still reach. They're compared with marking the whole heap at every point, with and without ids that are used again. Finding the holds, pointers and last uses in the text, keeping them as objects are forgotten, and counting the bytes that die within a piece, aren't proved.
 - That each point is put at the location that its line names. The savings are proved for the locations that were found.
 - That the output, and the mistake that's reported, are the same on any cores and cuts. Simulated cores are compared with a plain version that reads a line at a time and keeps every object, and test/cores_and_cuts.sh tries the built command.
+- That traces and hints files refuse a comment that goes on after a CR. The check itself is proved, and so is its use on a schedule's lines (src/syntax.stet).
 - Reading a hints file, and that the names that `advise` prints are read back as the same locations, and never as patterns on another trace. The totals are proved for the hints themselves.
 - Which lines are patterns, which get a warning, and that the index misses no pattern that matches (src/sieve.stet). Generated files are compared with a plain version that writes out each location's hint.
 - Which locations are `advise`'s candidates, that it advises no other location or percent and no location twice, and how it breaks ties. Its choices are compared with a plain version that runs the program again for every trial.

@@ -12,9 +12,7 @@ pub fn Parser.new(end: Int) -> Parser { Parser { end } }
 
 // Whether the line has only whole numbers, of any size, and no tab as a listing's row would.
 spec fn is_bare_numbers(line: [u8]) -> Bool {
-  not line.has('\t') and every word in line.word_list() {
-    every byte in word { byte.is_digit() }
-  }
+  every byte in line { byte.is_digit() or (byte.is_space() and byte != '\t') }
 }
 
 pub fn Parser.add_line(edit self, line: [u8]) fails BadLine {
@@ -42,7 +40,7 @@ pub fn Parser.add_line(edit self, line: [u8]) fails BadLine {
     return
   }
 
-  if has_several_points(line) {
+  if has_several_points(line, word) {
     fail @bad_line("expected one point's number, so put each on its own line")
   }
 
@@ -55,10 +53,13 @@ pub fn Parser.add_line(edit self, line: [u8]) fails BadLine {
   @schedule.push(point)
 }
 
-fn has_several_points(line: [u8]) -> Bool {
-  not line.has('\t')
+const digits_and_spaces = ascii_set("0123456789 \r\n\u{c}")
+
+// Most lines are just their `first` word, or soon have a tab or a letter.
+fn has_several_points(line: [u8], first: [u8]) -> Bool {
+  first.size < line.size
+    and line.skip(0, digits_and_spaces) == line.size
     and line.words().count() > 1
-    and line.words().all(word => word.all(byte => byte.is_digit()))
 }
 
 fn Parser.bad_line(self, problem: Str) -> BadLine { BadLine { line: @line, problem } }

@@ -50,11 +50,11 @@ pub spec fn goes_on_after_return(line: [u8]) -> Bool {
 
 // Every kind of file checks its comments with this. Otherwise one whose lines end in a bare CR
 // could be read as a single comment.
-pub fn check_comment(line: [u8]) fails Malformed {
+pub inline fn check_comment(line: [u8]) fails Malformed {
   claim fails == goes_on_after_return(line)
 
-  comment = line[line.find_or_end('#')..]
-  if comment[comment.find_or_end('\r')..].trim().size > 0 { fail :hidden_line }
+  text = line.trim_end()
+  if text.find_last('\r') is some(at) and text[..at].has('#') { fail :hidden_line }
 }
 
 // Returns a trimmed line's first word and the rest of it, split as `point LOCATION` is.

@@ -1,5 +1,7 @@
 # Reviews
 
+The owner has settled every question in the two reviews of 2027-01-08. README.md and NOTES.md say what holds now.
+
 ## 2027-01-08, at 5ac3446
 **No bug was found.** There are five things below for the owner to decide.
 

@@ -119,7 +119,7 @@ Nothing marks a trace's end. So one that's cut short, or is still being written,
 ## The collector
 The heap holds what survived the last collection and all that was allocated since, up to `--heap` bytes (K, M and G are powers of 1,024). A collection frees everything that's dead. It costs `--fixed-cost` (0 by default), plus `--byte-cost` (1 by default) for each surviving byte. Costs are in any unit, with up to six decimal places, and totals aren't rounded. Each option can be up to 9223372036854.775807.
 
-`report` compares one rule of each kind, or those that you name with `--rule`. Its advice is for the first rule, so put your runtime's first. `--top` sets how many locations it lists.
+`report` compares one rule of each kind, or those that you name with `--rule`. It lists a location as worth an explicit collection if collecting at every visit there, on top of the first rule, makes the whole run cheaper than that rule alone. So put your runtime's rule first. `--top` sets how many locations it lists.
 
 | `--rule` | Collects |
 |-|-|

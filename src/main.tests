@@ -17,8 +17,17 @@ const small_trace = """
   alloc 5 20
   """
 
-fn with_tool(scene: fn()) {
-  scenarios.run(main, autostart: false, files: [("in", small_trace)], scene)
+// Runs the scene on a machine that has the tool, and the trace, if there's one, in run.trace.
+fn with_tool(recorded: [u8]? = none, scene: fn()) {
+  files: List<(Str, [u8])> = if recorded is some(text) { [("run.trace", text)] } else { [] }
+  scenarios.run(main, autostart: false, files: files, scene)
+}
+
+// Checks that `replay` gives the total that ends the command's listing. Both get the `options`.
+fn expect_listing_replays(command: Str, options: Str) {
+  listing = run_command("{command} {options}").stdout
+  replayed = run_command("replay {options} -", input: listing)
+  expect replayed.exit_code == 0 and listing.ends_with("\n# {replayed.stdout}")
 }
 
 fn refusal(exit_code: u8, message: Str) -> CommandResult {
@@ -28,9 +37,9 @@ fn refusal(exit_code: u8, message: Str) -> CommandResult {
 const live_heading = "# point\tline\tallocated\tlive\tlocation\n"
 
 test "live lists each point" with scenarios {
-  with_tool(() => {
+  with_tool(small_trace, () => {
     stdout = "{live_heading}1\t5\t50\t50\tparse\n2\t8\t55\t5\tdone\n3\t10\t95\t45\temit\n"
-    expect run_command("live in") == CommandResult { stdout }
+    expect run_command("live run.trace") == CommandResult { stdout }
     expect run_command("live -", input: small_trace.replace("\n", "\r\n"))
       == CommandResult { stdout }
   })
@@ -52,8 +61,8 @@ test "a trace that's missing or wrong is refused" with scenarios {
 }
 
 test "a reader that goes away ends the tool with 141" with scenarios {
-  with_tool(() => {
-    process = start_command("live in")
+  with_tool(small_trace, () => {
+    process = start_command("live run.trace")
     process.close_output()
     expect process.wait_for_exit(1m) == 141
   })
@@ -62,34 +71,35 @@ test "a reader that goes away ends the tool with 141" with scenarios {
 const schedule_heading = "# point\tline\tlive\tcost\tlocation\n"
 
 test "schedule lists the cheapest collections, and their exact total" with scenarios {
-  with_tool(() => {
-    expect run_command("schedule in --heap 100 --byte-cost 0.25 --fixed-cost 3") == CommandResult {
-      stdout: "{schedule_heading}2\t8\t5\t4.25\tdone\n# total 4.25 for 1 collection\n",
-    }
+  with_tool(small_trace, () => {
+    expect run_command("schedule run.trace --heap 100 --byte-cost 0.25 --fixed-cost 3")
+      == CommandResult {
+        stdout: "{schedule_heading}2\t8\t5\t4.25\tdone\n# total 4.25 for 1 collection\n",
+      }
 
-    expect run_command("schedule in --heap 1K")
+    expect run_command("schedule run.trace --heap 1K")
       == CommandResult { stdout: "{schedule_heading}# total 0 for 0 collections\n" }
   })
 }
 
 test "if no schedule fits, it names the first stretch that can't" with scenarios {
-  with_tool(() => {
+  with_tool(small_trace, () => {
     (heap, needed, stretch) = each(
       (49, 50, "the start to point 1 (parse, trace line 5)"),
       (54, 55, "point 1 (parse, trace line 5) to point 2 (done, trace line 8)"),
       (64, 65, "point 3 (emit, trace line 10) to the end"),
     )
-    expect run_command("schedule in --heap {heap}") == refusal(
+    expect run_command("schedule run.trace --heap {heap}") == refusal(
       1,
       "no schedule fits: the stretch from {stretch} needs {needed} bytes, "
         + "and the heap has {heap}. The whole run needs --heap 65",
     )
-    expect run_command("schedule in --heap 65").exit_code == 0
+    expect run_command("schedule run.trace --heap 65").exit_code == 0
   })
 }
 
 test "a bad size or cost is refused" with scenarios {
-  with_tool(() => {
+  with_tool(small_trace, () => {
     options = each(
       "",
       "--heap big",
@@ -97,7 +107,7 @@ test "a bad size or cost is refused" with scenarios {
       "--heap 1K --byte-cost=-1",
       "--heap 1K --fixed-cost 0.0000001",
     )
-    answer = run_command("schedule in {options}")
+    answer = run_command("schedule run.trace {options}")
     expect answer.exit_code == 2 and answer.stdout == ""
   })
 }
@@ -110,21 +120,22 @@ test "costs too large to add up are refused" with scenarios {
   })
 }
 
+fn priced_options(heap: Int, byte_price: collector.Price) -> Text {
+  "run.trace --heap {heap} --byte-cost {amounts.cost_text(byte_price)} --fixed-cost 0.5"
+}
+
 test "replaying the printed schedule gives the printed total" (extra: u8, price: collector.Price)
     with scenarios {
-  with_tool(() => {
-    options = "--heap {65 + Int(extra)} --byte-cost {amounts.cost_text(price)} --fixed-cost 0.5"
-    listing = run_command("schedule in {options}").stdout
-    replayed = run_command("replay in - {options}", input: listing)
-    expect replayed.exit_code == 0 and listing.ends_with("\n# {replayed.stdout}")
+  with_tool(small_trace, () => {
+    expect_listing_replays("schedule", priced_options(65 + Int(extra), price))
   })
 }
 
 test "replay prices any schedule, or says where it overflows" with scenarios {
-  with_tool(() => {
-    expect run_command("replay in - --heap 100", input: "1\n\n 3 late\n")
+  with_tool(small_trace, () => {
+    expect run_command("replay run.trace - --heap 100", input: "1\n\n 3 late\n")
       == CommandResult { stdout: "total 95 for 2 collections\n" }
-    expect run_command("replay in - --heap 100", input: "1") == refusal(
+    expect run_command("replay run.trace - --heap 100", input: "1") == refusal(
       1,
       "the schedule overflows: the stretch from point 1 (parse, trace line 5) to the end "
         + "needs 115 bytes, and the heap has 100",
@@ -133,21 +144,21 @@ test "replay prices any schedule, or says where it overflows" with scenarios {
 }
 
 test "a schedule that makes no sense is refused" with scenarios {
-  with_tool(() => {
+  with_tool(small_trace, () => {
     (input, message) = each(
       ("x", "-:1: expected a point's number"),
       ("0", "-:1: the trace has no point 0"),
       ("4", "-:1: the trace has no point 4"),
       ("2\n2", "-:2: point 2 isn't after point 2"),
     )
-    expect run_command("replay in - --heap 100", input: input) == refusal(2, message)
+    expect run_command("replay run.trace - --heap 100", input: input) == refusal(2, message)
     expect run_command("replay - - --heap 100")
       == refusal(2, "the trace and the schedule can't both be standard input")
   })
 }
 
 test "report compares the rules, and names the location after the death" with scenarios {
-  with_tool(() => {
+  with_tool(small_trace, () => {
     stdout = """
       Run:   3 points at 3 locations, 115 bytes allocated
       Heap:  100 bytes (the run needs at least 65)
@@ -169,14 +180,14 @@ test "report compares the rules, and names the location after the death" with sc
       Each row is for every visit to that one location, on top of collecting when the heap is full.
 
       """
-    expect run_command("report in --heap 100") == CommandResult { stdout }
-    expect run_command("report in --heap 64") == run_command("schedule in --heap 64")
+    expect run_command("report run.trace --heap 100") == CommandResult { stdout }
+    expect run_command("report run.trace --heap 64") == run_command("schedule run.trace --heap 64")
   })
 }
 
 test "the advice is for the first rule that's named" with scenarios {
-  with_tool(() => {
-    report = run_command("report in --heap 100 --rule points:2 --rule full").stdout
+  with_tool(small_trace, () => {
+    report = run_command("report run.trace --heap 100 --rule points:2 --rule full").stdout
     expect not report.contains("75%")
     expect report.ends_with(
       "No location is worth an explicit collection, on top of collecting every 2 points.\n"
@@ -234,10 +245,6 @@ fn server_trace(get: Str = "get.c:9", put: Str = "put.c:7") -> Text {
 
 const server_options = "run.trace --heap 100 --fixed-cost 2"
 
-fn with_server(scene: fn()) {
-  scenarios.run(main, autostart: false, files: [("run.trace", server_trace())], scene)
-}
-
 fn simulation_listing(rows: [Str], total: Str) -> Text {
   "# point\tline\tlive\tcost\tcause\tlocation\n{rows.join("\n").replace(" ", "\t")}\n# total {total}\n"
 }
@@ -253,7 +260,7 @@ const server_advice = """
   """
 
 test "simulate with no options lists the forced collections" with scenarios {
-  with_server(() => {
+  with_tool(server_trace(), () => {
     rows = [
       "5 15 25 27 forced work.c:5",
       "9 27 25 27 forced work.c:5",
@@ -265,7 +272,7 @@ test "simulate with no options lists the forced collections" with scenarios {
 }
 
 test "hints work together" with scenarios {
-  with_server(() => {
+  with_tool(server_trace(), () => {
     rows = ["4 13 10 12 hint get.c:9", "8 25 10 12 hint put.c:7", "12 37 10 12 hint put.c:7"]
     expect run_command("simulate {server_options} --hints -", input: server_advice)
       == CommandResult { stdout: simulation_listing(rows, "36 for 3 collections") }
@@ -274,7 +281,7 @@ test "hints work together" with scenarios {
 
 test "hints work on top of a rule, and one that's never visited only gets a warning"
     with scenarios {
-  with_server(() => {
+  with_tool(server_trace(), () => {
     write_file("mine", "# my own\n\n45\tput.c:7 \n0 gone.c:1\n")
     rows = [
       "3 9 25 27 rule work.c:5",
@@ -296,19 +303,15 @@ test "replaying simulate's listing gives its total" (
   extra: u8,
   price: collector.Price,
 ) with scenarios {
-  with_server(() => {
-    options = "--heap {45 + Int(extra)} --byte-cost {amounts.cost_text(price)} --fixed-cost 0.5"
-    listing = run_command(
-      "simulate run.trace {options} --rule {rule} --hints -",
-      input: "{percent} put.c:7",
-    ).stdout
-    replayed = run_command("replay run.trace - {options}", input: listing)
-    expect replayed.exit_code == 0 and listing.ends_with("\n# {replayed.stdout}")
+  with_tool(server_trace(), () => {
+    write_file("mine", "{percent} put.c:7")
+    options = priced_options(45 + Int(extra), price)
+    expect_listing_replays("simulate --rule {rule} --hints mine", options)
   })
 }
 
 test "bad hints are refused even if nothing fits" with scenarios {
-  with_server(() => {
+  with_tool(server_trace(), () => {
     command = each("simulate", "report")
     write_file("mine", "80 put.c:7\n80 get.c:9\n50 put.c:7\n")
     expect run_command("{command} run.trace --heap 40 --hints mine")
@@ -323,7 +326,7 @@ test "bad hints are refused even if nothing fits" with scenarios {
 }
 
 test "report adds a row with hints under each rule's" with scenarios {
-  with_server(() => {
+  with_tool(server_trace(), () => {
     write_file("mine", "45 put.c:7\n")
     stdout = """
       Run:   14 points at 3 locations, 255 bytes allocated
@@ -357,7 +360,7 @@ test "report adds a row with hints under each rule's" with scenarios {
 }
 
 test "advise prints hints until none helps, or it has enough" with scenarios {
-  with_server(() => {
+  with_tool(server_trace(), () => {
     expect run_command("advise {server_options}") == CommandResult { stdout: server_advice }
     expect run_command("advise {server_options} --top 1")
       == CommandResult { stdout: "{server_advice.lines()[..4].join("\n")}\n" }
@@ -369,7 +372,7 @@ test "advise prints hints until none helps, or it has enough" with scenarios {
 }
 
 test "advise fails as schedule does, and needs a --top of at least 1" with scenarios {
-  with_server(() => {
+  with_tool(server_trace(), () => {
     expect run_command("advise run.trace --heap 40") == run_command("schedule run.trace --heap 40")
     expect run_command("advise {server_options} --top 0").exit_code == 2
   })
@@ -388,7 +391,7 @@ fn expect_advice_reads_back(get: Str, put: Str) {
 }
 
 test "advice reads back, even if the locations are printed alike" with scenarios {
-  with_server(() => {
+  with_tool(() => {
     (get, put) = each(
       ("a\tb", "a\u{1b}b"),
       ("a\rb", "a\u{fffd}b"),
@@ -404,7 +407,7 @@ test "advice reads back, even if the locations are printed alike" with scenarios
 
 test "advice reads back, even if one location's name would match the other as a pattern"
     with scenarios {
-  with_server(() => {
+  with_tool(() => {
     (get, put) = each(
       ("get.c:9", "*"),
       ("operator*=", "operator*"),
@@ -418,7 +421,7 @@ test "advice reads back, even if one location's name would match the other as a 
 }
 
 test "advice reads back, whatever the locations are called" (get: Text, put: Text) with scenarios {
-  with_server(() => {
+  with_tool(() => {
     expect_advice_reads_back(
       "{get}\u{1}{put}".replace("\n", ""),
       "{get}\u{2}{put}".replace("\n", ""),
@@ -428,8 +431,7 @@ test "advice reads back, whatever the locations are called" (get: Text, put: Tex
 }
 
 test "advice and its simulation hide the control characters that they can" with scenarios {
-  with_server(() => {
-    write_file("run.trace", server_trace(put: "put\u{1b}.c:7"))
+  with_tool(server_trace(put: "put\u{1b}.c:7"), () => {
     advice = run_command("advise {server_options}").stdout
     expect advice == server_advice.replace("put", "put\u{fffd}")
     expect run_command("simulate {server_options} --hints -", input: advice).stdout
@@ -437,9 +439,8 @@ test "advice and its simulation hide the control characters that they can" with 
   })
 }
 
-fn with_handlers(scene: fn()) {
-  recorded = server_trace("src/api/get.c:9", "src/api/put.c:7 in put").replace("work", "src/work")
-  scenarios.run(main, autostart: false, files: [("run.trace", recorded)], scene)
+fn handlers_trace() -> Text {
+  server_trace("src/api/get.c:9", "src/api/put.c:7 in put").replace("work", "src/work")
 }
 
 fn handlers_listing(rows: [Str], total: Str) -> Text {
@@ -455,7 +456,7 @@ fn run_with_hints(command: Str, text: Str) -> CommandResult {
 }
 
 test "one pattern covers every handler" with scenarios {
-  with_handlers(() => {
+  with_tool(handlers_trace(), () => {
     rows = ["4 13 10 12 hint get", "8 25 10 12 hint put", "12 37 10 12 hint put"]
     expect run_with_hints("simulate", "80 src/api/*\n")
       == CommandResult { stdout: handlers_listing(rows, "36 for 3 collections") }
@@ -463,7 +464,7 @@ test "one pattern covers every handler" with scenarios {
 }
 
 test "a pattern's stars match slashes, blanks and nothing" with scenarios {
-  with_handlers(() => {
+  with_tool(handlers_trace(), () => {
     rows = [
       "5 15 25 27 forced work",
       "6 19 10 12 hint put",
@@ -476,7 +477,7 @@ test "a pattern's stars match slashes, blanks and nothing" with scenarios {
 }
 
 test "a later line makes an exception to a pattern" with scenarios {
-  with_handlers(() => {
+  with_tool(handlers_trace(), () => {
     rows = [
       "3 9 25 27 rule work",
       "6 19 10 12 hint put",
@@ -490,7 +491,7 @@ test "a later line makes an exception to a pattern" with scenarios {
 }
 
 test "the first pattern that matches counts, and overlaps get no warning" with scenarios {
-  with_handlers(() => {
+  with_tool(handlers_trace(), () => {
     rows = [
       "4 13 10 12 hint get",
       "6 19 10 12 hint put",
@@ -503,7 +504,7 @@ test "the first pattern that matches counts, and overlaps get no warning" with s
 }
 
 test "each pattern that matches nothing gets one warning, and changes nothing else" with scenarios {
-  with_handlers(() => {
+  with_tool(handlers_trace(), () => {
     var text = "", stderr = ""
     for index, pattern in ["api/*", "*.c", "SRC/*", "src/api/?et*", "src/api/[gp]*"] {
       text.add("0 {pattern}\n")
@@ -517,7 +518,7 @@ test "each pattern that matches nothing gets one warning, and changes nothing el
 }
 
 test "report tries a pattern with an exception" with scenarios {
-  with_handlers(() => {
+  with_tool(handlers_trace(), () => {
     stdout = """
       Run:   14 points at 3 locations, 255 bytes allocated
       Heap:  100 bytes (the run needs at least 45)
@@ -544,7 +545,7 @@ test "report tries a pattern with an exception" with scenarios {
 }
 
 test "the same pattern twice is bad input" with scenarios {
-  with_handlers(() => {
+  with_tool(handlers_trace(), () => {
     expect run_with_hints(each("simulate", "report"), "80 src/api/*\n70 src/*\n50 src/api/*\n")
       == refusal(2, "mine:3: src/api/* already has a hint, on line 1")
   })
@@ -552,18 +553,10 @@ test "the same pattern twice is bad input" with scenarios {
 
 const indexer_trace: [u8] = embed "../examples/indexer.trace"
 
-fn with_indexer(scene: fn()) {
-  scenarios.run(main, autostart: false, () => {
-    write_file("run.trace", indexer_trace)
-    scene()
-  })
-}
-
 test "advice for operator* only gets a warning on a run that never visits it" with scenarios {
-  with_indexer(() => {
-    other = indexer_trace.replace("parse.c:88", "operator*=")
+  other = indexer_trace.replace("parse.c:88", "operator*=")
+  with_tool(other.replace("progress.c:12", "operator*"), () => {
     write_file("other", other)
-    write_file("run.trace", other.replace("progress.c:12", "operator*"))
     write_file("mine", run_command("advise run.trace --heap 56K").stdout)
     answer = run_command("simulate other --heap 56K --hints mine")
     expect answer.stdout.lines().last() == "# total 35000 for 3 collections"
@@ -585,7 +578,7 @@ test "on any trace, advice treats a star in a location as it would a letter" (
   other_get: ShortName,
   other_put: ShortName,
 ) with scenarios {
-  with_server(() => {
+  with_tool(() => {
     first = server_trace(spelled(get), spelled(put))
     second = server_trace(spelled(other_get), spelled(each(put, other_put)))
     starred = advice_moved(first, second)
@@ -601,16 +594,14 @@ test "on any trace, advice treats a star in a location as it would a letter" (
 fn operator_trace(put: Str) -> Text { server_trace(put: put).replace("work.c:5", "operator*=") }
 
 test "advise writes exact on just the hints whose location has a star" with scenarios {
-  with_server(() => {
-    write_file("run.trace", operator_trace("operator*"))
+  with_tool(operator_trace("operator*"), () => {
     expect run_command("advise {server_options}")
       == CommandResult { stdout: server_advice.replace("80 put.c:7", "exact 80 operator*") }
   })
 }
 
 test "an exact hint that's never visited gets a warning, and changes nothing" with scenarios {
-  with_server(() => {
-    write_file("run.trace", operator_trace("put.c:7"))
+  with_tool(operator_trace("put.c:7"), () => {
     rows = [
       "5 15 25 27 forced operator*=",
       "9 27 25 27 forced operator*=",
@@ -624,8 +615,7 @@ test "an exact hint that's never visited gets a warning, and changes nothing" wi
 }
 
 test "exact hints are exceptions to a pattern" with scenarios {
-  with_server(() => {
-    write_file("run.trace", operator_trace("operator*"))
+  with_tool(operator_trace("operator*"), () => {
     rows = [
       "4 13 10 12 hint get.c:9",
       "6 19 10 12 hint operator*",
@@ -638,7 +628,7 @@ test "exact hints are exceptions to a pattern" with scenarios {
 }
 
 test "a second hints file is bad input" with scenarios {
-  with_indexer(() => {
+  with_tool(indexer_trace, () => {
     write_file("a", "60 progress.c:12\n")
     write_file("b", "100 parse.c:88\n")
     expect run_command("{each("simulate", "report")} run.trace --heap 56K --hints a --hints b")
@@ -647,7 +637,7 @@ test "a second hints file is bad input" with scenarios {
 }
 
 test "a file that's called --hints isn't a second use of the option" with scenarios {
-  with_server(() => {
+  with_tool(server_trace(), () => {
     write_file("--hints", server_trace())
     write_file("--hints=", server_advice)
     answer = run_command("simulate --heap 100 --fixed-cost 2 --hints=./--hints= -- --hints")
@@ -681,7 +671,7 @@ fn run_with_options(command: Str, given: [OptionUse]) -> CommandResult {
 
 test "no hints file is ever left unread, and other options can be repeated" (given: OptionUses)
     with scenarios {
-  with_server(() => {
+  with_tool(server_trace(), () => {
     write_file("a", "80 get.c:9\n")
     command = each("simulate", "report")
     answer = run_with_options(command, given)
@@ -706,7 +696,7 @@ fn several_numbers_refusal(place: Str) -> CommandResult {
 }
 
 test "a line that's only numbers is refused, however they're written" with scenarios {
-  with_server(() => {
+  with_tool(server_trace(), () => {
     line = each("8 12", " 8   12 \r", "8\r12", "08 8 0", "8 99999999999999999999")
     write_file("plan", "4\n{line}\n")
     expect run_command("replay run.trace plan --heap 1000") == several_numbers_refusal("plan:2")
@@ -714,8 +704,7 @@ test "a line that's only numbers is refused, however they're written" with scena
 }
 
 test "a line with a tab or a word gives its first number" with scenarios {
-  with_server(() => {
-    write_file("run.trace", server_trace("9", "7").replace("work.c:5", "5"))
+  with_tool(server_trace("9", "7").replace("work.c:5", "5"), () => {
     row = each("12   37   10   12   put.c:7", "12\t13", "12 13\t", "12 -13", "12 1.5", "12 \r")
     write_file("plan", "# mine\r\n4\t13\t10\t12\t9\r\n8 late\r\n{row}\r\n")
     expect run_command("replay run.trace plan --heap 100 --fixed-cost 2")
@@ -724,26 +713,25 @@ test "a line with a tab or a word gives its first number" with scenarios {
 }
 
 // Each name has to be more than white space.
-fn expect_listings_replay(get: Str, put: Str) {
-  write_file("run.trace", server_trace(get, put))
-  for command in ["schedule", "simulate --rule points:2"] {
-    listing = run_command("{command} {server_options}").stdout
-    replayed = run_command("replay {server_options} -", input: listing)
-    expect replayed.exit_code == 0 and listing.ends_with("\n# {replayed.stdout}")
-  }
+fn expect_replays_with_locations(get: Str, put: Str) {
+  with_tool(server_trace(get, put), () => {
+    for command in ["schedule", "simulate --rule points:2"] {
+      expect_listing_replays(command, server_options)
+    }
+  })
 }
 
 test "replay reads listings whose locations look like numbers or comments" with scenarios {
-  with_server(() => expect_listings_replay(each("9", "9 10", "9\r10", "# a\rb"), each("7", "#")))
+  expect_replays_with_locations(each("9", "9 10", "9\r10", "# a\rb"), each("7", "#"))
 }
 
 test "replay reads listings, whatever the locations are called" (get: Text, put: Text)
     with scenarios {
-  with_server(() => expect_listings_replay("{get}9".replace("\n", ""), "7{put}".replace("\n", "")))
+  expect_replays_with_locations("{get}9".replace("\n", ""), "7{put}".replace("\n", ""))
 }
 
 test "replay refuses several points on one line" with scenarios {
-  with_indexer(() => {
+  with_tool(indexer_trace, () => {
     expect run_command("replay run.trace - --heap 1M", input: "10 18 27\n")
       == several_numbers_refusal("-:1")
     expect run_command("replay run.trace - --heap 1M", input: "10\n18\n27\n")
@@ -756,8 +744,7 @@ fn hidden_line_refusal(place: Str) -> CommandResult {
 }
 
 test "a trace whose lines end in a bare CR isn't read as empty" with scenarios {
-  with_indexer(() => {
-    write_file("run.trace", indexer_trace.replace("\n", "\r"))
+  with_tool(indexer_trace.replace("\n", "\r"), () => {
     expect run_command("report run.trace --heap 1K") == hidden_line_refusal("run.trace:1")
     write_file("run.trace", "# a short run\ralloc 1 10\rpoint a.c:1\r")
     expect run_command("live run.trace") == hidden_line_refusal("run.trace:1")
@@ -765,7 +752,7 @@ test "a trace whose lines end in a bare CR isn't read as empty" with scenarios {
 }
 
 test "advice or a listing whose lines end in a bare CR isn't read as empty" with scenarios {
-  with_indexer(() => {
+  with_tool(indexer_trace, () => {
     (writer, reader) =
       each(("advise", "simulate run.trace --hints"), ("schedule", "replay run.trace"))
     write_file("mine", run_command("{writer} run.trace --heap 56K").stdout.replace("\n", "\r"))
@@ -774,8 +761,7 @@ test "advice or a listing whose lines end in a bare CR isn't read as empty" with
 }
 
 test "a location may have a CR, even after a #" with scenarios {
-  with_server(() => {
-    write_file("run.trace", server_trace("# a\rb", "# a\u{1}b").replace("\n", "\r\n"))
+  with_tool(server_trace("# a\rb", "# a\u{1}b").replace("\n", "\r\n"), () => {
     answer = run_with_hints("simulate", "# mine\r\n80 # a\rb\r\nexact 80 # a\u{1}b\r\n")
     expect answer.stderr == "" and answer.stdout.ends_with("# total 36 for 3 collections\n")
   })
@@ -798,7 +784,7 @@ test "in any file, a comment is refused if it could hide a line, and else change
   comment: CommentChars,
   is_last: Bool,
 ) with scenarios {
-  with_server(() => {
+  with_tool(server_trace(), () => {
     (command, text) = each(
       ("schedule - --heap 100", server_trace()),
       ("simulate {server_options} --hints -", server_advice),
@@ -824,18 +810,18 @@ fn too_large_refusal(flag: Str) -> CommandResult {
 }
 
 test "a cost that's too large is told the limit" with scenarios {
-  with_tool(() => {
+  with_tool(small_trace, () => {
     flag = each("--fixed-cost", "--byte-cost")
     cost = each("10000000000000", "9223372036854.775808", "+1e13", "9".repeat(60), "1e99999999999")
-    expect run_command("schedule in --heap 100 {flag} {cost}") == too_large_refusal(flag)
-    expect run_command("schedule in --heap 100 {flag} 9223372036854.775807").exit_code == 0
+    expect run_command("schedule run.trace --heap 100 {flag} {cost}") == too_large_refusal(flag)
+    expect run_command("schedule run.trace --heap 100 {flag} 9223372036854.775807").exit_code == 0
   })
 }
 
 test "a malformed cost is told its form, however large it is" with scenarios {
-  with_tool(() => {
+  with_tool(small_trace, () => {
     cost = each("x", ".", "1,000", "1e0001", "0.0000001", "10000000000000.0000001")
-    expect run_command("schedule in --heap 100 --fixed-cost {cost}")
+    expect run_command("schedule run.trace --heap 100 --fixed-cost {cost}")
       == malformed_cost_refusal("--fixed-cost")
   })
 }
@@ -849,7 +835,7 @@ test "a cost is read exactly, or refused for a reason that's true of it" (
   exponent: TypedExponent?,
   is_negative: Bool,
 ) with scenarios {
-  with_tool(() => {
+  with_tool(small_trace, () => {
     var typed = "{digits}".pad_start(places, '0')
     if places > 0 { typed.insert(typed.size - places, ".") }
     if is_negative { typed.insert(0, "-") }
@@ -859,7 +845,7 @@ test "a cost is read exactly, or refused for a reason that's true of it" (
     shift = 6 - places + (exponent else 0)
     (scaled, divisor) = (i128(digits) * 10.pow(max(shift, 0)), 10.pow(max(-shift, 0)))
     flag = each("--fixed-cost", "--byte-cost")
-    answer = run_command("report in --heap 100 {flag}={typed}")
+    answer = run_command("report run.trace --heap 100 {flag}={typed}")
     if scaled % divisor != 0 {
       expect answer == malformed_cost_refusal(flag)
     } else if is_negative and digits > 0 {

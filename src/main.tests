@@ -3,7 +3,7 @@ import server/scenarios { CommandResult, run_command, start_command, write_file 
 import ./plain_patterns { ShortName, spelled }
 
 // A structure of 50 bytes dies just before the second point.
-const small_trace = """
+pub const small_trace = """
   alloc 1 20
   alloc 2 30
   link 1 0 2
@@ -18,19 +18,12 @@ const small_trace = """
   """
 
 // Runs the scene on a machine that has the tool, and the trace, if there's one, in run.trace.
-fn with_tool(recorded: [u8]? = none, scene: fn()) {
+pub fn with_tool(recorded: [u8]? = none, scene: fn()) {
   files: List<(Str, [u8])> = if recorded is some(text) { [("run.trace", text)] } else { [] }
   scenarios.run(main, autostart: false, files: files, scene)
 }
 
-// Checks that `replay` gives the total that ends the command's listing. Both get the `options`.
-fn expect_listing_replays(command: Str, options: Str) {
-  listing = run_command("{command} {options}").stdout
-  replayed = run_command("replay {options} -", input: listing)
-  expect replayed.exit_code == 0 and listing.ends_with("\n# {replayed.stdout}")
-}
-
-fn refusal(exit_code: u8, message: Str) -> CommandResult {
+pub fn refusal(exit_code: u8, message: Str) -> CommandResult {
   CommandResult { exit_code, stderr: "moments: {message}\n" }
 }
 
@@ -95,65 +88,6 @@ test "if no schedule fits, it names the first stretch that can't" with scenarios
         + "and the heap has {heap}. The whole run needs --heap 65",
     )
     expect run_command("schedule run.trace --heap 65").exit_code == 0
-  })
-}
-
-test "a bad size or cost is refused" with scenarios {
-  with_tool(small_trace, () => {
-    options = each(
-      "",
-      "--heap big",
-      "--heap=-1",
-      "--heap 1K --byte-cost=-1",
-      "--heap 1K --fixed-cost 0.0000001",
-    )
-    answer = run_command("schedule run.trace {options}")
-    expect answer.exit_code == 2 and answer.stdout == ""
-  })
-}
-
-test "costs too large to add up are refused" with scenarios {
-  with_tool(() => {
-    input = "alloc 1 9000000000000000000\npoint a\npoint a\npoint a"
-    expect run_command("schedule - --heap 1K --byte-cost 9000000000000", input: input)
-      == refusal(2, "the costs are too large to add up exactly, so give them in a larger unit")
-  })
-}
-
-fn priced_options(heap: Int, byte_price: collector.Price) -> Text {
-  "run.trace --heap {heap} --byte-cost {amounts.cost_text(byte_price)} --fixed-cost 0.5"
-}
-
-test "replaying the printed schedule gives the printed total" (extra: u8, price: collector.Price)
-    with scenarios {
-  with_tool(small_trace, () => {
-    expect_listing_replays("schedule", priced_options(65 + Int(extra), price))
-  })
-}
-
-test "replay prices any schedule, or says where it overflows" with scenarios {
-  with_tool(small_trace, () => {
-    expect run_command("replay run.trace - --heap 100", input: "1\n\n 3 late\n")
-      == CommandResult { stdout: "total 95 for 2 collections\n" }
-    expect run_command("replay run.trace - --heap 100", input: "1") == refusal(
-      1,
-      "the schedule overflows: the stretch from point 1 (parse, trace line 5) to the end "
-        + "needs 115 bytes, and the heap has 100",
-    )
-  })
-}
-
-test "a schedule that makes no sense is refused" with scenarios {
-  with_tool(small_trace, () => {
-    (input, message) = each(
-      ("x", "-:1: expected a point's number"),
-      ("0", "-:1: the trace has no point 0"),
-      ("4", "-:1: the trace has no point 4"),
-      ("2\n2", "-:2: point 2 isn't after point 2"),
-    )
-    expect run_command("replay run.trace - --heap 100", input: input) == refusal(2, message)
-    expect run_command("replay - - --heap 100")
-      == refusal(2, "the trace and the schedule can't both be standard input")
   })
 }
 
@@ -239,11 +173,11 @@ fn requests(ends: [Str]) -> Text {
       .join("")
 }
 
-fn server_trace(get: Str = "get.c:9", put: Str = "put.c:7") -> Text {
+pub fn server_trace(get: Str = "get.c:9", put: Str = "put.c:7") -> Text {
   requests([get, get, put, put, get, put, get])
 }
 
-const server_options = "run.trace --heap 100 --fixed-cost 2"
+pub const server_options = "run.trace --heap 100 --fixed-cost 2"
 
 fn simulation_listing(rows: [Str], total: Str) -> Text {
   "# point\tline\tlive\tcost\tcause\tlocation\n{rows.join("\n").replace(" ", "\t")}\n# total {total}\n"
@@ -294,19 +228,6 @@ test "hints work on top of a rule, and one that's never visited only gets a warn
       stdout: simulation_listing(rows, "90 for 5 collections"),
       stderr: "moments: mine:4: warning: the trace never visits gone.c:1\n",
     }
-  })
-}
-
-test "replaying simulate's listing gives its total" (
-  rule: Rule,
-  percent: hints.Fullness,
-  extra: u8,
-  price: collector.Price,
-) with scenarios {
-  with_tool(server_trace(), () => {
-    write_file("mine", "{percent} put.c:7")
-    options = priced_options(45 + Int(extra), price)
-    expect_listing_replays("simulate --rule {rule} --hints mine", options)
   })
 }
 
@@ -551,7 +472,7 @@ test "the same pattern twice is bad input" with scenarios {
   })
 }
 
-const indexer_trace: [u8] = embed "../examples/indexer.trace"
+pub const indexer_trace: [u8] = embed "../examples/indexer.trace"
 
 test "advice for operator* only gets a warning on a run that never visits it" with scenarios {
   other = indexer_trace.replace("parse.c:88", "operator*=")
@@ -691,54 +612,6 @@ test "no hints file is ever left unread, and other options can be repeated" (giv
   })
 }
 
-fn several_numbers_refusal(place: Str) -> CommandResult {
-  refusal(2, "{place}: expected one point's number, so put each on its own line")
-}
-
-test "a line that's only numbers is refused, however they're written" with scenarios {
-  with_tool(server_trace(), () => {
-    line = each("8 12", " 8   12 \r", "8\r12", "08 8 0", "8 99999999999999999999")
-    write_file("plan", "4\n{line}\n")
-    expect run_command("replay run.trace plan --heap 1000") == several_numbers_refusal("plan:2")
-  })
-}
-
-test "a line with a tab or a word gives its first number" with scenarios {
-  with_tool(server_trace("9", "7").replace("work.c:5", "5"), () => {
-    row = each("12   37   10   12   put.c:7", "12\t13", "12 13\t", "12 -13", "12 1.5", "12 \r")
-    write_file("plan", "# mine\r\n4\t13\t10\t12\t9\r\n8 late\r\n{row}\r\n")
-    expect run_command("replay run.trace plan --heap 100 --fixed-cost 2")
-      == CommandResult { stdout: "total 36 for 3 collections\n" }
-  })
-}
-
-// Each name has to be more than white space.
-fn expect_replays_with_locations(get: Str, put: Str) {
-  with_tool(server_trace(get, put), () => {
-    for command in ["schedule", "simulate --rule points:2"] {
-      expect_listing_replays(command, server_options)
-    }
-  })
-}
-
-test "replay reads listings whose locations look like numbers or comments" with scenarios {
-  expect_replays_with_locations(each("9", "9 10", "9\r10", "# a\rb"), each("7", "#"))
-}
-
-test "replay reads listings, whatever the locations are called" (get: Text, put: Text)
-    with scenarios {
-  expect_replays_with_locations("{get}9".replace("\n", ""), "7{put}".replace("\n", ""))
-}
-
-test "replay refuses several points on one line" with scenarios {
-  with_tool(indexer_trace, () => {
-    expect run_command("replay run.trace - --heap 1M", input: "10 18 27\n")
-      == several_numbers_refusal("-:1")
-    expect run_command("replay run.trace - --heap 1M", input: "10\n18\n27\n")
-      == CommandResult { stdout: "total 9600 for 3 collections\n" }
-  })
-}
-
 fn hidden_line_refusal(place: Str) -> CommandResult {
   refusal(2, "{place}: the comment goes on after a CR, but a line has to end in LF or CR LF")
 }
@@ -803,62 +676,4 @@ test "in any file, a comment is refused if it could hide a line, and else change
       expect answer == hidden_line_refusal("-:{before.count("\n") + 1}")
     }
   })
-}
-
-fn too_large_refusal(flag: Str) -> CommandResult {
-  refusal(2, "{flag}: can't be more than 9223372036854.775807 (see --help)")
-}
-
-test "a cost that's too large is told the limit" with scenarios {
-  with_tool(small_trace, () => {
-    flag = each("--fixed-cost", "--byte-cost")
-    cost = each("10000000000000", "9223372036854.775808", "+1e13", "9".repeat(60), "1e99999999999")
-    expect run_command("schedule run.trace --heap 100 {flag} {cost}") == too_large_refusal(flag)
-    expect run_command("schedule run.trace --heap 100 {flag} 9223372036854.775807").exit_code == 0
-  })
-}
-
-test "a malformed cost is told its form, however large it is" with scenarios {
-  with_tool(small_trace, () => {
-    cost = each("x", ".", "1,000", "1e0001", "0.0000001", "10000000000000.0000001")
-    expect run_command("schedule run.trace --heap 100 --fixed-cost {cost}")
-      == malformed_cost_refusal("--fixed-cost")
-  })
-}
-
-type TypedPlaces = Int where 0 <= it <= 12
-type TypedExponent = Int where -12 <= it <= 12
-
-test "a cost is read exactly, or refused for a reason that's true of it" (
-  digits: u64,
-  places: TypedPlaces,
-  exponent: TypedExponent?,
-  is_negative: Bool,
-) with scenarios {
-  with_tool(small_trace, () => {
-    var typed = "{digits}".pad_start(places, '0')
-    if places > 0 { typed.insert(typed.size - places, ".") }
-    if is_negative { typed.insert(0, "-") }
-    if exponent is some(power) { typed.add("e{power}") }
-
-    // The cost is `scaled / divisor` millionths.
-    shift = 6 - places + (exponent else 0)
-    (scaled, divisor) = (i128(digits) * 10.pow(max(shift, 0)), 10.pow(max(-shift, 0)))
-    flag = each("--fixed-cost", "--byte-cost")
-    answer = run_command("report run.trace --heap 100 {flag}={typed}")
-    if scaled % divisor != 0 {
-      expect answer == malformed_cost_refusal(flag)
-    } else if is_negative and digits > 0 {
-      expect answer == refusal(2, "{flag}: can't be negative (see --help)")
-    } else if scaled / divisor > Int.max_value() {
-      expect answer == too_large_refusal(flag)
-    } else {
-      unit = if flag == "--fixed-cost" { "collection" } else { "surviving byte" }
-      expect answer.stdout.contains(" {amounts.cost_text(scaled / divisor)} per {unit}")
-    }
-  })
-}
-
-fn malformed_cost_refusal(flag: Str) -> CommandResult {
-  refusal(2, "{flag} has to be a number with at most 6 decimal places (see --help)")
 }

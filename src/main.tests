@@ -1,6 +1,5 @@
 // These tests run the real main on a simulated machine.
-import server/scenarios { CommandResult, run_command, start_command, write_file }
-import ./plain_patterns { ShortName, spelled }
+import server/scenarios { CommandResult, run_command, write_file }
 
 // A structure of 50 bytes dies just before the second point.
 pub const small_trace = """
@@ -27,141 +26,11 @@ pub fn refusal(exit_code: u8, message: Str) -> CommandResult {
   CommandResult { exit_code, stderr: "moments: {message}\n" }
 }
 
-const live_heading = "# point\tline\tallocated\tlive\tlocation\n"
-
-test "live lists each point" with scenarios {
-  with_tool(small_trace, () => {
-    stdout = "{live_heading}1\t5\t50\t50\tparse\n2\t8\t55\t5\tdone\n3\t10\t95\t45\temit\n"
-    expect run_command("live run.trace") == CommandResult { stdout }
-    expect run_command("live -", input: small_trace.replace("\n", "\r\n"))
-      == CommandResult { stdout }
-  })
-}
-
-test "a location can't break the columns or control the terminal" with scenarios {
-  with_tool(() => {
-    expect run_command("live -", input: "point a\tb\u{1b}").stdout
-      == "{live_heading}1\t1\t0\t0\ta\u{fffd}b\u{fffd}\n"
-  })
-}
-
 test "a trace that's missing or wrong is refused" with scenarios {
   with_tool(() => {
     expect run_command("live x") == refusal(2, "\"x\": no such file or folder")
     expect run_command("live -", input: "\ndrop 1")
       == refusal(2, "-:2: object 1 was never allocated")
-  })
-}
-
-test "a reader that goes away ends the tool with 141" with scenarios {
-  with_tool(small_trace, () => {
-    process = start_command("live run.trace")
-    process.close_output()
-    expect process.wait_for_exit(1m) == 141
-  })
-}
-
-const schedule_heading = "# point\tline\tlive\tcost\tlocation\n"
-
-test "schedule lists the cheapest collections, and their exact total" with scenarios {
-  with_tool(small_trace, () => {
-    expect run_command("schedule run.trace --heap 100 --byte-cost 0.25 --fixed-cost 3")
-      == CommandResult {
-        stdout: "{schedule_heading}2\t8\t5\t4.25\tdone\n# total 4.25 for 1 collection\n",
-      }
-
-    expect run_command("schedule run.trace --heap 1K")
-      == CommandResult { stdout: "{schedule_heading}# total 0 for 0 collections\n" }
-  })
-}
-
-test "if no schedule fits, it names the first stretch that can't" with scenarios {
-  with_tool(small_trace, () => {
-    (heap, needed, stretch) = each(
-      (49, 50, "the start to point 1 (parse, trace line 5)"),
-      (54, 55, "point 1 (parse, trace line 5) to point 2 (done, trace line 8)"),
-      (64, 65, "point 3 (emit, trace line 10) to the end"),
-    )
-    expect run_command("schedule run.trace --heap {heap}") == refusal(
-      1,
-      "no schedule fits: the stretch from {stretch} needs {needed} bytes, "
-        + "and the heap has {heap}. The whole run needs --heap 65",
-    )
-    expect run_command("schedule run.trace --heap 65").exit_code == 0
-  })
-}
-
-test "report compares the rules, and names the location after the death" with scenarios {
-  with_tool(small_trace, () => {
-    stdout = """
-      Run:   3 points at 3 locations, 115 bytes allocated
-      Heap:  100 bytes (the run needs at least 65)
-      Costs: 1 per surviving byte, 0 per collection
-
-      When to collect            Collections  Forced  Cost  Over best
-      best schedule                        1             5
-      when the heap is full                1       1    45    +800.0%
-      when it's 75% full                   1       0    45    +800.0%
-      when it has grown by 100%            2       1    95  +1,800.0%
-      every 50 bytes                       2       1    95  +1,800.0%
-      every 2 points                       1       0     5         0%
-
-      The best schedule collects at  Visits  Collections
-      done                                1            1
-
-      Worth an explicit collection  Visits  Saves  Cost  Over best
-      done                               1     40     5         0%
-      Each row is for every visit to that one location, on top of collecting when the heap is full.
-
-      """
-    expect run_command("report run.trace --heap 100") == CommandResult { stdout }
-    expect run_command("report run.trace --heap 64") == run_command("schedule run.trace --heap 64")
-  })
-}
-
-test "the advice is for the first rule that's named" with scenarios {
-  with_tool(small_trace, () => {
-    report = run_command("report run.trace --heap 100 --rule points:2 --rule full").stdout
-    expect not report.contains("75%")
-    expect report.ends_with(
-      "No location is worth an explicit collection, on top of collecting every 2 points.\n"
-    )
-  })
-}
-
-// With one space between columns.
-fn report_lines(options: Str, input: Str) -> List<Text> {
-  run_command("report - {options}", input: input).stdout
-    .lines()
-    .map(line => line.words().list().join(" "))
-}
-
-test "the location with the most collections comes first, and ties go by first visit"
-    with scenarios {
-  with_tool(() => {
-    input = ["z", "m", "m", "a", "end"].map(name => "alloc 1 9\ndrop 1\npoint {name}\n").join("")
-    expect report_lines("--heap 9", input).last_items(5)[..3] == ["m 2 2", "z 1 1", "a 1 1"]
-  })
-}
-
-test "locations that save the same are in the order of their first visit" with scenarios {
-  with_tool(() => {
-    input = "alloc 1 50\ndrop 1\npoint z\npoint a\nalloc 2 40\npoint late\nalloc 3 20"
-    expect report_lines("--heap 100", input).last_items(3)[..2] == ["z 1 40 0 0%", "a 1 40 0 0%"]
-  })
-}
-
-test "the largest saving comes first, and --top says how many are left out" with scenarios {
-  with_tool(() => {
-    input = "alloc 1 40\nalloc 2 10\ndrop 1\npoint good\ndrop 2\npoint better\nalloc 3 40\npoint late\nalloc 4 20"
-    lines = report_lines("--heap 100 --top 1", input)
-    expect lines.last_items(3)[..2] == ["better 1 40 0 0%", "and 1 more"]
-  })
-}
-
-test "an empty trace needs no heap and no collection" with scenarios {
-  with_tool(() => {
-    expect run_command("report - --heap 0").stdout.contains("The run fits without any collection.")
   })
 }
 
@@ -183,7 +52,7 @@ fn simulation_listing(rows: [Str], total: Str) -> Text {
   "# point\tline\tlive\tcost\tcause\tlocation\n{rows.join("\n").replace(" ", "\t")}\n# total {total}\n"
 }
 
-const server_advice = """
+pub const server_advice = """
   # best schedule: total 36 for 3 collections
   # without hints: total 81 for 3 collections
   80 put.c:7
@@ -246,120 +115,6 @@ test "bad hints are refused even if nothing fits" with scenarios {
   })
 }
 
-test "report adds a row with hints under each rule's" with scenarios {
-  with_tool(server_trace(), () => {
-    write_file("mine", "45 put.c:7\n")
-    stdout = """
-      Run:   14 points at 3 locations, 255 bytes allocated
-      Heap:  100 bytes (the run needs at least 45)
-      Costs: 1 per surviving byte, 2 per collection
-
-      When to collect                    Collections  Forced  Cost  Over best
-      best schedule                                3            36
-      when the heap is full                        3       3    81    +125.0%
-      when the heap is full, with hints            4       1    63     +75.0%
-      every 3 points                               4       0    78    +116.7%
-      every 3 points, with hints                   5       0    90    +150.0%
-
-      The best schedule collects at  Visits  Collections
-      put.c:7                             3            2
-      get.c:9                             4            1
-
-      Worth an explicit collection  Visits  Saves  Cost  Over best
-      put.c:7                            3     18    63     +75.0%
-      get.c:9                            4      6    75    +108.3%
-      Each row is for every visit to that one location, on top of collecting when the heap is full.
-
-      """
-    expect run_command("report {server_options} --rule full --rule points:3 --hints mine")
-      == CommandResult { stdout }
-
-    write_file("mine", "")
-    expect report_lines("--heap 100 --hints mine", server_trace())
-      .has("when the heap is full, with hints 3 3 75 +150.0%")
-  })
-}
-
-test "advise prints hints until none helps, or it has enough" with scenarios {
-  with_tool(server_trace(), () => {
-    expect run_command("advise {server_options}") == CommandResult { stdout: server_advice }
-    expect run_command("advise {server_options} --top 1")
-      == CommandResult { stdout: "{server_advice.lines()[..4].join("\n")}\n" }
-    expect run_command("advise {server_options} --rule points:3") == CommandResult {
-      stdout: "# best schedule: total 36 for 3 collections\n"
-        + "# without hints: total 78 for 4 collections\n",
-    }
-  })
-}
-
-test "advise fails as schedule does, and needs a --top of at least 1" with scenarios {
-  with_tool(server_trace(), () => {
-    expect run_command("advise run.trace --heap 40") == run_command("schedule run.trace --heap 40")
-    expect run_command("advise {server_options} --top 0").exit_code == 2
-  })
-}
-
-// The two locations have to differ from each other, and from work.c:5.
-fn expect_advice_reads_back(get: Str, put: Str) {
-  write_file("run.trace", server_trace(get, put))
-  lines = run_command("advise {server_options}").stdout.lines().map(line => "{line}\n")
-  expect lines.size == 6
-  for (count, total) in [(4, 51), (6, 36)] {
-    expect lines[count - 1] == "# total {total} for 3 collections\n"
-    answer = run_command("simulate {server_options} --hints -", input: lines[..count].join(""))
-    expect answer.stderr == "" and answer.stdout.ends_with(lines[count - 1])
-  }
-}
-
-test "advice reads back, even if the locations are printed alike" with scenarios {
-  with_tool(() => {
-    (get, put) = each(
-      ("a\tb", "a\u{1b}b"),
-      ("a\rb", "a\u{fffd}b"),
-      ("\ra", "\u{c}a"),
-      ("a\u{b}", "a\u{0}"),
-      ("a\u{2028}", "a\u{85}"),
-      ("# total 1", "80 # total 1"),
-      ("\u{feff}a", "a"),
-    )
-    expect_advice_reads_back(get, put)
-  })
-}
-
-test "advice reads back, even if one location's name would match the other as a pattern"
-    with scenarios {
-  with_tool(() => {
-    (get, put) = each(
-      ("get.c:9", "*"),
-      ("operator*=", "operator*"),
-      ("*", "**"),
-      ("ab\tc", "a*\tc"),
-      ("a*\tc", "a*\u{fffd}c"),
-      ("a*\u{1}", "a*\u{2}"),
-    )
-    expect_advice_reads_back(get, put)
-  })
-}
-
-test "advice reads back, whatever the locations are called" (get: Text, put: Text) with scenarios {
-  with_tool(() => {
-    expect_advice_reads_back(
-      "{get}\u{1}{put}".replace("\n", ""),
-      "{get}\u{2}{put}".replace("\n", ""),
-    )
-    expect_advice_reads_back("g{get}".replace("\n", ""), "p{put}".replace("\n", ""))
-  })
-}
-
-test "advice and its simulation hide the control characters that they can" with scenarios {
-  with_tool(server_trace(put: "put\u{1b}.c:7"), () => {
-    advice = run_command("advise {server_options}").stdout
-    expect advice == server_advice.replace("put", "put\u{fffd}")
-    expect run_command("simulate {server_options} --hints -", input: advice).stdout
-      .contains("\thint\tput\u{fffd}.c:7\n")
-  })
-}
-
 fn handlers_trace() -> Text {
   server_trace("src/api/get.c:9", "src/api/put.c:7 in put").replace("work", "src/work")
 }
@@ -371,7 +126,7 @@ fn handlers_listing(rows: [Str], total: Str) -> Text {
     .replace("work", "src/work.c:5")
 }
 
-fn run_with_hints(command: Str, text: Str) -> CommandResult {
+pub fn run_with_hints(command: Str, text: Str) -> CommandResult {
   write_file("mine", text)
   run_command("{command} {server_options} --hints mine")
 }
@@ -474,52 +229,8 @@ test "the same pattern twice is bad input" with scenarios {
 
 pub const indexer_trace: [u8] = embed "../examples/indexer.trace"
 
-test "advice for operator* only gets a warning on a run that never visits it" with scenarios {
-  other = indexer_trace.replace("parse.c:88", "operator*=")
-  with_tool(other.replace("progress.c:12", "operator*"), () => {
-    write_file("other", other)
-    write_file("mine", run_command("advise run.trace --heap 56K").stdout)
-    answer = run_command("simulate other --heap 56K --hints mine")
-    expect answer.stdout.lines().last() == "# total 35000 for 3 collections"
-    expect answer.stderr == "moments: mine:3: warning: the trace never visits operator*\n"
-  })
-}
-
-// Takes the advice for one trace, and simulates it on another.
-fn advice_moved(first: Str, second: Str) -> CommandResult {
-  write_file("run.trace", first)
-  advice = run_command("advise {server_options}").stdout
-  write_file("run.trace", second)
-  run_with_hints("simulate", advice)
-}
-
-test "on any trace, advice treats a star in a location as it would a letter" (
-  get: ShortName,
-  put: ShortName,
-  other_get: ShortName,
-  other_put: ShortName,
-) with scenarios {
-  with_tool(() => {
-    first = server_trace(spelled(get), spelled(put))
-    second = server_trace(spelled(other_get), spelled(each(put, other_put)))
-    starred = advice_moved(first, second)
-    expect advice_moved(first.replace("*", "X"), second.replace("*", "X")) == CommandResult {
-      ..starred,
-      stdout: starred.stdout.replace("*", "X"),
-      stderr: starred.stderr.replace("*", "X"),
-    }
-  })
-}
-
 // The requests do their work at `operator*=`.
-fn operator_trace(put: Str) -> Text { server_trace(put: put).replace("work.c:5", "operator*=") }
-
-test "advise writes exact on just the hints whose location has a star" with scenarios {
-  with_tool(operator_trace("operator*"), () => {
-    expect run_command("advise {server_options}")
-      == CommandResult { stdout: server_advice.replace("80 put.c:7", "exact 80 operator*") }
-  })
-}
+pub fn operator_trace(put: Str) -> Text { server_trace(put: put).replace("work.c:5", "operator*=") }
 
 test "an exact hint that's never visited gets a warning, and changes nothing" with scenarios {
   with_tool(operator_trace("put.c:7"), () => {

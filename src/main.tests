@@ -35,6 +35,32 @@ pub const small_trace = """
   alloc 5 20
   """
 
+// A table holds a ring of two objects, and then lets it go. Some ids are written in both bases.
+pub const ring_trace = """
+  # a table, and a ring of two
+  alloc 0x10 100
+  alloc 0x20 30
+  alloc 0x30 5
+  link 0x10 0 0x20
+  link 0x20 0 0x30
+  link 0x30 0 0x20
+  drop 0x20
+  drop 48
+  point load.c:4 in load
+  alloc 7 8
+  link 16 0 7
+  drop 7
+  point swap.c:9
+  alloc 0x20 2
+  drop 0x20
+  link 16 0 -
+  point clear.c:2
+  hold 32
+  drop 32
+  drop 16
+  point end.c:1
+  """
+
 pub const indexer_trace: [u8] = embed "../examples/indexer.trace"
 
 // Ten bytes stay live, and each request's 35 die just before it ends at one of these locations.

@@ -1,4 +1,4 @@
-// Files that can't be read, and the line endings and comments of every kind of file.
+// Files that can't be read, and the white space, line endings and comments of each kind of file.
 import server/scenarios { CommandResult, run_command, write_file }
 import ../main {
   indexer_trace, refusal, run_with_hints, server_advice, server_options, server_trace, with_tool,
@@ -13,6 +13,21 @@ test "a trace that's missing or wrong is refused" with scenarios {
     expect run_command("live x") == refusal(2, "\"x\": no such file or folder")
     expect run_command("live -", input: "\ndrop 1")
       == refusal(2, "-:2: object 1 was never allocated")
+  })
+}
+
+test "a form feed ends a word in a schedule, but not in a hint" with scenarios {
+  with_tool(server_trace(), () => {
+    write_file("plan", "4\u{c}early\n8\n")
+    expect run_command("replay run.trace plan --heap 100") == refusal(
+      1,
+      "the schedule overflows: the stretch from point 8 (put.c:7, trace line 25) "
+        + "to point 14 (get.c:9, trace line 43) needs 115 bytes, and the heap has 100",
+    )
+
+    write_file("mine", "# mine\n\n80\u{c}put.c:7\n")
+    expect run_command("simulate run.trace --heap 100 --hints mine")
+      == refusal(2, "mine:3: expected PERCENT LOCATION, with a whole percent from 0 to 100")
   })
 }
 

@@ -1,6 +1,6 @@
 // The `live` command.
 import server/scenarios { CommandResult, run_command, start_command }
-import ../main { small_trace, with_tool }
+import ../main { ring_trace, small_trace, with_tool }
 
 const live_heading = "# point\tline\tallocated\tlive\tlocation\n"
 
@@ -10,6 +10,15 @@ test "live lists each point" with scenarios {
     expect run_command("live run.trace") == CommandResult { stdout }
     expect run_command("live -", input: small_trace.replace("\n", "\r\n"))
       == CommandResult { stdout }
+  })
+}
+
+test "a ring dies once nothing leads to it, and an object lives until its last use" with scenarios {
+  with_tool(ring_trace, () => {
+    expect run_command("live run.trace") == CommandResult {
+      stdout: "{live_heading}1\t10\t135\t135\tload.c:4 in load\n2\t14\t143\t108\tswap.c:9\n"
+        + "3\t18\t145\t102\tclear.c:2\n4\t22\t145\t0\tend.c:1\n",
+    }
   })
 }
 

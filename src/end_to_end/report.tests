@@ -70,6 +70,35 @@ test "the largest saving comes first, and --top says how many are left out" with
   })
 }
 
+test "--top limits both tables of locations" with scenarios {
+  with_tool(server_trace(), () => {
+    stdout = """
+      Run:   14 points at 3 locations, 255 bytes allocated
+      Heap:  100 bytes (the run needs at least 45)
+      Costs: 1 per surviving byte, 2 per collection
+
+      When to collect            Collections  Forced  Cost  Over best
+      best schedule                        3            36
+      when the heap is full                3       3    81    +125.0%
+      when it's 75% full                   3       0    36         0%
+      when it has grown by 100%            7       0   189    +425.0%
+      every 50 bytes                       4       0    78    +116.7%
+      every 3 points                       4       0    78    +116.7%
+
+      The best schedule collects at  Visits  Collections
+      put.c:7                             3            2
+      and 1 more
+
+      Worth an explicit collection  Visits  Saves  Cost  Over best
+      put.c:7                            3     18    63     +75.0%
+      and 1 more
+      Each row is for every visit to that one location, on top of collecting when the heap is full.
+
+      """
+    expect run_command("report {server_options} --top 1") == CommandResult { stdout }
+  })
+}
+
 test "an empty trace needs no heap and no collection" with scenarios {
   with_tool(() => {
     expect run_command("report - --heap 0").stdout.contains("The run fits without any collection.")

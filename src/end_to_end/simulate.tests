@@ -16,6 +16,22 @@ test "simulate with no options lists the forced collections" with scenarios {
   })
 }
 
+test "simulate lists the collections that a rule asks for" with scenarios {
+  with_tool(server_trace(), () => {
+    rows = [
+      "1 3 25 27 rule work.c:5",
+      "4 13 10 12 rule get.c:9",
+      "6 19 10 12 rule put.c:7",
+      "8 25 10 12 rule put.c:7",
+      "10 31 10 12 rule get.c:9",
+      "12 37 10 12 rule put.c:7",
+      "14 43 10 12 rule get.c:9",
+    ]
+    expect run_command("simulate {server_options} --rule growth:200")
+      == CommandResult { stdout: simulation_listing(rows, "99 for 7 collections") }
+  })
+}
+
 test "hints work together" with scenarios {
   with_tool(server_trace(), () => {
     rows = ["4 13 10 12 hint get.c:9", "8 25 10 12 hint put.c:7", "12 37 10 12 hint put.c:7"]
@@ -54,5 +70,13 @@ test "bad hints are refused even if nothing fits" with scenarios {
       == refusal(2, "the trace and the hints can't both be standard input")
     expect run_command("{command} run.trace --heap 40 --hints -", input: server_advice)
       == run_command("schedule run.trace --heap 40")
+  })
+}
+
+test "a mistake in the trace is reported before one in the hints" with scenarios {
+  with_tool("alloc 1 10\npoint a.c:1\ndrop 1\ndrop 1\n", () => {
+    write_file("mine", "101 a.c:1\n")
+    expect run_command("{each("simulate", "report")} run.trace --heap 100 --hints mine")
+      == refusal(2, "run.trace:4: object 1 has no hold left to drop")
   })
 }

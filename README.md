@@ -144,7 +144,7 @@ These are claims on the functions that the commands call. They cover every point
 - **Replaying it** gives exactly its total. Replay accepts just the schedules that fit, charges the stated costs, and otherwise says where the heap first overflows.
 - **Nothing fits** is said only if nothing does. The stretch that's named is the first that can't, and the heap that the run is said to need is what its tightest stretch does.
 - **A trigger rule** collects just where asking it at every point would, and its count of forced collections and its total are right. It doesn't overflow if any schedule fits, and once it fires it keeps firing until the next collection (src/triggers.stet).
-- **A location's saving** is exactly what running the rule again gives, with a collection at every visit (src/advice.stet).
+- **A location's saving** is exactly what running the rule again gives, with a collection at every visit (src/savings.stet).
 - **Hints** collect just where asking them and the rule at every point would, and each cause, the count of forced collections and the total are right. If any schedule fits, they don't overflow the heap, and replaying their collections gives exactly their total (src/hints.stet).
 - **A pattern** matches just the texts that its stars and other characters stand for (src/patterns.stet). It never changes a hint that names a location outright, or gives a location a second hint.
 - **The first pattern that matches** gives each other location its percent, and a location that none matches gets no hint (src/families.stet). This proof assumes that the index, which picks the patterns to try, misses no match. That's only tested.

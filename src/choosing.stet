@@ -1,9 +1,9 @@
 // Chooses hints one at a time, each time taking the one that lowers the total most.
 import parallel
-import ./advice { Study }
 import ./collector { Collector }
 import ./hints { Fullness, Hint, hinted_total }
 import ./planner { Plan }
+import ./savings { Study }
 import ./traces { Trace }
 import ./trials { Baseline, Score, are_visits }
 import ./triggers { Rule }

@@ -1,13 +1,13 @@
 // What's printed for people to read.
 import parallel
 import unicode
-import ./advice { Effect, Study }
 import ./amounts { cost_text }
 import ./choosing { Advice, UsedLocation }
 import ./collector { Collector, Cost, Overflow }
 import ./hint_files { Directory }
 import ./hints { Hint, Policy }
 import ./planner { Plan }
+import ./savings { Effect, Study }
 import ./thinning
 import ./traces { Trace }
 import ./triggers { Outcome, Rule }
@@ -24,7 +24,7 @@ pub fn report(
   proved require collector.totals_fit(recorded.run.whole)
   proved require plan.is_best(collector, recorded.run.whole)
 
-  // The table of advice is given the right saving for each name, and the rule that it's for.
+  // The table of savings is given the right saving for each name, and the rule that it's for.
   claim before recommendations(listed, rule, base, best, _) {
     whole = recorded.run.whole
     best == plan.total
@@ -48,7 +48,7 @@ pub fn report(
   }
 
   alone = outcomes[0].total
-  locations = survey(recorded, advice.effects(recorded, collector, rules[0], alone))
+  locations = survey(recorded, savings.effects(recorded, collector, rules[0], alone))
   [
     summary(recorded, collector),
     comparison(plan, rules, outcomes, hinted),

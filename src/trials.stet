@@ -4,10 +4,10 @@
 // each position. A trial then takes a step for each collection, and one for each visit to the new
 // hint's location.
 import parallel
-import ./advice { Study }
 import ./collector { Collector, Cost, is_schedule, last_after }
 import ./hints { Hint, cause_at, hinted_schedule, hinted_total, is_as_full }
 import ./profile { Profile }
+import ./savings { Study }
 import ./traces { Trace }
 import ./triggers { Rule }
 

@@ -11,7 +11,7 @@ import ./timeline { Timeline }
 import ./traces { Trace }
 import ./triggers { Rule }
 
-part proofs/advice
+part proofs/savings
 
 // `saving` is how much less the run costs if it also collects on every visit to the location.
 // That's negative if it costs more.

@@ -1,5 +1,5 @@
 // Why a location's visits and gaps add up to the cost of running the program again.
-part of advice
+part of savings
 
 spec fn Study.is_on(self, collector: Collector, rule: Rule, run: Timeline) -> Bool {
   @collector == collector and @rule == rule and @run == run.whole

@@ -3,7 +3,7 @@ import parallel
 import ./collector { Collector }
 import ./hints { Fullness, Hint, hinted_total }
 import ./planner { Plan }
-import ./savings { Study }
+import ./study { Study }
 import ./traces { Trace }
 import ./trials { Baseline, Score, are_visits }
 import ./triggers { Rule }

@@ -1,7 +1,7 @@
 // Explicit collections that have a condition, and what they do on top of a trigger rule.
 import ./collector { Collector, Cost, is_schedule, last_after, none_costs_more }
 import ./profile { ByteCount, Profile }
-import ./savings { Study }
+import ./study { Study }
 import ./thinning
 import ./traces { Trace }
 import ./triggers { Outcome, Rule }

@@ -7,7 +7,8 @@ import ./collector { Collector, Cost, Overflow }
 import ./hint_files { Directory }
 import ./hints { Hint, Policy }
 import ./planner { Plan }
-import ./savings { Effect, Study }
+import ./savings { Effect }
+import ./study { Study }
 import ./thinning
 import ./traces { Trace }
 import ./triggers { Outcome, Rule }
@@ -32,7 +33,7 @@ pub fn report(
         == collector.stated_total(whole, rule.schedule_until(collector.heap, whole, whole.end()))
       and listed.size == recorded.locations.size
       and every index, location in listed {
-        schedule = Study.of(recorded, collector, rule).schedule_with(index, whole.end())
+        schedule = savings.schedule_with(Study.of(recorded, collector, rule), index, whole.end())
         location.name == recorded.locations[index]
           and location.saving == base - collector.stated_total(whole, schedule)
       }

@@ -6,7 +6,8 @@
 // for any, and one pass over the points finds the *gaps*, where there may be some.
 import parallel
 import ./collector { Collector, Cost, last_after }
-import ./profile { ByteCount, Profile }
+import ./profile { ByteCount }
+import ./study { Study }
 import ./timeline { Timeline }
 import ./traces { Trace }
 import ./triggers { Rule }
@@ -17,23 +18,15 @@ part proofs/savings
 // That's negative if it costs more.
 pub data Effect { visits: Int, saving: Cost }
 
-// All that the advice depends on. `visited` has each point's location. The helpers are given one
-// only for their claims, and it's never built.
-pub spec data Study { run: Profile, visited: List<Int>, collector: Collector, rule: Rule }
-
-pub spec fn Study.of(recorded: Trace, collector: Collector, rule: Rule) -> Study {
-  Study { run: recorded.run.whole, visited: recorded.visited.numbers, collector, rule }
-}
-
 // Runs the program again with an explicit collection at the location, and returns all of the
 // collections before position `end`.
-pub spec fn Study.schedule_with(self, location: Int, end: Int) -> [Int] {
+pub spec fn schedule_with(study: Study, location: Int, end: Int) -> [Int] {
   decreases end
 
   if end <= 1 { return [] }
-  (before, at) = (@schedule_with(location, end - 1), end - 1)
-  is_due = @rule.is_due(@collector.heap, @run, last_after(before, before.size), at)
-  if @visited.get(at - 1) == location or is_due { before + [at] } else { before }
+  (before, at) = (schedule_with(study, location, end - 1), end - 1)
+  is_due = study.rule.is_due(study.collector.heap, study.run, last_after(before, before.size), at)
+  if study.visited.get(at - 1) == location or is_due { before + [at] } else { before }
 }
 
 // Returns the effect for each of the trace's locations. `alone` is the run's cost under `rule`.
@@ -43,7 +36,7 @@ pub fn effects(recorded: Trace, collector: Collector, rule: Rule, alone: Cost) -
     == collector.stated_total(whole, rule.schedule_until(collector.heap, whole, whole.end()))
   claim result.size == recorded.locations.size
   claim every location, effect in result {
-    schedule = Study.of(recorded, collector, rule).schedule_with(location, whole.end())
+    schedule = schedule_with(Study.of(recorded, collector, rule), location, whole.end())
     effect.saving == alone - collector.stated_total(whole, schedule)
   }
 
@@ -56,20 +49,21 @@ pub fn effects(recorded: Trace, collector: Collector, rule: Rule, alone: Cost) -
   parts = survey_in_parts(recorded, collector.heap, rule, study)
   var effects = List<Effect>(), gaps = parts.flat_map(part => copy part.gaps)
   prove every location: Int {
-    study.cost_of(gaps, location) == study.gaps_cost_in(parts, location)
+    cost_of_gaps(study, gaps, location) == gaps_cost_in(study, parts, location)
   } by {
     joined_gaps_add_up(study, parts, location)
   }
 
   for location in 0..recorded.locations.size {
-    invariant effects.size == location and study.are_gaps(gaps)
+    invariant effects.size == location and are_gaps(study, gaps)
     invariant every done, effect in effects {
-      effect.visits == study.visits_before(done, whole.end())
-        and effect.saving - study.cost_of(gaps, done) == alone - study.spent(done, whole.end())
+      effect.visits == visits_before(study, done, whole.end())
+        and effect.saving - cost_of_gaps(study, gaps, done)
+          == alone - spent(study, done, whole.end())
     }
 
     invariant every later in location..recorded.locations.size {
-      study.cost_of(gaps, later) == study.gaps_cost_in(parts, later)
+      cost_of_gaps(study, gaps, later) == gaps_cost_in(study, parts, later)
     }
 
     (visits, cost) = join_parts(parts, location, collector, rule, run, edit gaps, study)
@@ -79,11 +73,11 @@ pub fn effects(recorded: Trace, collector: Collector, rule: Rule, alone: Cost) -
   charge_for_gaps(edit effects, gaps, collector, rule, run, study)
   prove every location in 0..effects.size {
     effects[location].saving
-        == alone - collector.stated_total(whole, study.schedule_with(location, whole.end()))
+        == alone - collector.stated_total(whole, schedule_with(study, location, whole.end()))
       and effects[location].visits == recorded.visited.numbers.count_of(location)
   } by {
-    unfold study.spent(location, whole.end())
-    unfold study.visits_before(location, whole.end())
+    unfold spent(study, location, whole.end())
+    unfold visits_before(study, location, whole.end())
   }
 
   effects
@@ -95,8 +89,8 @@ fn survey_in_parts(
   rule: Rule,
   study: ProofOnly<Study>,
 ) -> List<Part> {
-  proved require study.is_of(recorded, heap, rule)
-  claim study.are_parts(result)
+  proved require is_study_of(study, recorded, heap, rule)
+  claim are_parts(study, result)
 
   // Each part has a tally for every location, so it needs many more points than that.
   point_count = recorded.run.point_count()
@@ -122,13 +116,13 @@ inline fn join_parts(
   edit gaps: List<Gap>,
   study: ProofOnly<Study>,
 ) -> (Int, Cost) {
-  proved require study.is_on(collector, rule, run)
-    and study.are_parts(parts)
-    and study.are_gaps(gaps)
-  claim result.0 == study.visits_before(location, study.run.end())
-  claim result.1 + study.gaps_cost_in(parts, location) + study.cost_of(gaps, location)
-    == study.spent(location, study.run.end()) + study.cost_of(old gaps, location)
-  claim study.are_gaps(gaps) and study.differ_only_for(gaps, old gaps, location)
+  proved require is_study_on(study, collector, rule, run)
+    and are_parts(study, parts)
+    and are_gaps(study, gaps)
+  claim result.0 == visits_before(study, location, study.run.end())
+  claim result.1 + gaps_cost_in(study, parts, location) + cost_of_gaps(study, gaps, location)
+    == spent(study, location, study.run.end()) + cost_of_gaps(study, old gaps, location)
+  claim are_gaps(study, gaps) and differ_only_for(study, gaps, old gaps, location)
 
   var visits = 0
   var cost: Cost = 0
@@ -137,19 +131,21 @@ inline fn join_parts(
   for index, part in parts {
     spec reached = if index == 0 { 1 } else { parts[index - 1].end }
 
-    invariant study.are_gaps(gaps) and study.differ_only_for(gaps, old gaps, location)
-    invariant visits == study.visits_before(location, reached)
-    invariant latest.last == study.last_visit(location, reached) and study.has_quiet_bytes(latest)
-    invariant cost + study.gaps_cost_in(parts[..index], location) + study.cost_of(gaps, location)
-      == study.spent(location, latest.last + 1) + study.cost_of(old gaps, location)
+    invariant are_gaps(study, gaps) and differ_only_for(study, gaps, old gaps, location)
+    invariant visits == visits_before(study, location, reached)
+    invariant latest.last == last_visit(study, location, reached) and has_quiet_bytes(study, latest)
+    invariant cost
+        + gaps_cost_in(study, parts[..index], location)
+        + cost_of_gaps(study, gaps, location)
+      == spent(study, location, latest.last + 1) + cost_of_gaps(study, old gaps, location)
 
     tally = part.tallies[location]
     first = part.first_visits[location]
-    prove part.first == reached and study.has_surveyed(part, part.end)
-    prove study.gaps_cost_in(parts[..index + 1], location)
-      == study.gaps_cost_in(parts[..index], location) + study.cost_of(part.gaps, location)
-    prove study.sums_up(part, location, part.end)
-    proof unfold study.sums_up(part, location, part.end)
+    prove part.first == reached and has_surveyed(study, part, part.end)
+    prove gaps_cost_in(study, parts[..index + 1], location)
+      == gaps_cost_in(study, parts[..index], location) + cost_of_gaps(study, part.gaps, location)
+    prove sums_up(study, part, location, part.end)
+    proof unfold sums_up(study, part, location, part.end)
     if tally.visits == 0 { continue }
     proof crosses_gap(study, location, latest, first)
     if not latest.is_quiet_until(first, run.allocated.at(first), rule.period()) {
@@ -170,10 +166,10 @@ inline fn join_parts(
 }
 
 inline fn add_gap(edit gaps: List<Gap>, gap: Gap, study: ProofOnly<Study>) {
-  proved require study.are_gaps(gaps) and study.is_gap(gap)
-  claim study.are_gaps(gaps) and study.differ_only_for(gaps, old gaps, gap.location)
-  claim study.cost_of(gaps, gap.location)
-    == study.cost_of(old gaps, gap.location) + study.between(gap.last, gap.visit)
+  proved require are_gaps(study, gaps) and is_gap(study, gap)
+  claim are_gaps(study, gaps) and differ_only_for(study, gaps, old gaps, gap.location)
+  claim cost_of_gaps(study, gaps, gap.location)
+    == cost_of_gaps(study, old gaps, gap.location) + between(study, gap.last, gap.visit)
 
   gaps.push(gap)
 }
@@ -187,8 +183,8 @@ fn charge_for_gaps(
   run: Timeline,
   study: ProofOnly<Study>,
 ) {
-  proved require study.is_on(collector, rule, run) and study.are_gaps(gaps)
-  claim study.are_charged(effects, old effects, gaps)
+  proved require is_study_on(study, collector, rule, run) and are_gaps(study, gaps)
+  claim are_charged(study, effects, old effects, gaps)
 
   var sorted = gaps
   sorted.sort_by_int(gap => gap.visit)
@@ -198,7 +194,7 @@ fn charge_for_gaps(
   }
 
   for index, gap in sorted {
-    invariant study.are_charged(effects, old effects, sorted[..index])
+    invariant are_charged(study, effects, old effects, sorted[..index])
 
     spec horizon = if index == 0 { 0 } else { sorted[index - 1].visit }
     proof jumps_stay_sound(study, chains.all, chains.few, horizon, gap.visit)
@@ -236,8 +232,8 @@ fn survey(
   end: Int,
   study: ProofOnly<Study>,
 ) -> Part {
-  proved require study.is_of(recorded, heap, rule) and 1 <= first <= end <= study.run.end()
-  claim result.first == first and result.end == end and study.has_surveyed(result, end)
+  proved require is_study_of(study, recorded, heap, rule) and 1 <= first <= end <= study.run.end()
+  claim result.first == first and result.end == end and has_surveyed(study, result, end)
 
   (run, location_count) = (recorded.run, recorded.locations.size)
   var part = Part {
@@ -297,23 +293,23 @@ fn Part.add_visits(
   proved require heap == study.collector.heap and rule == study.rule
   proved require 1 <= first
     and first + totals.size <= study.run.end()
-    and study.has_surveyed(self, first)
+    and has_surveyed(study, self, first)
   proved require every index in 0..totals.size {
     study.run.totals[first + index].allocated == totals[index]
       and study.run.totals[first + index].dead == dead
       and study.visited.get(first + index - 1) == locations[index]
   }
 
-  claim @first == old @first and @end == old @end and study.has_surveyed(self, first + totals.size)
+  claim @first == old @first and @end == old @end and has_surveyed(study, self, first + totals.size)
 
   period = rule.period()
   for index, allocated in totals {
-    invariant @first == old @first and @end == old @end and study.has_surveyed(self, first + index)
+    invariant @first == old @first and @end == old @end and has_surveyed(study, self, first + index)
 
     spec before = self
     (visit, location) = (Size(first + index), locations[index])
     edit tally = @tallies[location]
-    prove study.sums_up(before, location, visit)
+    prove sums_up(study, before, location, visit)
     if not tally.is_quiet_until(visit, allocated, period) {
       if tally.visits == 0 {
         @first_visits[location] = visit
@@ -345,8 +341,8 @@ fn first_jump(
   run: Timeline,
   study: ProofOnly<Study>,
 ) -> Jump {
-  proved require study.is_on(collector, rule, run)
-  claim study.is_jump(at, result, 0)
+  proved require is_study_on(study, collector, rule, run)
+  claim is_jump(study, at, result, 0)
 
   jump = Jump {
     to: rule.next_collection(collector.heap, run, at).at,
@@ -367,10 +363,10 @@ fn Chains.cost_in(
   run: Timeline,
   study: ProofOnly<Study>,
 ) -> Cost {
-  proved require study.is_on(collector, rule, run) and study.is_gap(gap)
-  proved require study.are_sound(@all, @few, gap.visit)
-  claim study.are_sound(@all, @few, gap.visit)
-  claim result == study.between(gap.last, gap.visit)
+  proved require is_study_on(study, collector, rule, run) and is_gap(study, gap)
+  proved require are_sound(study, @all, @few, gap.visit)
+  claim are_sound(study, @all, @few, gap.visit)
+  claim result == between(study, gap.last, gap.visit)
 
   var at = gap.last
   var total: Cost = 0
@@ -378,7 +374,7 @@ fn Chains.cost_in(
   while at < gap.visit {
     invariant gap.last <= at
       and (if @path.is_empty() { at == gap.last and total == 0 } else { @path[0] == (gap.last, 0) })
-    invariant every step in @path { study.leads(step.0, at, total - step.1, gap.visit) }
+    invariant every step in @path { leads(study, step.0, at, total - step.1, gap.visit) }
 
     jump = @all.get(at) else @few.get(at) else first_jump(at, collector, rule, run, study)
 

@@ -7,7 +7,7 @@ import parallel
 import ./collector { Collector, Cost, is_schedule, last_after }
 import ./hints { Hint, cause_at, hinted_schedule, hinted_total, is_as_full }
 import ./profile { Profile }
-import ./savings { Study }
+import ./study { Study }
 import ./traces { Trace }
 import ./triggers { Rule }
 

@@ -3,8 +3,8 @@ import cli
 import cores
 import io
 import system
+import ./advice
 import ./amounts { TypedNumber, TypedPrice, TypedSize }
-import ./choosing
 import ./collector { Collector }
 import ./hint_files
 import ./hints { Hint, Policy }
@@ -126,9 +126,9 @@ fn advise(file: cli.FileOrDash, options: CollectorOptions, chosen: AdviseOptions
   recorded = read_trace(file)
   collector = collector_for(recorded, options)
   plan = best_plan(recorded, collector)
-  candidates = choosing.candidates(recorded, plan)
-  advice = choosing.advise(recorded, collector, chosen.rule, candidates, chosen.top)
-  print(add => add(reports.hints_file(recorded, plan, advice)))
+  candidates = advice.candidates(recorded, plan)
+  advised = advice.advise(recorded, collector, chosen.rule, candidates, chosen.top)
+  print(add => add(reports.hints_file(recorded, plan, advised)))
 }
 
 fn simulate(file: cli.FileOrDash, options: CollectorOptions, chosen: SimulateOptions)

@@ -1,8 +1,8 @@
 // What's printed for people to read.
 import parallel
 import unicode
+import ./advice { Advice, UsedLocation }
 import ./amounts { cost_text }
-import ./choosing { Advice, UsedLocation }
 import ./collector { Collector, Cost, Overflow }
 import ./hint_files { Directory }
 import ./hints { Hint, Policy }
@@ -53,7 +53,7 @@ pub fn report(
   [
     summary(recorded, collector),
     comparison(plan, rules, outcomes, hinted),
-    where_it_collects(locations, choosing.used_locations(recorded, plan), top),
+    where_it_collects(locations, advice.used_locations(recorded, plan), top),
     recommendations(locations, rules[0], alone, plan.total, top),
   ].join("\n")
 }

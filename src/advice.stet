@@ -1,4 +1,5 @@
-// Chooses hints one at a time, each time taking the one that lowers the total most.
+// The `advise` command's search. It chooses hints one at a time, each time taking the one that
+// lowers the total most.
 import parallel
 import ./collector { Collector }
 import ./hints { Fullness, Hint, hinted_total }

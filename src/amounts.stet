@@ -72,3 +72,7 @@ pub fn size_text(bytes: ByteCount) -> Text {
 
   "{bytes}"
 }
+
+pub fn total_text(total: Cost, collections: Int) -> Text {
+  "total {cost_text(total)} for {collections.with_noun("collection")}"
+}

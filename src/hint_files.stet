@@ -1,18 +1,21 @@
-// Reads a hints file, and writes the lines of one. README.md describes the format.
+// Reads and writes hints files. README.md describes the format.
 import printf
+import ./advice { Advice }
+import ./amounts { total_text }
 import ./families { Family }
 import ./hints { Fullness, Hint }
+import ./planner { Plan }
 import ./syntax { Malformed }
 import ./traces { BadLine, Trace }
 
 // Finds a trace's locations by the names that a hints file may give them.
-pub type Directory {
+type Directory {
   recorded: read Trace,
   // The locations that aren't printed as they're spelled, by their printed names.
   altered: Map<Text, List<Int>>,
 }
 
-pub fn Directory.new(recorded: Trace) -> Directory {
+fn Directory.new(recorded: Trace) -> Directory {
   var altered = Map<Text, List<Int>>()
   for location, name in recorded.locations {
     if name != recorded.spellings.key_at(location) {
@@ -37,9 +40,22 @@ fn Directory.name_of(self, location: Int) -> Str {
 }
 
 // Returns the hint as a line that isn't a pattern on any trace.
-pub fn Directory.line_of(self, hint: Hint) -> Text {
+fn Directory.line_of(self, hint: Hint) -> Text {
   name = @name_of(hint.location)
   if name.has('*') { "exact {hint.percent} {name}" } else { "{hint.percent} {name}" }
+}
+
+// The file that `advise` prints. Its comments give the totals, and `plan` is the best schedule.
+pub fn advice_text(recorded: Trace, plan: Plan, advised: Advice) -> Text {
+  directory = Directory(recorded)
+  var text = "# best schedule: {total_text(plan.total, plan.schedule.size)}\n"
+  text.add("# without hints: {total_text(advised.alone.total, advised.alone.collections)}\n")
+  for choice in advised.choices {
+    text.add("{directory.line_of(choice.hint)}\n")
+    text.add("# {total_text(choice.score.total, choice.score.collections)}\n")
+  }
+
+  text
 }
 
 // A hint that's for none of the trace's locations. Its name or pattern is safe to print.

@@ -1,11 +1,10 @@
 // The tab-separated listings, which have a line for each point.
 import cores
 import io
-import ./amounts { cost_text }
+import ./amounts { cost_text, total_text }
 import ./collector { Collector }
 import ./hints { Simulation }
 import ./planner { Plan }
-import ./reports
 import ./timeline { is_in_era }
 import ./traces { Trace }
 
@@ -109,7 +108,7 @@ pub fn write_schedule<E>(recorded: Trace, collector: Collector, plan: Plan, add:
     add("{collection_cells(recorded, collector, point)}\t{recorded.location_of(point)}\n")
   }
 
-  add("# {reports.total_text(plan.total, plan.schedule.size)}\n")
+  add("# {total_text(plan.total, plan.schedule.size)}\n")
 }
 
 pub fn write_simulation<E>(
@@ -125,7 +124,7 @@ pub fn write_simulation<E>(
     add("{collection_cells(recorded, collector, point)}\t{cause}\t{recorded.location_of(point)}\n")
   }
 
-  add("# {reports.total_text(outcome.total, outcome.schedule.size)}\n")
+  add("# {total_text(outcome.total, outcome.schedule.size)}\n")
 }
 
 fn collection_cells(recorded: Trace, collector: Collector, point: Int) -> Text {

@@ -119,7 +119,7 @@ fn replay(file: cli.FileOrDash, schedule_file: cli.FileOrDash, options: Collecto
     fail :overflow(reports.overflowed(recorded, collector, overflow))
   }
 
-  print(add => add("{reports.total_text(total, parser.schedule.size)}\n"))
+  print(add => add("{amounts.total_text(total, parser.schedule.size)}\n"))
 }
 
 fn advise(file: cli.FileOrDash, options: CollectorOptions, chosen: AdviseOptions) fails Failure {
@@ -128,7 +128,7 @@ fn advise(file: cli.FileOrDash, options: CollectorOptions, chosen: AdviseOptions
   plan = best_plan(recorded, collector)
   candidates = advice.candidates(recorded, plan)
   advised = advice.advise(recorded, collector, chosen.rule, candidates, chosen.top)
-  print(add => add(reports.hints_file(recorded, plan, advised)))
+  print(add => add(hint_files.advice_text(recorded, plan, advised)))
 }
 
 fn simulate(file: cli.FileOrDash, options: CollectorOptions, chosen: SimulateOptions)

@@ -1,10 +1,9 @@
 // What's printed for people to read.
 import parallel
 import unicode
-import ./advice { Advice, UsedLocation }
+import ./advice { UsedLocation }
 import ./amounts { cost_text }
 import ./collector { Collector, Cost, Overflow }
-import ./hint_files { Directory }
 import ./hints { Hint, Policy }
 import ./planner { Plan }
 import ./savings { Effect }
@@ -177,22 +176,6 @@ expect excess_cell(0, 0) == "0%"
 expect excess_cell(5, 0) == "n/a"
 expect excess_cell(10_001, 10_000) == "<0.1%"
 expect excess_cell(100, 3) == "+3,233.3%"
-
-pub fn hints_file(recorded: Trace, plan: Plan, advised: Advice) -> Text {
-  directory = Directory(recorded)
-  var text = "# best schedule: {total_text(plan.total, plan.schedule.size)}\n"
-  text.add("# without hints: {total_text(advised.alone.total, advised.alone.collections)}\n")
-  for choice in advised.choices {
-    text.add("{directory.line_of(choice.hint)}\n")
-    text.add("# {total_text(choice.score.total, choice.score.collections)}\n")
-  }
-
-  text
-}
-
-pub fn total_text(total: Cost, collections: Int) -> Text {
-  "total {cost_text(total)} for {collections.with_noun("collection")}"
-}
 
 pub fn overflowed(recorded: Trace, collector: Collector, overflow: Overflow) -> Text {
   "the schedule overflows: {overflow_text(recorded, collector, overflow)}"

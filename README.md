@@ -86,8 +86,8 @@ Unless its line starts with `exact`, a `*` in a hint's location makes it a patte
 
 This pattern matches parse.c:88 and progress.c:12. The second line makes an exception of parse.c:88, which then only asks if the heap is exactly full.
 
-    $ printf '%s\n' '60 p*.c:*' '100 parse.c:88' > tmp/family
-    $ tmp/moments simulate examples/indexer.trace --heap 56K --fixed-cost 500 --hints tmp/family
+    $ printf '%s\n' '60 p*.c:*' '100 parse.c:88' > tmp/patterns
+    $ tmp/moments simulate examples/indexer.trace --heap 56K --fixed-cost 500 --hints tmp/patterns
     # point	line	live	cost	cause	location
     10	41	2600	3100	hint	progress.c:12
     18	70	3200	3700	hint	progress.c:12
@@ -147,7 +147,7 @@ These are claims on the functions that the commands call. They cover every point
 - **A location's saving** is exactly what running the rule again gives, with a collection at every visit (src/savings.stet).
 - **Hints** collect just where asking them and the rule at every point would, and each cause, the count of forced collections and the total are right. If any schedule fits, they don't overflow the heap, and replaying their collections gives exactly their total (src/hints.stet).
 - **A pattern** matches just the texts that its stars and other characters stand for (src/patterns.stet). It never changes a hint that names a location outright, or gives a location a second hint.
-- **The first pattern that matches** gives each other location its percent, and a location that none matches gets no hint (src/families.stet). This proof assumes that the index, which picks the patterns to try, misses no match. That's only tested.
+- **The first pattern that matches** gives each other location its percent, and a location that none matches gets no hint (src/pattern_hints.stet). This proof assumes that the index, which picks the patterns to try, misses no match. That's only tested.
 - **Each advised total** is exactly what simulating the hints down to that one gives, and is lower than the one before. No candidate without a hint would have given a lower one at 0, 10, … 90 percent, and the advice only stops short of `--top` if none helps (src/advice.stet).
 - **No schedule's total overflows,** and once the input has been read, planning, replaying and simulating never panic. Each cost option can be up to about 9.2 trillion. Within that, costs are refused as too large only if collecting at every point, and at the start and the end, would overflow the total.
 - **Storing a run compactly,** and skipping the points that can't matter, change no answer (src/timeline.stet, src/agreement.stet).

@@ -2,8 +2,8 @@
 import printf
 import ./advice { Advice }
 import ./amounts { total_text }
-import ./families { Family }
 import ./hints { Fullness, Hint }
+import ./pattern_hints { PatternHint }
 import ./planner { Plan }
 import ./syntax { Malformed }
 import ./traces { BadLine, Trace }
@@ -70,7 +70,7 @@ pub data HintFile { hints: List<Hint>, unvisited: List<Unvisited> }
 pub type Parser {
   directory: Directory,
   named: List<Hint> = [],
-  families: List<Family> = [],
+  patterns: List<PatternHint> = [],
   unvisited: List<Unvisited> = [],
   hint_lines: Map<Text, Int> = Map(),  // by the pattern, or the location's spelling
   line: Int = 0,
@@ -100,7 +100,7 @@ pub fn Parser.add_line(edit self, line: [u8]) fails BadLine {
   if locations.is_empty() {
     @reserve(name)
     if name.has('*') and not is_exact {
-      @families.push(Family { pattern: name, percent })
+      @patterns.push(PatternHint { pattern: name, percent })
     } else {
       @unvisited.push(Unvisited(@line, name))
     }
@@ -114,13 +114,13 @@ pub fn Parser.add_line(edit self, line: [u8]) fails BadLine {
 
 // Patterns are applied last, since an exception may be anywhere in the file.
 pub fn Parser.finish(take self) -> HintFile {
-  Parser { directory, named, families: given, unvisited, hint_lines, .. } = take self
-  expansion = families.expand(directory.recorded, named, given)
+  Parser { directory, named, patterns, unvisited, hint_lines, .. } = take self
+  expansion = pattern_hints.expand(directory.recorded, named, patterns)
   var file = HintFile { hints: take expansion.hints, unvisited }
-  for index, family in given {
+  for index, hint in patterns {
     if expansion.is_matched[index] { continue }
-    line = hint_lines.get(family.pattern) else panic("each pattern reserved its line")
-    file.unvisited.push(Unvisited(line, family.pattern))
+    line = hint_lines.get(hint.pattern) else panic("each pattern reserved its line")
+    file.unvisited.push(Unvisited(line, hint.pattern))
   }
 
   file.unvisited.sort_by_int(hint => hint.line)

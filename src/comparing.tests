@@ -5,7 +5,7 @@ import ./traces { BadLine, Point, Trace }
 
 // Ids are few, so they're used again and again, and objects are often used after their last drop.
 // With `slips`, about that many lines in 1,000 aren't checked against the holds.
-pub fn random_trace(edit rng: random.Rng, slips: Int) -> Text {
+pub fn random_trace_text(edit rng: random.Rng, slips: Int) -> Text {
   ids = List.filled_by(
     2 + rng.below(30),
     _ => u64(rng.below(Int.max_value())) <<% 1 >> rng.below(64),
@@ -16,7 +16,7 @@ pub fn random_trace(edit rng: random.Rng, slips: Int) -> Text {
   var holds = Map<u64, Int>(), text = ""
   for _ in 0..rng.below(400) {
     (id, other) = (ids[rng.below(ids.size)], ids[rng.below(ids.size)])
-    name = spelled(edit rng, id, oddness)
+    name = id_text(edit rng, id, oddness)
     field = fields[rng.below(field_count)]
     is_slip = rng.below(1000) < slips
     held = holds.get(id) else 0
@@ -34,7 +34,7 @@ pub fn random_trace(edit rng: random.Rng, slips: Int) -> Text {
         "hold {name}"
       }
       9..=14 if (holds.has(id) and holds.has(other)) or is_slip =>
-        "link {name} {field} {spelled(edit rng, other, oddness)}"
+        "link {name} {field} {id_text(edit rng, other, oddness)}"
       15 if holds.has(id) or is_slip => "link {name} {field} -"
       else => "point {"é/".repeat(rng.below(4) * rng.below(12))}f.c:{rng.below(5)}"
     }
@@ -46,7 +46,7 @@ pub fn random_trace(edit rng: random.Rng, slips: Int) -> Text {
   text
 }
 
-fn spelled(edit rng: random.Rng, id: u64, oddness: Int) -> Text {
+fn id_text(edit rng: random.Rng, id: u64, oddness: Int) -> Text {
   if rng.below(100) >= oddness { return "0x{id.hex(1)}" }
   ["{id}", "00{id}", "0x{id.hex(16)}", "0x{id.hex(20)}", "0x{id.hex(1).upper_ascii()}"][rng.below(
     5

@@ -46,9 +46,9 @@ data Roles { has_ledger: Bool, has_graph: Bool }
 
 // A piece's text is only needed again to explain a mistake, and is only kept if it can't be read
 // again.
-data Scanned { number: Int, scanner: Int, text: List<u8>, outcome: Outcome }
+data Scanned { number: Int, scanner: Int, text: List<u8>, scan_result: ScanResult }
 
-type Outcome = piece(Piece) | mistake | failed(io.Error)
+type ScanResult = piece(Piece) | mistake | failed(io.Error)
 
 type Job =
   | read_file(number: Int)
@@ -66,14 +66,14 @@ fn work(core: Int, roles: Roles, seekable: Seekable?, tuning: Tuning) fails Unre
     match take job {
       :read_file(number) => {
         file = seekable else panic("only a file's pieces are read by number")
-        outcome = {
+        scan_result = {
           (start, end) = file.read(number, edit buffer)
           scan(edit scanner, buffer[start..end])
         } catch e {
           :failed(e)
         }
 
-        Board.add_scanned(Scanned { number, scanner: core, text: [], outcome })
+        Board.add_scanned(Scanned { number, scanner: core, text: [], scan_result })
       }
       :read_stream(number, stream) => read_stream(number, stream, core, edit scanner)
       :enter(scanned) => Board.add_entered(enter(scanned, edit ledger, seekable))
@@ -90,23 +90,23 @@ fn work(core: Int, roles: Roles, seekable: Seekable?, tuning: Tuning) fails Unre
 fn read_stream(number: Int, take stream: Stream, core: Int, edit scanner: Scanner) {
   var held = stream
   next = held.next() catch e {
-    return Board.add_scanned(Scanned { number, scanner: core, text: [], outcome: :failed(e) })
+    return Board.add_scanned(Scanned { number, scanner: core, text: [], scan_result: :failed(e) })
   }
 
   some(text) = take next else return Board.end_stream(number)
   Board.return_stream(held)
-  outcome = scan(edit scanner, text)
-  Board.add_scanned(Scanned { number, scanner: core, text, outcome })
+  scan_result = scan(edit scanner, text)
+  Board.add_scanned(Scanned { number, scanner: core, text, scan_result })
 }
 
-fn scan(edit scanner: Scanner, text: [u8]) -> Outcome {
+fn scan(edit scanner: Scanner, text: [u8]) -> ScanResult {
   :piece(scanner.scan(text) catch _ { return :mistake })
 }
 
 fn enter(take scanned: Scanned, edit ledger: Ledger, seekable: Seekable?) -> Changes
     fails Unreadable {
-  Scanned { number, scanner, text, outcome } = take scanned
-  match take outcome {
+  Scanned { number, scanner, text, scan_result } = take scanned
+  match take scan_result {
     :piece(piece) => if ledger.add(piece, scanner) is some(changes) { return changes }
     :mistake => {}
     :failed(e) => fail :failed(e)

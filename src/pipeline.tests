@@ -1,6 +1,6 @@
 import random
 import system { FakeDisk, FakeStdin }
-import ./comparing { expect_plain_answer, random_trace }
+import ./comparing { expect_plain_answer, random_trace_text }
 
 with Fs, Disk, FileInfo, FileControl = FakeDisk.new()
 
@@ -21,7 +21,7 @@ fn read_text(text: [u8], is_stream: Bool, tuning: Tuning) -> Trace fails BadLine
 
 test "several cores read a trace as the plain version does" (seed: u64, is_stream: Bool) {
   var rng = random.new(seed)
-  text = random_trace(edit rng, 5 * rng.below(2))
+  text = random_trace_text(edit rng, 5 * rng.below(2))
   tuning = Tuning {
     seed,
     most_cores: 1 + rng.below(4),

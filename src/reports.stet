@@ -48,7 +48,7 @@ pub fn report(
   }
 
   alone = outcomes[0].total
-  locations = survey(recorded, savings.effects(recorded, collector, rules[0], alone))
+  locations = named_locations(recorded, savings.effects(recorded, collector, rules[0], alone))
   [
     summary(recorded, collector),
     comparison(plan, rules, outcomes, hinted),
@@ -98,7 +98,7 @@ fn outcome_row(name: Str, outcome: Outcome, best: Cost) -> List<Text> {
 
 data Location { name: Str, saving: Cost, visits: Int }
 
-fn survey(recorded: Trace, effects: [Effect]) -> List<Location> {
+fn named_locations(recorded: Trace, effects: [Effect]) -> List<Location> {
   claim result.size == effects.size and every index, location in result {
     recorded.locations.get(index) == location.name and location.saving == effects[index].saving
   }

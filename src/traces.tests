@@ -1,5 +1,5 @@
 import random
-import ./comparing { expect_plain_answer, random_trace }
+import ./comparing { expect_plain_answer, random_trace_text }
 import ./samples { run_of, trace_of }
 
 const every_kind = """
@@ -61,14 +61,14 @@ test "a damaged trace is read or refused, and never panics" (position: u16, new_
 
 test "however it's cut up and pruned, it reads as the plain version does" (seed: u64) {
   var rng = random.new(seed)
-  text = random_trace(edit rng, each(0, 10))
+  text = random_trace_text(edit rng, each(0, 10))
   (lines_per_piece, slack) = (1 + rng.below(each(10, 400)), rng.below(40))
   expect_plain_answer(text, () => trace_of(text, lines_per_piece, slack))
 }
 
 test "a damaged byte has the same effect as in the plain version" (seed: u64, new_byte: u8) {
   var rng = random.new(seed)
-  var text = concat([random_trace(edit rng, 0), "#"])
+  var text = concat([random_trace_text(edit rng, 0), "#"])
   text[rng.below(text.size)] = each(new_byte, " \t\r\n-x0:gG`@/".bytes[rng.below(13)])
   lines_per_piece = 1 + rng.below(400)
   expect_plain_answer(text, () => trace_of(text, lines_per_piece))
@@ -76,7 +76,7 @@ test "a damaged byte has the same effect as in the plain version" (seed: u64, ne
 
 test "a comment with CRs, on any line, is read as the plain version reads it" (seed: u64) {
   var rng = random.new(seed)
-  var lines = random_trace(edit rng, 0).split('\n').list()
+  var lines = random_trace_text(edit rng, 0).split('\n').list()
   lines.insert(rng.below(lines.size), each("#\rpoint a", " # a\r\r# b\r", "\r# a\r \r"))
   (text, lines_per_piece) = (lines.join("\n"), 1 + rng.below(400))
   expect_plain_answer(text, () => trace_of(text, lines_per_piece))

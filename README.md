@@ -170,7 +170,7 @@ A failed check is a bug, and ends the command with a panic.
 - That the live bytes are those that the program could still reach. They're compared with marking the whole heap at every point, with and without ids that are used again. Finding the holds, pointers and last uses in the text, keeping them as objects are forgotten, and counting the bytes that die within a piece, aren't proved.
 - That each point is put at the location that its line names. The savings are proved for the locations that were found.
 - That the output, and the mistake that's reported, are the same on any cores and cuts. Simulated cores are compared with a plain version that reads a line at a time and keeps every object, and test/cores_and_cuts.sh tries the built command.
-- That traces and hints files refuse a comment that goes on after a CR. The check itself is proved, and so is its use on a schedule's lines (src/syntax.stet).
+- That traces and hints files refuse a comment that goes on after a CR. The check itself is proved, and so is its use on a schedule's lines (src/lines.stet).
 - Reading a hints file, and that the names that `advise` prints are read back as the same locations, and never as patterns on another trace. The totals are proved for the hints themselves.
 - Which lines are patterns, which get a warning, and that the index misses no pattern that matches (src/sieve.stet). Generated files are compared with a plain version that writes out each location's hint.
 - Which locations are `advise`'s candidates, that it advises no other location or percent and no location twice, and how it breaks ties. Its choices are compared with a plain version that runs the program again for every trial.

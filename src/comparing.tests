@@ -1,7 +1,8 @@
 // Generates traces, and compares what's read from them with the plain version.
 import random
+import ./lines { BadLine }
 import ./plain_traces
-import ./traces { BadLine, Point, Trace }
+import ./traces { Point, Trace }
 
 // Ids are few, so they're used again and again, and objects are often used after their last drop.
 // With `slips`, about that many lines in 1,000 aren't checked against the holds.

@@ -3,10 +3,10 @@ import printf
 import ./advice { Advice }
 import ./amounts { total_text }
 import ./hints { Fullness, Hint }
+import ./lines { BadLine, LineCounter, Words, not_utf8_problem }
 import ./pattern_hints { PatternHint }
 import ./planner { Plan }
-import ./syntax { Malformed }
-import ./traces { BadLine, Trace }
+import ./traces { Trace }
 
 // Finds a trace's locations by the names that a hints file may give them.
 type Directory {
@@ -73,27 +73,22 @@ pub type Parser {
   patterns: List<PatternHint> = [],
   unvisited: List<Unvisited> = [],
   hint_lines: Map<Text, Int> = Map(),  // by the pattern, or the location's spelling
-  line: Int = 0,
+  counter: LineCounter = LineCounter(),
 }
 
 pub fn Parser.new(recorded: Trace) -> Parser { Parser { directory: Directory(recorded) } }
 
 pub fn Parser.add_line(edit self, line: [u8]) fails BadLine {
-  @line += 1
-  (first, after) = syntax.split_first_word(line.trim())
-  if first.is_empty() { return }
-  if first.starts_with("#") {
-    syntax.check_comment(line) catch malformed { fail @bad_line(malformed.message) }
-    return
-  }
-
+  content = @counter.next_content(line) else return
+  var words = Words { rest: content.trim_end() }
+  first = words.next()
   is_exact = first == "exact"
-  (word, rest) = if is_exact { syntax.split_first_word(after) } else { (first, after) }
+  word = if is_exact { words.next() } else { first }
   expected = if is_exact { expected_exact_form } else { expected_form }
-  number = word.parse_digits(10) else fail @bad_line(expected)
-  percent = Fullness.of(number) else fail @bad_line(expected)
-  if rest.is_empty() { fail @bad_line(expected) }
-  name = rest.utf8() else fail @bad_line(Malformed.not_utf8.message)
+  number = word.parse_digits(10) else fail @counter.bad_line(expected)
+  percent = Fullness.of(number) else fail @counter.bad_line(expected)
+  if words.rest.is_empty() { fail @counter.bad_line(expected) }
+  name = words.rest.utf8() else fail @counter.bad_line(not_utf8_problem)
 
   // A location's own name is never a pattern, even if it has a star and the line isn't exact.
   locations = @directory.find(name)
@@ -102,7 +97,7 @@ pub fn Parser.add_line(edit self, line: [u8]) fails BadLine {
     if name.has('*') and not is_exact {
       @patterns.push(PatternHint { pattern: name, percent })
     } else {
-      @unvisited.push(Unvisited(@line, name))
+      @unvisited.push(Unvisited(@counter.current, name))
     }
   }
 
@@ -133,10 +128,10 @@ const expected_exact_form = "expected exact PERCENT LOCATION, with a whole perce
 // Makes this line the only one that's allowed for the location or pattern.
 fn Parser.reserve(edit self, spelling: Str) fails BadLine {
   if @hint_lines.get(spelling) is some(earlier) {
-    fail @bad_line("{printf.replace_control_chars(spelling)} already has a hint, on line {earlier}")
+    fail @counter.bad_line(
+      "{printf.replace_control_chars(spelling)} already has a hint, on line {earlier}"
+    )
   }
 
-  @hint_lines[spelling] = @line
+  @hint_lines[spelling] = @counter.current
 }
-
-fn Parser.bad_line(self, problem: Str) -> BadLine { BadLine { line: @line, problem } }

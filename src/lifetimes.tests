@@ -1,9 +1,10 @@
 import random
 import tasks
+import ./lines { BadLine }
 import ./plain_lifetimes { Event, Id }
 import ./samples { trace_of }
 import ./scanner { Scanner }
-import ./traces { BadLine, Ledger }
+import ./traces { Ledger }
 
 fn line_of(event: Event?) -> Text {
   match event {

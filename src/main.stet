@@ -8,13 +8,14 @@ import ./amounts { TypedNumber, TypedPrice, TypedSize }
 import ./collector { Collector }
 import ./hint_files
 import ./hints { Hint, Policy }
+import ./lines { BadLine }
 import ./listings
 import ./pipeline
 import ./planner { Plan }
 import ./reports
 import ./schedules
 import ./thinning
-import ./traces { BadLine, Trace }
+import ./traces { Trace }
 import ./triggers { Positive, Rule }
 
 // Finds the best moments to collect garbage in a recorded run. A file may be - for standard input.

@@ -7,9 +7,10 @@ import io
 import tasks
 import ./input { Seekable, Stream }
 import ./lifetimes { Changes, Graph }
+import ./lines { BadLine }
 import ./pieces { Piece }
 import ./scanner { Scanner }
-import ./traces { BadLine, Ledger, Trace }
+import ./traces { Ledger, Trace }
 
 // None of these changes the answer.
 pub data Tuning {

@@ -1,9 +1,10 @@
 // Runs for the tests of several modules.
 import random
 import ./lifetimes { Graph }
+import ./lines { BadLine }
 import ./profile { Profile, Stretch }
 import ./scanner { Scanner }
-import ./traces { BadLine, Ledger, Trace }
+import ./traces { Ledger, Trace }
 
 // Takes the bytes that are allocated, and those that die, in each stretch.
 pub fn run_of(stretches: [(Int, Int)]) -> Profile {

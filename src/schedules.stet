@@ -1,10 +1,13 @@
 // Reads a schedule, a line at a time. Only a line's first word counts, so the `schedule` command's
 // listing can be read, and so can a plain list with a number on each line.
 import ./collector { is_schedule }
-import ./syntax
-import ./traces { BadLine }
+import ./lines { BadLine, LineCounter }
 
-pub type Parser { pub readonly end: Int, pub readonly schedule: List<Int> = [], line: Int = 0 }
+pub type Parser {
+  pub readonly end: Int,
+  pub readonly schedule: List<Int> = [],
+  counter: LineCounter = LineCounter(),
+}
   claim is_schedule(@schedule, @end)
 
 // `end` is the position of the end of the run.
@@ -24,7 +27,7 @@ pub fn Parser.add_line(edit self, line: [u8]) fails BadLine {
         succeeds and @schedule == old @schedule + [number]
       else => fails
     }
-    some(_) if syntax.goes_on_after_return(line) => fails
+    some(_) if lines.goes_on_after_return(line) => fails
     else => succeeds and @schedule == old @schedule
   }
 
@@ -33,21 +36,15 @@ pub fn Parser.add_line(edit self, line: [u8]) fails BadLine {
     @schedule.size == (old @schedule).size + line.word_list().size
   }
 
-  @line += 1
-  word = line.words().first() else return
-  if word.starts_with("#") {
-    syntax.check_comment(line) catch malformed { fail @bad_line(malformed.message) }
-    return
-  }
-
+  word = lines.first_schedule_word(@counter.next_content(line) else return)
   if has_several_points(line, word) {
-    fail @bad_line("expected one point's number, so put each on its own line")
+    fail @counter.bad_line("expected one point's number, so put each on its own line")
   }
 
-  point = word.parse_digits(10) else fail @bad_line("expected a point's number")
-  if not 0 < point < @end { fail @bad_line("the trace has no point {point}") }
+  point = word.parse_digits(10) else fail @counter.bad_line("expected a point's number")
+  if not 0 < point < @end { fail @counter.bad_line("the trace has no point {point}") }
   if @schedule.last() is some(last) and point <= last {
-    fail @bad_line("point {point} isn't after point {last}")
+    fail @counter.bad_line("point {point} isn't after point {last}")
   }
 
   @schedule.push(point)
@@ -61,5 +58,3 @@ fn has_several_points(line: [u8], first: [u8]) -> Bool {
     and line.skip(0, digits_and_spaces) == line.size
     and line.words().count() > 1
 }
-
-fn Parser.bad_line(self, problem: Str) -> BadLine { BadLine { line: @line, problem } }

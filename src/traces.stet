@@ -2,6 +2,7 @@
 import printf
 import ./columns { Column, Steps, never_falls }
 import ./lifetimes { Changes, Graph }
+import ./lines { BadLine }
 import ./names { Names }
 import ./pieces { Piece, Points }
 import ./syntax { Id }
@@ -27,8 +28,6 @@ pub fn Trace.point(self, number: Int) -> Point {
 }
 
 pub fn Trace.location_of(self, number: Int) -> Str { @locations[@visited.at(number - 1)] }
-
-pub data BadLine { line: Int, problem: Text }
 
 // All that's known so far, apart from the objects and their pointers, which are in a Graph.
 pub type Ledger {
@@ -114,7 +113,7 @@ fn Ledger.add_points(edit self, points: Points, allocated: Int, scanner: Int) {
 // Returns the first bad line in the text of the next piece.
 pub fn Ledger.first_mistake(self, text: [u8]) -> BadLine? {
   var checker = Checker { earlier: @names, allocated: @allocated }
-  for index, line in syntax.lines(text) {
+  for index, line in syntax.split_lines(text) {
     checker.check(line) catch problem {
       return BadLine { line: @line_count + index + 1, problem: problem.text }
     }

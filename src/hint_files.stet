@@ -80,31 +80,58 @@ pub fn Parser.new(recorded: Trace) -> Parser { Parser { directory: Directory(rec
 
 pub fn Parser.add_line(edit self, line: [u8]) fails BadLine {
   content = @counter.next_content(line) else return
+  written = parse_hint(content, @counter)
+
+  // A location's own name is never a pattern, even if it has a star and the line isn't exact.
+  locations = @directory.find(written.name)
+  if locations.is_empty() { @set_aside(written) } else { @add_named(locations, written.percent) }
+}
+
+// What a line says, before its name is looked for in the trace.
+data WrittenHint { is_exact: Bool, percent: Fullness, name: Str }
+
+const expected_form = "expected PERCENT LOCATION, with a whole percent from 0 to 100"
+const expected_exact_form = "expected exact PERCENT LOCATION, with a whole percent from 0 to 100"
+
+fn parse_hint(content: [u8], counter: LineCounter) -> WrittenHint fails BadLine {
   var words = Words { rest: content.trim_end() }
   first = words.next()
   is_exact = first == "exact"
-  word = if is_exact { words.next() } else { first }
+  digits = if is_exact { words.next() } else { first }
   expected = if is_exact { expected_exact_form } else { expected_form }
-  number = word.parse_digits(10) else fail @counter.bad_line(expected)
-  percent = Fullness.of(number) else fail @counter.bad_line(expected)
-  if words.rest.is_empty() { fail @counter.bad_line(expected) }
-  name = words.rest.utf8() else fail @counter.bad_line(not_utf8_problem)
+  number = digits.parse_digits(10) else fail counter.bad_line(expected)
+  percent = Fullness.of(number) else fail counter.bad_line(expected)
+  if words.rest.is_empty() { fail counter.bad_line(expected) }
+  name = words.rest.utf8() else fail counter.bad_line(not_utf8_problem)
+  WrittenHint { is_exact, percent, name }
+}
 
-  // A location's own name is never a pattern, even if it has a star and the line isn't exact.
-  locations = @directory.find(name)
-  if locations.is_empty() {
-    @reserve(name)
-    if name.has('*') and not is_exact {
-      @patterns.push(PatternHint { pattern: name, percent })
-    } else {
-      @unvisited.push(Unvisited(@counter.current, name))
-    }
-  }
-
+fn Parser.add_named(edit self, locations: [Int], percent: Fullness) fails BadLine {
   for location in locations {
     @reserve(@directory.recorded.spellings.key_at(location))
     @named.push(Hint { location, percent })
   }
+}
+
+// Keeps a hint that names no location outright, either as a pattern or for a warning.
+fn Parser.set_aside(edit self, written: WrittenHint) fails BadLine {
+  @reserve(written.name)
+  if written.name.has('*') and not written.is_exact {
+    @patterns.push(PatternHint { pattern: written.name, percent: written.percent })
+  } else {
+    @unvisited.push(Unvisited(@counter.current, written.name))
+  }
+}
+
+// Makes this line the only one that's allowed for the location or pattern.
+fn Parser.reserve(edit self, spelling: Str) fails BadLine {
+  if @hint_lines.get(spelling) is some(earlier) {
+    fail @counter.bad_line(
+      "{printf.replace_control_chars(spelling)} already has a hint, on line {earlier}"
+    )
+  }
+
+  @hint_lines[spelling] = @counter.current
 }
 
 // Patterns are applied last, since an exception may be anywhere in the file.
@@ -120,18 +147,4 @@ pub fn Parser.finish(take self) -> HintFile {
 
   file.unvisited.sort_by_int(hint => hint.line)
   file
-}
-
-const expected_form = "expected PERCENT LOCATION, with a whole percent from 0 to 100"
-const expected_exact_form = "expected exact PERCENT LOCATION, with a whole percent from 0 to 100"
-
-// Makes this line the only one that's allowed for the location or pattern.
-fn Parser.reserve(edit self, spelling: Str) fails BadLine {
-  if @hint_lines.get(spelling) is some(earlier) {
-    fail @counter.bad_line(
-      "{printf.replace_control_chars(spelling)} already has a hint, on line {earlier}"
-    )
-  }
-
-  @hint_lines[spelling] = @counter.current
 }

@@ -1,6 +1,5 @@
 // The tab-separated listings, which have a line for each point.
 import cores
-import io
 import ./amounts { cost_text, total_text }
 import ./collector { Collector }
 import ./hints { Simulation }
@@ -11,9 +10,10 @@ import ./traces { Trace }
 // Points are listed this many at a time, which takes about 200 KB.
 const batch_size = 4096
 
-// The batches are written in order, while other cores prepare the next ones.
-pub fn print_live(recorded: Trace) fails io.Error {
-  print("# point\tline\tallocated\tlive\tlocation\n")
+// The batches are written in order, while other cores prepare the next ones. So `add` may be called
+// on any core, though only on one at a time.
+pub fn write_live<E: Copy>(recorded: Trace, add: concurrent fn([u8]) fails E) fails E {
+  add("# point\tline\tallocated\tlive\tlocation\n")
   batch_count = recorded.run.point_count().ceil_div(batch_size)
   firsts = List.filled_by(batch_count, batch => 1 + batch * batch_size)
   _ = cores.fold(
@@ -21,11 +21,9 @@ pub fn print_live(recorded: Trace) fails io.Error {
     :in_order,
     0,
     first => live_lines(recorded, first),
-    (_, take lines) => print(lines),
+    (_, take lines) => add(lines),
   )
 }
-
-fn print(text: [u8]) fails io.Error { io.with_stdout(add => add(text)) }
 
 // What the listing says of one point.
 spec fn live_line(recorded: Trace, point: Int) -> [u8] {

@@ -83,36 +83,36 @@ fn main() -> u8 {
 }
 
 fn run(command: Command) fails Failure {
+  refuse_clashing_files(command)
+  recorded = read_trace(command.trace_file())
+
+  // Starting threads would take longer than all that's left to do for a short run.
+  if recorded.run.point_count() < 10_000 { cores.at_most(1) }
+
   match command {
-    :report(file, options, report) => {
-      refuse_second_hints()
-      refuse_shared_input(file, report.hints, "hints")
-      recorded = read_trace(file)
-      collector = collector_for(recorded, options)
-      given = read_hints(report.hints, recorded)
-      plan = best_plan(recorded, collector)
-      print(add => add(reports.report(recorded, collector, plan, report.rules, given, report.top)))
-    }
-    :schedule(file, options) => {
-      recorded = read_trace(file)
-      collector = collector_for(recorded, options)
-      plan = best_plan(recorded, collector)
-      print(add => listings.write_schedule(recorded, collector, plan, add))
-    }
-    :replay(file, schedule_file, options) => replay(file, schedule_file, options)
-    :advise(file, options, chosen) => advise(file, options, chosen)
-    :simulate(file, options, chosen) => simulate(file, options, chosen)
-    :live(file) => {
-      recorded = read_trace(file)
-      listings.print_live(recorded) catch e { fail lost_output(e) }
-    }
+    :report(_, options, chosen) => report(recorded, options, chosen)
+    :schedule(_, options) => schedule(recorded, options)
+    :replay(_, schedule_file, options) => replay(recorded, schedule_file, options)
+    :advise(_, options, chosen) => advise(recorded, options, chosen)
+    :simulate(_, options, chosen) => simulate(recorded, options, chosen)
+    :live(_) => live(recorded)
   }
 }
 
-fn replay(file: cli.FileOrDash, schedule_file: cli.FileOrDash, options: CollectorOptions)
-    fails Failure {
-  refuse_shared_input(file, schedule_file, "schedule")
-  recorded = read_trace(file)
+fn report(recorded: Trace, options: CollectorOptions, chosen: ReportOptions) fails Failure {
+  collector = collector_for(recorded, options)
+  given = read_hints(chosen.hints, recorded)
+  plan = best_plan(recorded, collector)
+  print(add => add(reports.report(recorded, collector, plan, chosen.rules, given, chosen.top)))
+}
+
+fn schedule(recorded: Trace, options: CollectorOptions) fails Failure {
+  collector = collector_for(recorded, options)
+  plan = best_plan(recorded, collector)
+  print(add => listings.write_schedule(recorded, collector, plan, add))
+}
+
+fn replay(recorded: Trace, schedule_file: cli.FileOrDash, options: CollectorOptions) fails Failure {
   collector = collector_for(recorded, options)
   var parser = schedules.Parser(recorded.run.end())
   read_lines(schedule_file, line => parser.add_line(line))
@@ -123,8 +123,7 @@ fn replay(file: cli.FileOrDash, schedule_file: cli.FileOrDash, options: Collecto
   print(add => add("{amounts.total_text(total, parser.schedule.size)}\n"))
 }
 
-fn advise(file: cli.FileOrDash, options: CollectorOptions, chosen: AdviseOptions) fails Failure {
-  recorded = read_trace(file)
+fn advise(recorded: Trace, options: CollectorOptions, chosen: AdviseOptions) fails Failure {
   collector = collector_for(recorded, options)
   plan = best_plan(recorded, collector)
   candidates = advice.candidates(recorded, plan)
@@ -132,16 +131,42 @@ fn advise(file: cli.FileOrDash, options: CollectorOptions, chosen: AdviseOptions
   print(add => add(hint_files.advice_text(recorded, plan, advised)))
 }
 
-fn simulate(file: cli.FileOrDash, options: CollectorOptions, chosen: SimulateOptions)
-    fails Failure {
-  refuse_second_hints()
-  refuse_shared_input(file, chosen.hints, "hints")
-  recorded = read_trace(file)
+fn simulate(recorded: Trace, options: CollectorOptions, chosen: SimulateOptions) fails Failure {
   collector = collector_for(recorded, options)
   policy = Policy { rule: chosen.rule, hints: read_hints(chosen.hints, recorded) else [] }
   _ = best_plan(recorded, collector)  // This fails if nothing fits.
   simulation = policy.simulate(collector, recorded)
   print(add => listings.write_simulation(recorded, collector, simulation, add))
+}
+
+// The writer that `print` hands out can only be used from one task. This listing's batches come
+// from several, so each is printed by itself.
+fn live(recorded: Trace) fails Failure {
+  listings.write_live(recorded, batch => print(add => add(batch)))
+}
+
+fn Command.trace_file(self) -> cli.FileOrDash {
+  match self {
+    :report(file, _, _)
+      | :schedule(file, _)
+      | :replay(file, _, _)
+      | :advise(file, _, _)
+      | :simulate(file, _, _)
+      | :live(file) => file
+  }
+}
+
+// Refuses a command line if one of the files that it names would go unread.
+fn refuse_clashing_files(command: Command) fails Failure {
+  match command {
+    :report(file, _, ReportOptions { hints, .. })
+        | :simulate(file, _, SimulateOptions { hints, .. }) => {
+      refuse_second_hints()
+      refuse_shared_input(file, hints, "hints")
+    }
+    :replay(file, schedule_file, _) => refuse_shared_input(file, schedule_file, "schedule")
+    :schedule(_, _) | :advise(_, _, _) | :live(_) => {}
+  }
 }
 
 // cli keeps only an option's last use. A List would keep them all, but --help would then say that
@@ -189,17 +214,12 @@ fn best_plan(recorded: Trace, collector: Collector) -> Plan fails Failure {
 
 fn read_trace(file: cli.FileOrDash) -> Trace fails Failure {
   tuning = pipeline.Tuning { seed: u64(Random.below(Int.max_value())) }
-  recorded = pipeline.read(file.path(), tuning) catch unreadable {
+  pipeline.read(file.path(), tuning) catch unreadable {
     fail :bad_input(match unreadable {
       :bad_line(bad) => bad_line_text(file, bad)
       :failed(error) => "{error}"
     })
   }
-
-  // Starting threads would take longer than all that's left to do for a short run.
-  if recorded.run.point_count() < 10_000 { cores.at_most(1) }
-
-  recorded
 }
 
 // Returns none if no file was named.
@@ -230,10 +250,8 @@ fn read_lines(file: cli.FileOrDash, handle: fn([u8]) fails BadLine) fails Failur
 }
 
 fn print(fill: fn(fn([u8]) fails io.Error) fails io.Error) fails Failure {
-  io.with_stdout(fill) catch e { fail lost_output(e) }
+  io.with_stdout(fill) catch e { fail :lost_output("the output is incomplete: {e}") }
 }
-
-fn lost_output(error: io.Error) -> Failure { :lost_output("the output is incomplete: {error}") }
 
 fn report_error(exit_code: u8, message: Str) -> u8 {
   io.report(exit_code, "moments: {system.unquoted_line(message)}")

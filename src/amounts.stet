@@ -4,50 +4,62 @@ import settings
 import ./collector { Cost, Price }
 import ./profile { ByteCount }
 
-// A number with at most six decimal places. It may be of any size, so that one that's out of range
-// isn't taken for one that's malformed.
-pub data TypedNumber { value: Unbounded }
+const places = 6
+const millionths = 1_000_000
+
+type SixPlaces = Decimal(6)
+
+// A number with at most six decimal places. One that's beyond the range of SixPlaces is kept as the
+// farthest i128 on its side, so that TypedPrice refuses it for its size and not as malformed.
+pub data TypedNumber { millionths: i128 }
+
+// The limit is the largest Price. A `where` can't work out its message, so a test compares them.
+pub type TypedPrice = TypedNumber
+  where it.millionths >= 0, "can't be negative",
+    it.millionths <= 9223372036854_775807, "can't be more than 9223372036854.775807"
+
+pub fn price_of(typed: TypedPrice) -> Price {
+  claim never panics
+
+  Int(typed.millionths)
+}
+
+pub fn TypedNumber.of(whole: Int) -> TypedNumber {
+  TypedNumber { millionths: i128(whole) * millionths }
+}
 
 pub TypedNumber is Shown {
-  fn text(self) -> Text {
-    if @fitted() is some(number) { "{number}" } else { "{@value}" }
-  }
+  fn text(self) -> Text { decimal.text(@millionths, places) }
 }
 
 pub TypedNumber is FromText {
   misfit = "has to be a number with at most 6 decimal places"
 
   fn read(text: Str) -> TypedNumber? {
-    number = TypedNumber { value: try Unbounded.read(text) }
+    value = try Unbounded.read(text)
+    (_, places_used) = value.size()
+    if places_used > places { return none }
 
-    // Unbounded would allow a longer exponent than SixPlaces does, as in 1e0001.
-    if number.value.size().1 <= 6 and number.fitted() == SixPlaces.read(text) {
-      number
-    } else {
-      none
+    match value.to<SixPlaces>() {
+      some(_) if has_long_exponent(text) => none
+      some(number) => TypedNumber { millionths: number.units }
+      none if value.is_negative => TypedNumber { millionths: i128.min_value() }
+      none => TypedNumber { millionths: i128.max_value() }
     }
   }
 }
 
-pub fn TypedNumber.of(whole: Int) -> TypedNumber { TypedNumber { value: Unbounded.of_int(whole) } }
-
-fn TypedNumber.fitted(self) -> SixPlaces? { @value.to<SixPlaces>() }
-
-type SixPlaces = Decimal(6)
-
-pub type TypedPrice = TypedNumber
-  where not it.value.is_negative, "can't be negative",
-    it.fitted() is not none, "can't be more than 9223372036854.775807"
-
-pub fn price_of(typed: TypedPrice) -> Price { (typed.fitted() else panic("a price fits")).units }
-
-const millionths = 1_000_000
+// Whether a number has over three digits in its exponent, as 1e0001 does.
+fn has_long_exponent(number: Str) -> Bool {
+  number.lower_ascii().cut('e').1 is some(exponent)
+    and exponent.bytes.count(byte => byte.is_digit()) > 3
+}
 
 // The exact cost, with no trailing zeros after the decimal point.
 pub fn cost_text(cost: Cost) -> Text {
   require cost >= 0
 
-  "{cost / millionths}.{Int(cost % millionths).zero_pad(6)}".without_trailing_zeros()
+  "{cost / millionths}.{Int(cost % millionths).zero_pad(places)}".without_trailing_zeros()
 }
 
 pub data TypedSize { bytes: ByteCount }

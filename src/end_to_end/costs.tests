@@ -42,6 +42,14 @@ test "a cost that's too large is told the limit" with scenarios {
   })
 }
 
+test "the limit that a cost is told is the largest price" with scenarios {
+  with_tool(small_trace, () => {
+    limit = amounts.cost_text(Int.max_value())
+    expect run_command("schedule run.trace --heap 100 --fixed-cost 1e13").stderr
+      .contains(" {limit} ")
+  })
+}
+
 type TypedPlaces = Int where 0 <= it <= 12
 type TypedExponent = Int where -12 <= it <= 12
 

@@ -36,6 +36,25 @@ pub spec fn Collector.fits(self, run: Profile, schedule: [Int], end: Int) -> Boo
     and @reaches(run, last_after(schedule, schedule.size), end)
 }
 
+// Whether every stretch fits by itself, which is straight after a collection at its start.
+pub spec fn Collector.fits_each_stretch(self, run: Profile) -> Bool {
+  every last in 0..run.end() { @reaches(run, last, last + 1) }
+}
+
+// A schedule that fits gets across each stretch with at least the bytes that were live at its
+// start. So if it gets to the end of the run, `fits_each_stretch` holds.
+pub proof fn crosses_each_stretch(collector: Collector, run: Profile, schedule: [Int], end: Int) {
+  claim if collector.fits(run, schedule, end) {
+    every last in 0..end { collector.reaches(run, last, last + 1) }
+  }
+
+  decreases schedule.size
+
+  if schedule.last() is some(point) {
+    crosses_each_stretch(collector, run, schedule[..schedule.size - 1], point)
+  }
+}
+
 // Whether this is the first stretch that overflows even straight after a collection.
 pub spec fn Collector.is_first_misfit(self, run: Profile, stretch: Overflow) -> Bool {
   0 <= stretch.last < run.end()

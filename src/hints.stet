@@ -1,6 +1,7 @@
 // Explicit collections that have a condition, and what they do on top of a trigger rule.
-import ./collector { Collector, Cost, is_schedule, last_after, none_costs_more }
-import ./profile { ByteCount, Profile }
+import ./collector {
+  Collector, Cost, crosses_each_stretch, is_schedule, last_after, none_costs_more,
+}
 import ./study { Study }
 import ./thinning
 import ./traces { Trace }
@@ -113,7 +114,7 @@ pub proof fn replays_exactly(policy: Policy, collector: Collector, recorded: Tra
   claim collector.fits(whole, outcome.schedule, whole.end())
   claim thinning.replay(collector, recorded.run, outcome.schedule) == outcome.total
 
-  each_stretch_fits(collector, whole, other, whole.end())
+  crosses_each_stretch(collector, whole, other, whole.end())
   schedule_fits(Study.of(recorded, collector, policy.rule), policy.hints, whole.end())
 }
 

@@ -3,7 +3,9 @@
 // The cheapest way to collect at a point is that collection's cost, plus the cheapest way to
 // collect at any earlier position from which the point can be reached. Dead bytes only grow, so
 // those positions are a window that slides forward, and a monotonic queue keeps its minimum.
-import ./collector { Collector, Cost, Overflow, is_schedule, last_after, total_grows }
+import ./collector {
+  Collector, Cost, Overflow, crosses_each_stretch, is_schedule, last_after, total_grows,
+}
 import ./profile { Profile }
 
 part proofs/planner
@@ -74,7 +76,7 @@ pub fn cheapest(collector: Collector, run: Profile) -> Plan fails Overflow {
     needed = run.occupied(last, last + 1)
     if needed > collector.heap {
       prove every other: List<Int> { not collector.fits(run, other, run.end()) } by {
-        crosses_each_stretch(collector, run, other, run.end(), last)
+        crosses_each_stretch(collector, run, other, run.end())
       }
 
       fail Overflow { last, at: last + 1, needed }
@@ -127,7 +129,7 @@ pub fn smallest_heap(run: Profile) -> Int {
 // run, which never happens, so only its `previous` is of use.
 fn best_routes(collector: Collector, run: Profile) -> List<Route> {
   proved require collector.totals_fit(run)
-  proved require every last in 0..run.end() { collector.reaches(run, last, last + 1) }
+  proved require collector.fits_each_stretch(run)
   claim result.size == run.totals.size and are_best(collector, run, result)
   claim extend_winners(collector, run, result)
   claim never panics

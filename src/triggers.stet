@@ -104,9 +104,7 @@ pub data Outcome { schedule: List<Int> = [], forced: Int = 0, total: Cost = 0 }
 // Asks the rule at every point. `simulate` does the same more quickly.
 pub fn Rule.plain_simulate(self, collector: Collector, run: Profile) -> Outcome {
   // No rule overflows the heap, unless every schedule does.
-  claim if every last in 0..run.end() { collector.reaches(run, last, last + 1) } {
-    collector.fits(run, result.schedule, run.end())
-  }
+  claim if collector.fits_each_stretch(run) { collector.fits(run, result.schedule, run.end()) }
 
   claim result.total == collector.stated_total(run, result.schedule)
   claim result.schedule == @schedule_until(collector.heap, run, run.end())
@@ -136,7 +134,7 @@ pub fn Rule.simulate(self, collector: Collector, run: Timeline) -> Outcome {
   claim terminates
 
   // No rule overflows the heap, unless every schedule does.
-  claim if every last in 0..run.whole.end() { collector.reaches(run.whole, last, last + 1) } {
+  claim if collector.fits_each_stretch(run.whole) {
     collector.fits(run.whole, result.schedule, run.whole.end())
   }
 

@@ -7,22 +7,12 @@ spec fn are_lowest(percents: Map<Int, Fullness>, hints: [Hint]) -> Bool {
   }) and every location, percent in percents { hints.has(Hint { location, percent }) }
 }
 
-proof fn each_stretch_fits(collector: Collector, run: Profile, schedule: [Int], end: Int) {
-  require collector.fits(run, schedule, end)
-  claim every last in 0..end { collector.reaches(run, last, last + 1) }
-  decreases schedule.size
-
-  if schedule.last() is some(point) {
-    each_stretch_fits(collector, run, schedule[..schedule.size - 1], point)
-  }
-}
-
 proof fn schedule_fits(study: Study, hints: [Hint], end: Int) {
   require 1 <= end <= study.run.end()
 
   spec schedule = hinted_schedule(study, hints, end)
   claim is_schedule(schedule, end)
-  claim if every last in 0..study.run.end() { study.collector.reaches(study.run, last, last + 1) } {
+  claim if study.collector.fits_each_stretch(study.run) {
     study.collector.fits(study.run, schedule, end)
   }
 

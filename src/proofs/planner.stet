@@ -116,24 +116,3 @@ proof fn wins_its_ties(collector: Collector, run: Profile, routes: [Route], othe
     wins_its_ties(collector, run, routes, before, point)
   }
 }
-
-// A schedule that fits gets across each stretch with at least the bytes that were live at its
-// start.
-proof fn crosses_each_stretch(
-  collector: Collector,
-  run: Profile,
-  other: [Int],
-  end: Int,
-  stretch: Int,
-) {
-  claim if collector.fits(run, other, end) and 0 <= stretch < end {
-    collector.reaches(run, stretch, stretch + 1)
-  }
-
-  decreases other.size
-
-  if other.last() is some(point) {
-    before = other[..other.size - 1]
-    crosses_each_stretch(collector, run, before, point, stretch)
-  }
-}

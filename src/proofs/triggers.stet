@@ -30,9 +30,7 @@ proof fn schedule_fits(rule: Rule, collector: Collector, run: Profile, end: Int)
 
   spec schedule = rule.schedule_until(collector.heap, run, end)
   claim is_schedule(schedule, end)
-  claim if every last in 0..run.end() { collector.reaches(run, last, last + 1) } {
-    collector.fits(run, schedule, end)
-  }
+  claim if collector.fits_each_stretch(run) { collector.fits(run, schedule, end) }
 
   decreases end
 

@@ -15,6 +15,9 @@ const most_candidates = 30
 // A tie goes to the first.
 const percents: List<Fullness> = [90, 80, 70, 60, 50, 40, 30, 20, 10, 0]
 
+// Where a multiple of ten is in `percents`, which counts down from 90 by tens.
+spec fn rank_of(percent: Int) -> Int { (90 - percent) / 10 }
+
 pub data UsedLocation { location: Int, collections: Int }
 
 // Where the plan collects. Those with the most collections come first, and ties go by first visit.
@@ -169,7 +172,8 @@ fn best_trial(baseline: Baseline, open: [Candidate]) -> (Int, Choice)? {
       }
     }
   } by {
-    prove tried[index * percents.size + 9 - hint.percent / 10].hint == hint
+    // The hint is among its candidate's trials, which are in the order of `percents`.
+    prove tried[index * percents.size + rank_of(hint.percent)].hint == hint
   }
 
   (best / percents.size, tried[best])

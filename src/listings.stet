@@ -4,7 +4,6 @@ import ./amounts { cost_text, total_text }
 import ./collector { Collector }
 import ./hints { Simulation }
 import ./planner { Plan }
-import ./timeline { is_in_era }
 import ./traces { Trace }
 
 // Points are listed this many at a time, which takes about 200 KB.

@@ -233,7 +233,9 @@ pub inline fn Rule.quiet_bytes(self, heap: Int, allocated: Int, dead: Int) -> In
   Int(min(threshold - 1, i128(full)))
 }
 
-// Within those bytes and its period, a rule makes no collection.
+// Within those bytes and its period, a rule makes no collection. This is what `quiet_bytes` and
+// `period` promise, and why src/savings.stet may skip such a gap. Nothing calls it, since the
+// prover finds the fact again there, but it's still proved, and shows a slip in either one here.
 pub proof fn stays_quiet(rule: Rule, heap: ByteCount, run: Profile, last: Int, end: Int) {
   require 0 <= last < end <= run.end(), end - last <= rule.period()
   require run.totals[end].allocated

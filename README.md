@@ -134,7 +134,7 @@ Collecting at every visit to a location is often too much. A *hint* is a locatio
 **4. Put them in your program:** at progress.c:12, collect if the heap is at least 60% full.
 
 ### How `advise` chooses
-Its candidates are the first 30 locations of the report's "The best schedule collects at". Each round tries every candidate that has no hint yet, at 0, 10, … 90 percent, and keeps the one that lowers the total most. Ties go to the earlier candidate, and then the higher percent. It stops when nothing lowers the total, or at `--top` hints (5 by default). Since they're chosen one at a time, another set may be cheaper.
+The candidates for a hint are the first 30 locations of the report's "The best schedule collects at". Each round tries every candidate that has no hint yet, at 0, 10, … 90 percent, and keeps the one that lowers the total most. Ties go to the earlier candidate, and then the higher percent. `advise` stops when nothing lowers the total, or at `--top` hints (5 by default). Since they're chosen one at a time, another set may be cheaper.
 
 ### Hints files
 A hints file has `PERCENT LOCATION` or `exact PERCENT LOCATION` on each line. Blanks, comments and the location are read as in a trace. A malformed line is bad input, and so is a second for the same location, with or without `exact`. A location that the trace never visits gets a warning on standard error, and changes nothing else. A command takes one hints file, so a second `--hints` is bad input.
@@ -195,7 +195,7 @@ Of reading a trace, only these steps are proved.
 - The short form in which ids are kept never mistakes one id for another, and the quick way of reading decimal numbers is exact (src/keys.stet, src/quick_lines.stet).
 
 ## What's checked on every run
-These aren't proved, so the command checks them as it goes. A failed check is a bug, and ends the command with an internal error, which Stet calls a panic.
+Where these aren't proved, the command checks them as it goes. A failed check is a bug, and ends the command with an internal error, which Stet calls a panic.
 - The count of allocated bytes never goes down as the trace is read.
 - Every object dies within the run, if at all, and no more bytes have died than were allocated.
 - No sum wraps around, and nothing is read from outside a list.

@@ -133,6 +133,7 @@ pub fn Column.first_reaching(self, first: Size, goal: Int) -> Int {
 
   var low = first, step = 1
   while low + step <= @size() and @at(low + step - 1) < goal {
+    // Galloping never passes the goal.
     invariant low == first or (low <= @numbers.size and @numbers[low - 1] < goal)
 
     low += step
@@ -140,6 +141,8 @@ pub fn Column.first_reaching(self, first: Size, goal: Int) -> Int {
   }
 
   found = low + min(step - 1, @size() - low).partition_point(offset => @at(low + offset) < goal)
+
+  // The number before is short of the goal, and this one reaches it.
   prove found == first or @numbers[found - 1] < goal
   prove found == @numbers.size or @numbers[found] >= goal
   found

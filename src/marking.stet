@@ -198,10 +198,10 @@ fn Targets.new(node_count: Size, edges: [Edge]) -> Targets {
       start == count_below(edges, node + 1) - count_from(edges[..index], node)
     }
 
+    // Each edge so far has its target in its place.
     invariant are_placed(nodes, edges, index)
 
     starts[edge.source] -= 1
-    prove starts[edge.source] == place_of(edges, index)
     prove every done in 0..index { place_of(edges, done) != place_of(edges, index) } by {
       places_differ(edges, done, index)
     }

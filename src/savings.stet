@@ -127,10 +127,10 @@ inline fn join_parts(
   var visits = 0
   var cost: Cost = 0
   var latest = Tally { quiet_bytes: rule.quiet_bytes(collector.heap, 0, 0) }
-  proof nothing_at_first(study, location)
   for index, part in parts {
     spec reached = if index == 0 { 1 } else { parts[index - 1].end }
 
+    // The gaps that are added here change no other location's cost.
     invariant are_gaps(study, gaps) and differ_only_for(study, gaps, old gaps, location)
     invariant visits == visits_before(study, location, reached)
     invariant latest.last == last_visit(study, location, reached) and has_quiet_bytes(study, latest)
@@ -141,11 +141,7 @@ inline fn join_parts(
 
     tally = part.tallies[location]
     first = part.first_visits[location]
-    prove part.first == reached and has_surveyed(study, part, part.end)
-    prove gaps_cost_in(study, parts[..index + 1], location)
-      == gaps_cost_in(study, parts[..index], location) + cost_of_gaps(study, part.gaps, location)
     prove sums_up(study, part, location, part.end)
-    proof unfold sums_up(study, part, location, part.end)
     if tally.visits == 0 { continue }
     proof crosses_gap(study, location, latest, first)
     if not latest.is_quiet_until(first, run.allocated.at(first), rule.period()) {

@@ -127,10 +127,6 @@ pub fn replay(collector: Collector, run: Timeline, schedule: [Int]) -> Cost fail
   every_point = List.filled_by(thinned.point_count(), index => index + 1)
   proof alike_in_both(collector, run.whole, schedule, thinned, every_point, schedule)
   collector.replay(thinned, every_point) catch misfit {
-    prove every i in 0..misfit.last {
-      collector.reaches(run.whole, last_after(schedule, i), schedule[i])
-    }
-
     fail overflow_after(collector, run, position_of(schedule, misfit.last))
   }
 }

@@ -81,8 +81,6 @@ proof fn earlier_blocks_stay(
 proof fn stored_reads_back(bytes: [u8], offset: Int, width: Int, value: Int) {
   require is_stored(bytes, offset, width, value)
   claim reads_as(bytes, offset, width, value)
-
-  unfold is_stored(bytes, offset, width, value)
 }
 
 proof fn reads_back(page: Page, index: Int, number: Int) {

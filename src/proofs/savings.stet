@@ -141,10 +141,6 @@ proof fn joined_gaps_add_up(study: Study, parts: [Part], location: Int) {
   if parts.size > 0 { joined_gaps_add_up(study, parts[..parts.size - 1], location) }
 }
 
-proof fn nothing_at_first(study: Study, location: Int) {
-  claim spent(study, location, 1) == 0 and visits_before(study, location, 1) == 0
-}
-
 proof fn passes_point(study: Study, location: Int, at: Int) {
   require at >= 1
 
@@ -237,8 +233,6 @@ proof fn one_more_visit(study: Study, before: Part, after: Part, location: Int, 
 
   prove sums_up(study, after, location, visit + 1) by {
     prove sums_up(study, before, location, visit)
-    unfold sums_up(study, before, location, visit)
-    unfold sums_up(study, after, location, visit + 1)
     passes_point(study, location, visit)
     if was.visits != 0 { crosses_gap(study, location, was, visit) }
   }
@@ -248,7 +242,6 @@ proof fn one_more_visit(study: Study, before: Part, after: Part, location: Int, 
       prove sums_up(study, before, other, visit)
       unfold sums_up(study, before, other, visit)
       unfold sums_up(study, after, other, visit + 1)
-      passes_point(study, other, visit)
     }
   }
 }
